@@ -1,0 +1,113 @@
+// The screens that are attached, and what it takes for a title bar to be reachable on them.
+import ./geometry { Area, Length, Rect, max_coordinate, shared_length }
+
+pub type Thickness = Int where 0 <= it <= max_coordinate
+
+// What panels, docks and menu bars take from each edge of a screen.
+pub data Edges {
+  left: Thickness = 0,
+  top: Thickness = 0,
+  right: Thickness = 0,
+  bottom: Thickness = 0,
+}
+
+// The id has to be the same each time that the screen is attached, as a serial number or a
+// connector's name is.
+pub data Screen { id: Text, bounds: Rect, reserved: Edges = Edges {} }
+
+// A title bar is the top of a window's rectangle. It's reachable if all of its height, and `grip`
+// of its width, are inside one screen's work area. A window that's smaller than that counts whole.
+pub data TitleBar { height: Length = 32, grip: Length = 100 }
+
+pub type ScreenError = no_usable_screen | duplicate_screen(Text) | screen_out_of_range(Text)
+
+pub ScreenError is Shown {
+  fn text(self) -> Text {
+    match self {
+      :no_usable_screen => "no screen has room for a title bar"
+      :duplicate_screen(id) => "two screens have the id {id}"
+      :screen_out_of_range(id) => "screen {id} ends beyond the range of 32-bit coordinates"
+    }
+  }
+}
+
+// A screen that can hold windows. Its work area is what the reserved edges leave.
+pub data Display { id: Text, bounds: Rect, work_area: Area }
+
+// The displays are in the caller's order, so the primary one is first.
+pub type Screens { pub readonly displays: List<Display>, pub readonly title_bar: TitleBar }
+  claim @displays.size > 0
+  claim every display in @displays { @title_bar.fits_in(display.work_area) }
+
+// Leaves out a screen that has no room for a title bar, such as a dummy of one pixel. Refusing it
+// would keep windows from being rescued onto the others.
+pub fn Screens.new(screens: [Screen], title_bar: TitleBar) -> Screens fails ScreenError {
+  claim if succeeds { result.title_bar == title_bar }
+
+  var displays = List<Display>()
+  for index, screen in screens {
+    if screens[..index].any(other => other.id == screen.id) { fail :duplicate_screen(screen.id) }
+    bounds = Area.of(screen.bounds) else fail :screen_out_of_range(screen.id)
+    if without_edges(bounds, screen.reserved) is some(work_area) and title_bar.fits_in(work_area) {
+      displays.push(Display { id: screen.id, bounds, work_area })
+    }
+  }
+
+  if displays.is_empty() { fail :no_usable_screen }
+  Screens { displays, title_bar }
+}
+
+fn without_edges(bounds: Area, edges: Edges) -> Area? {
+  claim if result is some(rest) {
+    rest.x == bounds.x + edges.left
+      and rest.right() == bounds.right() - edges.right
+      and rest.y == bounds.y + edges.top
+      and rest.bottom() == bounds.bottom() - edges.bottom
+  } else {
+    edges.left + edges.right >= bounds.width or edges.top + edges.bottom >= bounds.height
+  }
+
+  width = try Length.of(bounds.width - edges.left - edges.right)
+  height = try Length.of(bounds.height - edges.top - edges.bottom)
+  Rect { x: bounds.x + edges.left, y: bounds.y + edges.top, width, height }
+}
+
+pub fn TitleBar.fits_in(self, area: Rect) -> Bool { @grip <= area.width and @height <= area.height }
+
+pub fn TitleBar.is_reachable(self, window: Rect, area: Rect) -> Bool {
+  claim if area.contains(window) { result }
+  claim if result { area.overlap(window) > 0 }
+
+  shared_length(window.x, window.width, area.x, area.width) >= min(@grip, window.width)
+    and area.y <= window.y
+    and window.y + min(@height, window.height) <= area.bottom()
+}
+
+pub fn Screens.can_reach(self, window: Rect) -> Bool {
+  @displays.any(display => @title_bar.is_reachable(window, display.work_area))
+}
+
+// Moves a window the shortest way that makes its title bar reachable.
+pub fn Screens.within_reach(self, window: Rect) -> Rect {
+  claim @can_reach(result)
+  claim result.width == window.width and result.height == window.height
+  claim if @can_reach(window) { result == window }
+
+  choices = @displays.map(display => @title_bar.pulled_into(window, display.work_area))
+  choices.min_by(choice => (choice.x - window.x).abs() + (choice.y - window.y).abs())
+    else panic("there is always a display")
+}
+
+fn TitleBar.pulled_into(self, window: Rect, area: Area) -> Rect {
+  require @fits_in(area)
+
+  claim @is_reachable(result, area)
+  claim if @is_reachable(window, area) { result == window }
+
+  grip = min(@grip, window.width)
+  Rect {
+    ..window,
+    x: window.x.clamp(area.x + grip - window.width, area.right() - grip),
+    y: window.y.clamp(area.y, area.bottom() - min(@height, window.height)),
+  }
+}
