@@ -6,14 +6,87 @@ pub module
 must only panic explicitly
 
 import ./layout/geometry
-import ./layout/screens
-
-pub type Thickness = screens.Thickness
+import ./layout/screens { Screens }
 
 pub type Coordinate = geometry.Coordinate
 pub type Length = geometry.Length
 pub type Rect = geometry.Rect
+pub type Thickness = screens.Thickness
 pub type Edges = screens.Edges
 pub type Screen = screens.Screen
 pub type ScreenError = screens.ScreenError
 pub type TitleBar = screens.TitleBar
+
+pub type WindowError = duplicate_window(Text) | unknown_window(Text)
+
+pub WindowError is Shown {
+  fn text(self) -> Text {
+    match self {
+      :duplicate_window(id) => "there is already a window with the id {id}"
+      :unknown_window(id) => "no window has the id {id}"
+    }
+  }
+}
+
+type Window { rect: Rect }
+
+// The attached screens and the windows on them. It only works out rectangles, and the caller
+// applies them to the real windows.
+pub type Desktop { screens: Screens, windows: Map<Text, Window> }
+  // Every window's title bar is reachable on some screen.
+  claim every _, window in @windows { @screens.can_reach(window.rect) }
+
+// List the primary screen first.
+pub fn Desktop.new(attached: [Screen], title_bar: TitleBar = TitleBar {}) -> Desktop
+    fails ScreenError {
+  Desktop { screens: Screens(attached, title_bar), windows: Map() }
+}
+
+// Returns where a window is, or none if there is no such window.
+pub fn Desktop.rect(self, id: Str) -> Rect? { @windows.get(id)?.rect }
+
+// Returns the windows' ids, oldest first.
+pub fn Desktop.ids(self) -> List<Text> { @windows.keys() }
+
+// Takes charge of a window that's already on screen. Returns where it has to be, which is `rect`
+// unless its title bar was out of reach there.
+pub fn Desktop.add(edit self, id: Str, rect: Rect) -> Rect fails WindowError {
+  claim fails == (old @windows).has(id)
+  claim if fails { identical(self, old self) } else { @rect(id) == result }
+  claim if succeeds and @screens.can_reach(rect) { result == rect }
+  claim changes_only(id, old self, self)
+
+  if @windows.has(id) { fail :duplicate_window(id) }
+  reachable = @screens.within_reach(rect)
+  @windows[id] = Window { rect: reachable }
+  reachable
+}
+
+// Records that the user has moved or resized a window. Returns where it has to be, as `add` does.
+pub fn Desktop.move(edit self, id: Str, rect: Rect) -> Rect fails WindowError {
+  claim fails == not (old @windows).has(id)
+  claim if fails { identical(self, old self) } else { @rect(id) == result }
+  claim if succeeds and @screens.can_reach(rect) { result == rect }
+  claim changes_only(id, old self, self)
+
+  reachable = @screens.within_reach(rect)
+  edit window = @windows.get(id) else fail :unknown_window(id)
+  window.rect = reachable
+  reachable
+}
+
+// Forgets a window.
+pub fn Desktop.close(edit self, id: Str) fails WindowError {
+  claim fails == not (old @windows).has(id)
+  claim if fails { identical(self, old self) } else { @rect(id) is none }
+  claim changes_only(id, old self, self)
+
+  if not @windows.has(id) { fail :unknown_window(id) }
+  @windows.retain((other, _) => other != id)
+}
+
+// The screens, and all windows but one, are as they were.
+spec fn changes_only(id: Str, before: Desktop, after: Desktop) -> Bool {
+  after.screens == before.screens
+    and every other: Text { other == id or after.rect(other) == before.rect(other) }
+}
