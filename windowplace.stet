@@ -7,6 +7,7 @@ must only panic explicitly
 
 import ./layout/geometry
 import ./layout/screens { Screens }
+import ./layout/search
 
 pub type Coordinate = geometry.Coordinate
 pub type Length = geometry.Length
@@ -60,6 +61,16 @@ pub fn Desktop.add(edit self, id: Str, rect: Rect) -> Rect fails WindowError {
   reachable = @screens.within_reach(rect)
   @windows[id] = Window { rect: reachable }
   reachable
+}
+
+// Chooses a place for a new window, inside one screen's work area, where it covers the others
+// least. It's only shrunk if no screen is large enough.
+pub fn Desktop.open(edit self, id: Str, width: Length, height: Length) -> Rect fails WindowError {
+  claim fails == (old @windows).has(id)
+  claim if fails { identical(self, old self) } else { @rect(id) == result }
+  claim changes_only(id, old self, self)
+
+  @add(id, search.best_spot(@screens, width, height, @windows.map((_, window) => window.rect)))
 }
 
 // Records that the user has moved or resized a window. Returns where it has to be, as `add` does.

@@ -5,15 +5,30 @@
 // existing edges. For n windows there are about 2n rows to try, and one sweep of 4n steps finds the
 // best position in a row.
 import ./geometry { Area, Coordinate, Length, Rect, shared_length }
+import ./screens { Screens }
 
 // `covered` is the sum of the rectangle's overlaps with the other windows.
-pub data Spot { rect: Rect, covered: i128 }
+data Spot { rect: Rect, covered: i128 }
 
 // An x where the overlap with a window starts to grow faster, or stops doing so.
 data Bend { x: Int, window: Rect, turn: Int where -1 <= it <= 1 }
 
+// Returns the least covered spot on any screen, and prefers an earlier screen in a tie. A window
+// that's too large for them all is shrunk, on the screen that keeps the most of it.
+pub fn best_spot(screens: Screens, width: Length, height: Length, windows: [Rect]) -> Rect {
+  spots = screens.displays.map(display => {
+    area = display.work_area
+    least_covered(area, min(width, area.width), min(height, area.height), windows)
+  })
+
+  best = spots.min_by(spot => (-spot.rect.width * spot.rect.height, spot.covered))
+    else panic("there is always a display")
+
+  best.rect
+}
+
 // Of the spots that cover least, returns the highest, and then the one that's furthest left.
-pub fn least_covered(area: Area, width: Length, height: Length, windows: [Rect]) -> Spot {
+fn least_covered(area: Area, width: Length, height: Length, windows: [Rect]) -> Spot {
   require width <= area.width and height <= area.height
 
   nearby = windows.filter(window => window.overlap(area) > 0)
