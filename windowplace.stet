@@ -5,6 +5,7 @@ pub module
 
 must only panic explicitly
 
+import ./layout/docks
 import ./layout/geometry
 import ./layout/screens { Screens }
 import ./layout/search
@@ -17,14 +18,16 @@ pub type Edges = screens.Edges
 pub type Screen = screens.Screen
 pub type ScreenError = screens.ScreenError
 pub type TitleBar = screens.TitleBar
+pub type Dock = docks.Dock
 
-pub type WindowError = duplicate_window(Text) | unknown_window(Text)
+pub type WindowError = duplicate_window(Text) | unknown_window(Text) | unknown_screen(Text)
 
 pub WindowError is Shown {
   fn text(self) -> Text {
     match self {
       :duplicate_window(id) => "there is already a window with the id {id}"
       :unknown_window(id) => "no window has the id {id}"
+      :unknown_screen(id) => "no usable screen has the id {id}"
     }
   }
 }
@@ -84,6 +87,25 @@ pub fn Desktop.move(edit self, id: Str, rect: Rect) -> Rect fails WindowError {
   edit window = @windows.get(id) else fail :unknown_window(id)
   window.rect = reachable
   reachable
+}
+
+// Docks a window to a half or a corner of a screen, or to all of it, and returns its new rectangle.
+// Unless `screen` names another, that's the screen that shows the most of the window.
+pub fn Desktop.dock(edit self, id: Str, to: Dock, screen: Str? = none) -> Rect fails WindowError {
+  claim fails
+    == (not (old @windows).has(id) or (screen is some(name) and @screens.find(name) is none))
+  claim if fails { identical(self, old self) } else { @rect(id) == result }
+  claim changes_only(id, old self, self)
+
+  edit window = @windows.get(id) else fail :unknown_window(id)
+  display = if screen is some(name) {
+    @screens.find(name) else fail :unknown_screen(name)
+  } else {
+    @screens.showing(window.rect)
+  }
+
+  window.rect = docks.rect_of(to, display.work_area)
+  window.rect
 }
 
 // Forgets a window.

@@ -72,9 +72,11 @@ fn without_edges(bounds: Area, edges: Edges) -> Area? {
   Rect { x: bounds.x + edges.left, y: bounds.y + edges.top, width, height }
 }
 
-pub fn TitleBar.fits_in(self, area: Rect) -> Bool { @grip <= area.width and @height <= area.height }
+internal fn TitleBar.fits_in(self, area: Rect) -> Bool {
+  @grip <= area.width and @height <= area.height
+}
 
-pub fn TitleBar.is_reachable(self, window: Rect, area: Rect) -> Bool {
+internal fn TitleBar.is_reachable(self, window: Rect, area: Rect) -> Bool {
   claim if area.contains(window) { result }
   claim if result { area.overlap(window) > 0 }
 
@@ -85,6 +87,16 @@ pub fn TitleBar.is_reachable(self, window: Rect, area: Rect) -> Bool {
 
 pub fn Screens.can_reach(self, window: Rect) -> Bool {
   @displays.any(display => @title_bar.is_reachable(window, display.work_area))
+}
+
+pub fn Screens.find(self, id: Str) -> read Display? {
+  @displays.first_where(display => display.id == id)
+}
+
+// Returns the display that a window is on, which is the first of those that show the most of it.
+pub fn Screens.showing(self, window: Rect) -> read Display {
+  @displays.max_by(display => display.work_area.overlap(window))
+    else panic("there is always a display")
 }
 
 // Moves a window the shortest way that makes its title bar reachable.

@@ -37,3 +37,19 @@ test "an id that's in use or unknown is refused" {
   expect desktop.close("chat") fails :unknown_window("chat")
   expect desktop.ids() == ["mail"] and desktop.rect("mail") == rect(0, 24, 200, 200)
 }
+
+test "a window docks on the screen that shows most of it, unless another is named" {
+  var desktop = Desktop([laptop, monitor])
+  _ = desktop.add("mail", rect(1200, 100, 600, 400))
+  expect desktop.dock("mail", :right) == rect(2720, 0, 1280, 1400)
+  expect desktop.dock("mail", :top_left, screen: "laptop") == rect(0, 24, 720, 438)
+  expect desktop.dock("mail", :full, screen: "tv") fails :unknown_screen("tv")
+  expect desktop.dock("chat", :full) fails :unknown_window("chat")
+  expect desktop.rect("mail") == rect(0, 24, 720, 438)
+}
+
+test "a window that's evenly split docks on the earlier screen" {
+  var desktop = Desktop([laptop, monitor])
+  _ = desktop.add("mail", rect(1140, 100, 600, 400))
+  expect desktop.dock("mail", :full) == rect(0, 24, 1440, 876)
+}
