@@ -7,6 +7,7 @@ must only panic explicitly
 
 import ./layout/docks
 import ./layout/geometry
+import ./layout/homes { Home }
 import ./layout/screens { Screens }
 import ./layout/search
 
@@ -32,7 +33,12 @@ pub WindowError is Shown {
   }
 }
 
-type Window { rect: Rect }
+// A move or a resize that the caller has to apply.
+pub data Change { id: Text, from: Rect, to: Rect }
+
+type Window { rect: Rect, home: Home }
+
+fn Window.new(take home: Home) -> Window { Window { rect: home.rect, home } }
 
 // The attached screens and the windows on them. It only works out rectangles, and the caller
 // applies them to the real windows.
@@ -62,7 +68,7 @@ pub fn Desktop.add(edit self, id: Str, rect: Rect) -> Rect fails WindowError {
 
   if @windows.has(id) { fail :duplicate_window(id) }
   reachable = @screens.within_reach(rect)
-  @windows[id] = Window { rect: reachable }
+  @windows[id] = Window(Home(@screens, reachable))
   reachable
 }
 
@@ -73,10 +79,16 @@ pub fn Desktop.open(edit self, id: Str, width: Length, height: Length) -> Rect f
   claim if fails { identical(self, old self) } else { @rect(id) == result }
   claim changes_only(id, old self, self)
 
-  @add(id, search.best_spot(@screens, width, height, @windows.map((_, window) => window.rect)))
+  if @windows.has(id) { fail :duplicate_window(id) }
+  rect = search.best_spot(@screens, width, height, @windows.map((_, window) => window.rect))
+
+  // A window that happens to open in the shape of a dock hasn't been docked.
+  @windows[id] = Window(Home { ..Home(@screens, rect), dock: none })
+  rect
 }
 
 // Records that the user has moved or resized a window. Returns where it has to be, as `add` does.
+// Reporting the rectangle that it already has does nothing, so the echo of a Change is harmless.
 pub fn Desktop.move(edit self, id: Str, rect: Rect) -> Rect fails WindowError {
   claim fails == not (old @windows).has(id)
   claim if fails { identical(self, old self) } else { @rect(id) == result }
@@ -85,7 +97,7 @@ pub fn Desktop.move(edit self, id: Str, rect: Rect) -> Rect fails WindowError {
 
   reachable = @screens.within_reach(rect)
   edit window = @windows.get(id) else fail :unknown_window(id)
-  window.rect = reachable
+  if reachable != window.rect { window = Window(Home(@screens, reachable)) }
   reachable
 }
 
@@ -104,8 +116,9 @@ pub fn Desktop.dock(edit self, id: Str, to: Dock, screen: Str? = none) -> Rect f
     @screens.showing(window.rect)
   }
 
-  window.rect = docks.rect_of(to, display.work_area)
-  window.rect
+  rect = docks.rect_of(to, display.work_area)
+  window = Window(Home { ..Home(@screens, rect), display, dock: to })
+  rect
 }
 
 // Forgets a window.
@@ -116,6 +129,23 @@ pub fn Desktop.close(edit self, id: Str) fails WindowError {
 
   if not @windows.has(id) { fail :unknown_window(id) }
   @windows.retain((other, _) => other != id)
+}
+
+// Replaces the attached screens, and returns a Change for each window that has to move or be
+// resized, oldest first. List the primary screen first.
+pub fn Desktop.set_screens(edit self, attached: [Screen]) -> List<Change> fails ScreenError {
+  claim if fails { identical(self, old self) }
+
+  next = Screens(attached, @screens.title_bar)
+  var placed = Map<Text, Window>(), changes = List<Change>()
+  for id, window in @windows {
+    rect = window.home.rect_on(next, @screens.showing(window.rect).id)
+    if rect != window.rect { changes.push(Change { id, from: window.rect, to: rect }) }
+    placed[id] = Window { ..window, rect }
+  }
+
+  self = Desktop { screens: next, windows: placed }
+  changes
 }
 
 // The screens, and all windows but one, are as they were.

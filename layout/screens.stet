@@ -99,6 +99,11 @@ pub fn Screens.showing(self, window: Rect) -> read Display {
     else panic("there is always a display")
 }
 
+// Returns how much of a window is inside work areas.
+pub fn Screens.visible_area(self, window: Rect) -> i128 {
+  @displays.sum(display => i128(display.work_area.overlap(window)))
+}
+
 // Moves a window the shortest way that makes its title bar reachable.
 pub fn Screens.within_reach(self, window: Rect) -> Rect {
   claim @can_reach(result)

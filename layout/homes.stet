@@ -1,0 +1,78 @@
+// Works out where a window goes on screens that it hasn't been on before.
+import ./docks { Dock }
+import ./geometry { Area, Coordinate, Length, Rect }
+import ./screens { Display, Screens }
+
+// Where a window was opened, or where the user last put it. Every rescue starts from here and not
+// from the previous rescue, so a small screen doesn't shrink a window for good.
+pub data Home { display: Display, rect: Rect, dock: Dock?, visible_area: i128 }
+
+// A rectangle that fills a dock counts as docked, since that's all that a window system reports.
+pub fn Home.new(screens: Screens, rect: Rect) -> Home {
+  display = screens.showing(rect)
+  dock = docks.dock_of(rect, display.work_area)
+  Home { display, rect, dock, visible_area: screens.visible_area(rect) }
+}
+
+// Returns the window's rectangle on its own screen if that's attached, or else on the screen that
+// it was last on, or else on the primary one.
+pub fn Home.rect_on(self, screens: Screens, last_screen: Str) -> Rect {
+  claim screens.can_reach(result)
+
+  display = screens.find(@display.id) else screens.find(last_screen) else screens.displays[0]
+  if @dock is some(dock) {
+    // The window's own rectangle may round a half the other way, so it's kept where it can be.
+    is_unchanged = display.work_area == @display.work_area
+    if is_unchanged and display.work_area.contains(@rect) { return @rect }
+    return docks.rect_of(dock, display.work_area)
+  }
+
+  if @carried_to(display) is some(rect)
+      and screens.can_reach(rect)
+      and screens.visible_area(rect) >= @visible_area {
+    return rect
+  }
+
+  rescaled(@rect, @display.work_area, display.work_area)
+}
+
+// On a screen of the same size, a window can keep its distance from the screen's corner.
+fn Home.carried_to(self, display: Display) -> Rect? {
+  from = @display.bounds
+  to = display.bounds
+  if from.width != to.width or from.height != to.height { return none }
+  Rect {
+    ..@rect,
+    x: try Coordinate.of(@rect.x - from.x + to.x),
+    y: try Coordinate.of(@rect.y - from.y + to.y),
+  }
+}
+
+// Keeps the window's size as far as it fits, and divides the free space around it in the same
+// proportions. So a centered window stays centered, and one at an edge stays at that edge.
+fn rescaled(rect: Rect, from: Area, to: Area) -> Rect {
+  claim to.contains(result)
+  claim result.width == min(rect.width, to.width) and result.height == min(rect.height, to.height)
+  claim if from == to and from.contains(rect) { result == rect }
+
+  width = min(rect.width, to.width)
+  height = min(rect.height, to.height)
+  Rect {
+    x: to.x + rescaled_margin(rect.x - from.x, from.width - rect.width, to.width - width),
+    y: to.y + rescaled_margin(rect.y - from.y, from.height - rect.height, to.height - height),
+    width,
+    height,
+  }
+}
+
+// Returns the share of `new_space` that `margin` was of `old_space`. A window that hung over an
+// edge ends up against it, and one that had no space to either side is centered.
+fn rescaled_margin(margin: Int, old_space: Int, new_space: Int) -> Int {
+  require old_space < geometry.max_coordinate and 0 <= new_space < geometry.max_coordinate
+
+  claim 0 <= result <= new_space
+  claim if new_space == old_space and 0 <= margin <= old_space { result == margin }
+
+  if old_space <= 0 { return new_space / 2 }
+  (margin.clamp(0, old_space) * new_space + old_space / 2) / old_space
+}
