@@ -8,7 +8,7 @@ must only panic explicitly
 import ./layout/docks
 import ./layout/geometry
 import ./layout/homes { Home }
-import ./layout/screens { Screens }
+import ./layout/screens { ScreenSet, Screens }
 import ./layout/search
 
 pub type Coordinate = geometry.Coordinate
@@ -36,7 +36,9 @@ pub WindowError is Shown {
 // A move or a resize that the caller has to apply.
 pub data Change { id: Text, from: Rect, to: Rect }
 
-type Window { rect: Rect, home: Home }
+// `remembered` is this window's part of the arrangement for each set of screens: where it was when
+// that set was last replaced. Moving a window makes a new Window, which remembers nothing.
+type Window { rect: Rect, home: Home, remembered: Map<ScreenSet, Rect> = Map() }
 
 fn Window.new(take home: Home) -> Window { Window { rect: home.rect, home } }
 
@@ -117,7 +119,8 @@ pub fn Desktop.dock(edit self, id: Str, to: Dock, screen: Str? = none) -> Rect f
   }
 
   rect = docks.rect_of(to, display.work_area)
-  window = Window(Home { ..Home(@screens, rect), display, dock: to })
+  home = Home { ..Home(@screens, rect), display, dock: to }
+  if rect == window.rect { window.home = home } else { window = Window(home) }
   rect
 }
 
@@ -133,18 +136,25 @@ pub fn Desktop.close(edit self, id: Str) fails WindowError {
 
 // Replaces the attached screens, and returns a Change for each window that has to move or be
 // resized, oldest first. List the primary screen first.
+//
+// If these screens have been attached before, each window that hasn't been moved since goes back to
+// exactly where it was. The others keep their relative places.
 pub fn Desktop.set_screens(edit self, attached: [Screen]) -> List<Change> fails ScreenError {
   claim if fails { identical(self, old self) }
 
   next = Screens(attached, @screens.title_bar)
-  var placed = Map<Text, Window>(), changes = List<Change>()
-  for id, window in @windows {
-    rect = window.home.rect_on(next, @screens.showing(window.rect).id)
+  leaving = @screens.set()
+  arriving = next.set()
+  var changes = List<Change>()
+  for id, edit window in @windows {
+    window.remembered[leaving] = window.rect
+    rect = window.remembered.get(arriving)
+      else window.home.rect_on(next, @screens.showing(window.rect).id)
     if rect != window.rect { changes.push(Change { id, from: window.rect, to: rect }) }
-    placed[id] = Window { ..window, rect }
+    window.rect = rect
   }
 
-  self = Desktop { screens: next, windows: placed }
+  @screens = next
   changes
 }
 

@@ -89,6 +89,12 @@ pub fn Screens.can_reach(self, window: Rect) -> Bool {
   @displays.any(display => @title_bar.is_reachable(window, display.work_area))
 }
 
+// Identifies a set of screens, in whatever order they were listed. Positions, sizes and reserved
+// edges are part of it, since rectangles that suited other ones could be out of reach.
+pub type ScreenSet = List<Display>
+
+pub fn Screens.set(self) -> ScreenSet { @displays.sorted_by(display => display.id[..]) }
+
 pub fn Screens.find(self, id: Str) -> read Display? {
   @displays.first_where(display => display.id == id)
 }
