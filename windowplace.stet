@@ -5,6 +5,7 @@ pub module
 
 must only panic explicitly
 
+import ./layout/children
 import ./layout/docks
 import ./layout/geometry
 import ./layout/homes { Home }
@@ -38,9 +39,9 @@ pub data Change { id: Text, from: Rect, to: Rect }
 
 // `remembered` is this window's part of the arrangement for each set of screens: where it was when
 // that set was last replaced. Moving a window makes a new Window, which remembers nothing.
-type Window { rect: Rect, home: Home, remembered: Map<ScreenSet, Rect> = Map() }
+type Window { rect: Rect, home: Home, parent: Text?, remembered: Map<ScreenSet, Rect> = Map() }
 
-fn Window.new(take home: Home) -> Window { Window { rect: home.rect, home } }
+fn Window.new(take home: Home, parent: Str?) -> Window { Window { rect: home.rect, home, parent } }
 
 // The attached screens and the windows on them. It only works out rectangles, and the caller
 // applies them to the real windows.
@@ -62,30 +63,37 @@ pub fn Desktop.ids(self) -> List<Text> { @windows.keys() }
 
 // Takes charge of a window that's already on screen. Returns where it has to be, which is `rect`
 // unless its title bar was out of reach there.
-pub fn Desktop.add(edit self, id: Str, rect: Rect) -> Rect fails WindowError {
-  claim fails == (old @windows).has(id)
+pub fn Desktop.add(edit self, id: Str, rect: Rect, parent: Str? = none) -> Rect fails WindowError {
+  claim fails == not (old self).can_create(id, parent)
   claim if fails { identical(self, old self) } else { @rect(id) == result }
   claim if succeeds and @screens.can_reach(rect) { result == rect }
   claim changes_only(id, old self, self)
 
   if @windows.has(id) { fail :duplicate_window(id) }
+  if parent is some(name) and not @windows.has(name) { fail :unknown_window(name) }
   reachable = @screens.within_reach(rect)
-  @windows[id] = Window(Home(@screens, reachable))
+  @windows[id] = Window(Home(@screens, reachable), parent)
   reachable
 }
 
-// Chooses a place for a new window, inside one screen's work area, where it covers the others
-// least. It's only shrunk if no screen is large enough.
-pub fn Desktop.open(edit self, id: Str, width: Length, height: Length) -> Rect fails WindowError {
-  claim fails == (old @windows).has(id)
+// Chooses a place for a new window, inside one screen's work area. A window with a parent is
+// centered over it, and is shrunk if the parent's screen is too small. Any other goes where it
+// covers least, and is only shrunk if every screen is too small.
+pub fn Desktop.open(edit self, id: Str, width: Length, height: Length, parent: Str? = none) -> Rect
+    fails WindowError {
+  claim fails == not (old self).can_create(id, parent)
   claim if fails { identical(self, old self) } else { @rect(id) == result }
   claim changes_only(id, old self, self)
 
   if @windows.has(id) { fail :duplicate_window(id) }
-  rect = search.best_spot(@screens, width, height, @windows.map((_, window) => window.rect))
+  rect = if parent is some(name) {
+    children.centered_over(@rect(name) else fail :unknown_window(name), width, height, @screens)
+  } else {
+    search.best_spot(@screens, width, height, @windows.map((_, window) => window.rect))
+  }
 
   // A window that happens to open in the shape of a dock hasn't been docked.
-  @windows[id] = Window(Home { ..Home(@screens, rect), dock: none })
+  @windows[id] = Window(Home { ..Home(@screens, rect), dock: none }, parent)
   rect
 }
 
@@ -99,7 +107,7 @@ pub fn Desktop.move(edit self, id: Str, rect: Rect) -> Rect fails WindowError {
 
   reachable = @screens.within_reach(rect)
   edit window = @windows.get(id) else fail :unknown_window(id)
-  if reachable != window.rect { window = Window(Home(@screens, reachable)) }
+  if reachable != window.rect { window = Window(Home(@screens, reachable), window.parent) }
   reachable
 }
 
@@ -120,11 +128,11 @@ pub fn Desktop.dock(edit self, id: Str, to: Dock, screen: Str? = none) -> Rect f
 
   rect = docks.rect_of(to, display.work_area)
   home = Home { ..Home(@screens, rect), display, dock: to }
-  if rect == window.rect { window.home = home } else { window = Window(home) }
+  if rect == window.rect { window.home = home } else { window = Window(home, window.parent) }
   rect
 }
 
-// Forgets a window.
+// Forgets a window. Its children stay open, and no longer have a parent.
 pub fn Desktop.close(edit self, id: Str) fails WindowError {
   claim fails == not (old @windows).has(id)
   claim if fails { identical(self, old self) } else { @rect(id) is none }
@@ -132,6 +140,9 @@ pub fn Desktop.close(edit self, id: Str) fails WindowError {
 
   if not @windows.has(id) { fail :unknown_window(id) }
   @windows.retain((other, _) => other != id)
+  for _, edit window in @windows {
+    if window.parent == id { window.parent = none }
+  }
 }
 
 // Replaces the attached screens, and returns a Change for each window that has to move or be
@@ -144,22 +155,55 @@ pub fn Desktop.set_screens(edit self, attached: [Screen]) -> List<Change> fails 
 
   next = Screens(attached, @screens.title_bar)
   leaving = @screens.set()
-  arriving = next.set()
+  targets = @rects_on(next)
   var changes = List<Change>()
   for id, edit window in @windows {
+    target = targets[id]
+    if target != window.rect { changes.push(Change { id, from: window.rect, to: target }) }
     window.remembered[leaving] = window.rect
-    rect = window.remembered.get(arriving)
-      else window.home.rect_on(next, @screens.showing(window.rect).id)
-    if rect != window.rect { changes.push(Change { id, from: window.rect, to: rect }) }
-    window.rect = rect
+    window.rect = target
   }
 
   @screens = next
   changes
 }
 
+// Returns where each window belongs on other screens.
+fn Desktop.rects_on(self, next: Screens) -> Map<Text, Rect> {
+  arriving = next.set()
+  is_same_set = arriving == @screens.set()
+  var rects = Map<Text, Rect>()
+  for id, window in @windows {
+    known = if is_same_set { window.rect } else { window.remembered.get(arriving) }
+    rects[id] = known
+      else @rect_with_parent(window, rects, next)
+      else window.home.rect_on(next, @screens.showing(window.rect).id)
+  }
+
+  rects
+}
+
+// A window that lies over its parent goes where the parent goes, unless it's docked. Returns none
+// for any other window. `placed` has the new rectangles of the windows that are older than this
+// one.
+fn Desktop.rect_with_parent(self, child: Window, placed: Map<Text, Rect>, next: Screens) -> Rect? {
+  parent = try child.parent
+  before = @rect(parent) else panic("closing a parent releases its children")
+  after = placed.get(parent) else panic("a parent is older than its children")
+  if child.home.dock is not none or child.rect.overlap(before) == 0 { return none }
+
+  is_as_visible = next.visible_area(child.rect) >= @screens.visible_area(child.rect)
+  if after == before and is_as_visible and next.can_reach(child.rect) { return child.rect }
+  wanted = child.home.rect
+  children.carried_along(child.rect, wanted.width, wanted.height, before, after, next)
+}
+
 // The screens, and all windows but one, are as they were.
 spec fn changes_only(id: Str, before: Desktop, after: Desktop) -> Bool {
   after.screens == before.screens
     and every other: Text { other == id or after.rect(other) == before.rect(other) }
+}
+
+spec fn Desktop.can_create(self, id: Str, parent: Str?) -> Bool {
+  not @windows.has(id) and if parent is some(name) { @windows.has(name) }
 }

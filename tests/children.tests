@@ -1,0 +1,81 @@
+// Windows that have a parent.
+import windowplace { Desktop, Screen }
+import ./fixtures { laptop, monitor, projector, rect }
+
+test "a child opens centered over its parent, even if there's an empty spot" {
+  var desktop = Desktop([laptop, monitor])
+  _ = desktop.add("editor", rect(2000, 300, 1000, 800))
+  expect desktop.open("save", 400, 200, parent: "editor") == rect(2300, 600, 400, 200)
+}
+
+test "a child opens inside its parent's screen" {
+  var desktop = Desktop([laptop, monitor])
+  _ = desktop.add("editor", rect(1300, 24, 200, 100))
+  expect desktop.open("save", 400, 300, parent: "editor") == rect(1040, 24, 400, 300)
+  expect desktop.open("huge", 2000, 300, parent: "editor") == rect(0, 24, 1440, 300)
+}
+
+test "the parent has to be open already" {
+  var desktop = Desktop([laptop])
+  expect desktop.open("save", 400, 200, parent: "editor") fails :unknown_window("editor")
+  expect desktop.add("save", rect(0, 24, 400, 200), parent: "save") fails :unknown_window("save")
+  expect desktop.ids().is_empty()
+}
+
+test "dialogs that were opened over a rescued window go back with it, and stay there" {
+  var desktop = Desktop([laptop, monitor])
+  _ = desktop.add("editor", rect(2000, 300, 1000, 800))
+  _ = desktop.set_screens([laptop])
+  _ = desktop.open("save", 400, 200, parent: "editor")
+  _ = desktop.open("confirm", 200, 100, parent: "save")
+  expect desktop.set_screens([laptop, monitor]).map(change => change.to)
+    == [rect(2000, 300, 1000, 800), rect(2300, 600, 400, 200), rect(2400, 650, 200, 100)]
+  expect desktop.set_screens([laptop, monitor, projector]).is_empty()
+}
+
+test "a child keeps its relative place over a parent that's resized" {
+  var desktop = Desktop([laptop, monitor])
+  _ = desktop.add("editor", rect(1440, 0, 1280, 1400))
+  _ = desktop.add("find", rect(2300, 300, 200, 100), parent: "editor")
+  _ = desktop.set_screens([laptop])
+  expect desktop.rect("editor") == rect(0, 24, 720, 876)
+  expect desktop.rect("find") == rect(440, 193, 200, 100)
+}
+
+test "a child that was shrunk gets its size back on a larger screen" {
+  var desktop = Desktop([monitor])
+  _ = desktop.add("editor", rect(2220, 300, 1000, 800))
+  _ = desktop.open("preview", 2000, 400, parent: "editor")
+  _ = desktop.set_screens([laptop])
+  expect desktop.rect("preview") == rect(0, 262, 1440, 400)
+  _ = desktop.set_screens([Screen { id: "tv", bounds: rect(0, 0, 3840, 2160) }])
+  expect desktop.rect("preview") == rect(920, 880, 2000, 400)
+}
+
+test "a child whose parent stays is only moved if it lost a screen" {
+  var desktop = Desktop([laptop, monitor])
+  _ = desktop.add("editor", rect(400, 300, 1000, 500))
+  _ = desktop.add("overhanging", rect(500, 700, 400, 400), parent: "editor")
+  _ = desktop.add("across", rect(1300, 400, 400, 200), parent: "editor")
+  expect desktop.set_screens([laptop]).map(change => change.to) == [rect(1040, 400, 400, 200)]
+}
+
+test "a child that's docked, or away from its parent, keeps its own place" {
+  var desktop = Desktop([laptop, monitor])
+  _ = desktop.add("editor", rect(1440, 0, 1000, 800))
+  _ = desktop.add("palette", rect(100, 100, 200, 400), parent: "editor")
+  _ = desktop.add("console", rect(1440, 700, 2560, 700), parent: "editor")
+  _ = desktop.set_screens([laptop])
+  expect desktop.rect("palette") == rect(100, 100, 200, 400)
+  expect desktop.rect("console") == rect(0, 462, 1440, 438)
+}
+
+test "a child outlives its parent, and isn't adopted by a window with the same id" {
+  var desktop = Desktop([laptop, monitor])
+  _ = desktop.add("editor", rect(0, 24, 1000, 800))
+  _ = desktop.add("save", rect(1000, 300, 400, 200), parent: "editor")
+  desktop.close("editor")
+  _ = desktop.add("editor", rect(1300, 200, 1000, 800), parent: "save")
+  _ = desktop.set_screens([laptop])
+  expect desktop.rect("save") == rect(1000, 300, 400, 200)
+}
