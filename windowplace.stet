@@ -112,7 +112,8 @@ pub fn Desktop.move(edit self, id: Str, rect: Rect) -> Rect fails WindowError {
 }
 
 // Docks a window to a half or a corner of a screen, or to all of it, and returns its new rectangle.
-// Unless `screen` names another, that's the screen that shows the most of the window.
+// Unless `screen` names another, that's the screen that shows the most of the window. This
+// counts as a move, unless the window is docked there already.
 pub fn Desktop.dock(edit self, id: Str, to: Dock, screen: Str? = none) -> Rect fails WindowError {
   claim fails
     == (not (old @windows).has(id) or (screen is some(name) and @screens.find(name) is none))
@@ -127,8 +128,10 @@ pub fn Desktop.dock(edit self, id: Str, to: Dock, screen: Str? = none) -> Rect f
   }
 
   rect = docks.rect_of(to, display.work_area)
-  home = Home { ..Home(@screens, rect), display, dock: to }
-  if rect == window.rect { window.home = home } else { window = Window(home, window.parent) }
+  if rect != window.rect or window.home.dock != to {
+    window = Window(Home { ..Home(@screens, rect), display, dock: to }, window.parent)
+  }
+
   rect
 }
 

@@ -73,3 +73,12 @@ test "being told of the same screens again moves nothing" {
   _ = desktop.add("mail", rect(3800, 1300, 600, 400))
   expect desktop.set_screens([monitor, laptop]).is_empty()
 }
+
+test "docking counts as a move, even if the window had been shrunk to that very rectangle" {
+  var desktop = Desktop([monitor])
+  _ = desktop.add("editor", rect(1440, 0, 2000, 1000))
+  _ = desktop.set_screens([laptop])
+  expect desktop.rect("editor") == desktop.dock("editor", :full)
+  _ = desktop.set_screens([monitor])
+  expect desktop.rect("editor") == rect(1440, 0, 2560, 1400)
+}

@@ -1,0 +1,224 @@
+// Runs random sessions, and checks the rules in NOTES.md after every step. The checks are written
+// from those words, and use none of the package's geometry.
+import random
+import windowplace { Desktop, Dock, Edges, Rect, Screen, TitleBar }
+import ./fixtures { rect }
+
+// The screens are tiny, so that a check can try every position.
+const title_bar = TitleBar { height: 2, grip: 3 }
+
+// Some of these are one screen in different states, and the last mirrors part of the first.
+const catalog: List<Screen> = [
+  Screen { id: "a", bounds: rect(0, 0, 12, 9), reserved: Edges { top: 1 } },
+  Screen { id: "a", bounds: rect(0, 0, 12, 9), reserved: Edges { left: 2, bottom: 2 } },
+  Screen { id: "b", bounds: rect(12, -3, 17, 13), reserved: Edges { right: 2 } },
+  Screen { id: "b", bounds: rect(-3, -13, 17, 13), reserved: Edges { right: 2 } },
+  Screen { id: "c", bounds: rect(-7, 2, 7, 5) },
+  Screen { id: "d", bounds: rect(0, 0, 8, 6) },
+]
+
+// What a user would have seen. `arrangements` has the windows that haven't been moved since each
+// set of screens was attached, and `docked` those that were docked and not moved since.
+data Model {
+  screens: List<Screen>,
+  rects: Map<Text, Rect> = Map(),
+  docked: Map<Text, Dock> = Map(),
+  arrangements: Map<List<Screen>, Map<Text, Rect>> = Map(),
+}
+
+fn work_area(screen: Screen) -> Rect {
+  Rect { x, y, width, height } = screen.bounds
+  Edges { left, top, right, bottom } = screen.reserved
+  rect(x + left, y + top, width - left - right, height - top - bottom)
+}
+
+fn has_cell(area: Rect, x: Int, y: Int) -> Bool {
+  area.x <= x < area.x + area.width and area.y <= y < area.y + area.height
+}
+
+fn shared_cells(a: Rect, b: Rect) -> Int {
+  var cells = 0
+  for y in a.y..a.y + a.height {
+    for x in a.x..a.x + a.width {
+      if has_cell(b, x, y) { cells += 1 }
+    }
+  }
+
+  cells
+}
+
+fn Model.is_on_a_screen(self, part: Rect) -> Bool {
+  @screens.any(screen => shared_cells(part, work_area(screen)) == part.width * part.height)
+}
+
+fn Model.can_grab(self, window: Rect) -> Bool {
+  grip = min(title_bar.grip, window.width)
+  for x in window.x..=window.x + window.width - grip {
+    if @is_on_a_screen(rect(x, window.y, grip, min(title_bar.height, window.height))) {
+      return true
+    }
+  }
+
+  false
+}
+
+fn Model.covered(self, window: Rect) -> Int {
+  @rects.values().sum(other => shared_cells(window, other))
+}
+
+// Returns none if no screen is large enough.
+fn Model.least_covered(self, width: Int, height: Int) -> Int? {
+  var totals = List<Int>()
+  for area in @screens.map(work_area) {
+    for y in area.y..=area.y + area.height - height {
+      for x in area.x..=area.x + area.width - width {
+        totals.push(@covered(rect(x, y, width, height)))
+      }
+    }
+  }
+
+  totals.min()
+}
+
+// Whether the window touches the edges that the dock names, and reaches the middle or the far edge.
+fn is_docked(window: Rect, dock: Dock, area: Rect) -> Bool {
+  fills(
+    window.x - area.x,
+    window.width,
+    area.width,
+    dock.name.contains("left"),
+    dock.name.contains("right"),
+  )
+    and fills(
+      window.y - area.y,
+      window.height,
+      area.height,
+      dock.name.contains("top"),
+      dock.name.contains("bottom"),
+    )
+}
+
+fn fills(start: Int, length: Int, total: Int, is_first_half: Bool, is_second_half: Bool) -> Bool {
+  middle = [total / 2, total.ceil_div(2)]
+  (if is_second_half { middle.has(start) } else { start == 0 })
+    and (if is_first_half { middle.has(start + length) } else { start + length == total })
+}
+
+fn Model.put(edit self, id: Str, window: Rect) {
+  if @rects.get(id) != window { @forget(id) }
+  @rects[id] = window
+}
+
+fn Model.forget(edit self, id: Str) {
+  @rects.swap_remove(id)
+  @docked.swap_remove(id)
+  for _, edit arrangement in @arrangements { arrangement.swap_remove(id) }
+}
+
+fn change_screens(edit desktop: Desktop, edit model: Model, screens: [Screen]) {
+  changes = desktop.set_screens(screens)
+  model.arrangements[model.screens.sorted_by(screen => screen.id[..])] = model.rects
+  model.screens = screens
+  for change in changes {
+    expect model.rects.get(change.id) == change.from and change.from != change.to
+    model.rects[change.id] = change.to
+  }
+
+  if model.arrangements.get(screens.sorted_by(screen => screen.id[..])) is some(arrangement) {
+    for id, window in arrangement { expect model.rects.get(id) == window }
+  }
+}
+
+fn open_window(edit desktop: Desktop, edit model: Model, id: Str, size: Rect, parent: Str?) {
+  opened = desktop.open(id, size.width, size.height, parent)
+  expect model.is_on_a_screen(opened)
+  if parent is some(name) {
+    expect shared_cells(opened, model.rects[name]) > 0
+  } else if model.least_covered(size.width, size.height) is some(least) {
+    expect opened.width == size.width and opened.height == size.height
+    expect model.covered(opened) == least
+  }
+
+  model.put(id, opened)
+}
+
+fn any_screens(edit rng: random.Rng) -> List<Screen> {
+  var screens = copy catalog
+  rng.shuffle(edit screens)
+  screens.truncate(1 + rng.below(3))
+  Map.of(screens, screen => (screen.id, screen)).values()
+}
+
+// A few sets come up again and again, as they do for a laptop.
+fn take_step(edit desktop: Desktop, edit model: Model, sets: [List<Screen>], edit rng: random.Rng) {
+  id = "window {rng.below(6)}"
+  anywhere = rect(rng.below(40) - 12, rng.below(30) - 16, 1 + rng.below(14), 1 + rng.below(10))
+  ids = model.rects.keys()
+  parent = if rng.below(3) == 0 { ids.get(rng.below(6)) } else { none }
+  match (model.rects.has(id), rng.below(10)) {
+    (_, 0..=3) => {
+      var screens = sets[rng.below(sets.size)]
+      rng.shuffle(edit screens)
+      change_screens(edit desktop, edit model, screens)
+    }
+    (false, 4..=5) => model.put(id, desktop.add(id, anywhere, parent))
+    (false, _) => open_window(edit desktop, edit model, id, anywhere, parent)
+    (true, 4..=5) => {
+      moved = desktop.move(id, anywhere)
+      expect (moved == anywhere) == model.can_grab(anywhere)
+      model.put(id, moved)
+    }
+    (true, 6) => expect desktop.move(id, model.rects[id]) == model.rects[id]
+    (true, 7) => {
+      dock = Dock.all[rng.below(Dock.all.size)]
+      if model.docked.get(id) != dock { model.forget(id) }
+      model.put(id, desktop.dock(id, dock))
+      model.docked[id] = dock
+    }
+    (true, _) => {
+      desktop.close(id)
+      model.forget(id)
+    }
+  }
+}
+
+test "the rules hold throughout a session" (seed: u64) {
+  var rng = random.new(seed)
+  sets = List.filled_by(5, _ => any_screens(edit rng))
+  var desktop = Desktop(sets[0], title_bar), model = Model { screens: sets[0] }
+  for _ in 0..60 {
+    take_step(edit desktop, edit model, sets, edit rng)
+    expect desktop.ids().sorted() == model.rects.keys().sorted()
+    for id, window in model.rects { expect desktop.rect(id) == window and model.can_grab(window) }
+    for id, dock in model.docked {
+      expect model.screens.any(screen => is_docked(model.rects[id], dock, work_area(screen)))
+    }
+  }
+}
+
+// Generated values lean toward the ends of their ranges, where arithmetic could overflow.
+test "extreme rectangles are rescued and restored" (
+  near: Rect,
+  far: Rect,
+  window: Rect,
+  child: Rect,
+) {
+  first = Screen { id: "first", bounds: near }
+  var desktop = Desktop([first], TitleBar { height: 1, grip: 1 }) catch :screen_out_of_range(_) {
+    return
+  }
+
+  before = [
+    desktop.add("window", window),
+    desktop.add("child", child, parent: "window"),
+    desktop.open("dialog", child.width, child.height, parent: "window"),
+    desktop.open("other", window.width, window.height),
+  ]
+
+  _ = desktop.set_screens([Screen { id: "second", bounds: far }]) catch :screen_out_of_range(_) {
+    return
+  }
+
+  _ = desktop.set_screens([first])
+  expect desktop.ids().filter_map(id => desktop.rect(id)) == before
+}
