@@ -48,6 +48,8 @@ fn Window.new(take home: Home, parent: Str?) -> Window { Window { rect: home.rec
 pub type Desktop { screens: Screens, windows: Map<Text, Window> }
   // Every window's title bar is reachable on some screen.
   claim every _, window in @windows { @screens.can_reach(window.rect) }
+  // So it is in each remembered arrangement.
+  claim every _, window in @windows { window.remembers_only_reachable(@screens.title_bar) }
 
 // List the primary screen first.
 pub fn Desktop.new(attached: [Screen], title_bar: TitleBar = TitleBar {}) -> Desktop
@@ -159,20 +161,49 @@ pub fn Desktop.set_screens(edit self, attached: [Screen]) -> List<Change> fails 
   next = Screens(attached, @screens.title_bar)
   leaving = @screens.set()
   targets = @rects_on(next)
-  var changes = List<Change>()
-  for id, edit window in @windows {
-    target = targets[id]
-    if target != window.rect { changes.push(Change { id, from: window.rect, to: target }) }
-    window.remembered[leaving] = window.rect
-    window.rect = target
-  }
+  changes = changes_to(targets, @windows)
+  rearrange(edit @windows, leaving, targets)
 
   @screens = next
   changes
 }
 
+fn changes_to(targets: Map<Text, Rect>, windows: Map<Text, Window>) -> List<Change> {
+  proved require every id, _ in windows { targets.has(id) }
+
+  var changes = List<Change>()
+  for id, window in windows {
+    if targets[id] != window.rect {
+      changes.push(Change { id, from: window.rect, to: targets[id] })
+    }
+  }
+
+  changes
+}
+
+// Moves each window to its target, and remembers where it was on the screens that it's leaving.
+fn rearrange(edit windows: Map<Text, Window>, leaving: ScreenSet, targets: Map<Text, Rect>) {
+  proved require every id, _ in windows { targets.has(id) }
+
+  claim windows.keys() == (old windows).keys()
+  claim every id, after in windows {
+    (old windows).get(id) is some(before)
+      and after.rect == targets[id]
+      and has_left(leaving, before, after)
+  }
+
+  for id, edit window in windows {
+    window.remembered[leaving] = window.rect
+    window.rect = targets[id]
+  }
+}
+
 // Returns where each window belongs on other screens.
 fn Desktop.rects_on(self, next: Screens) -> Map<Text, Rect> {
+  require next.title_bar == @screens.title_bar
+
+  claim every id, _ in @windows { result.get(id) is some(rect) and next.can_reach(rect) }
+
   arriving = next.set()
   is_same_set = arriving == @screens.set()
   var rects = Map<Text, Rect>()
@@ -190,6 +221,8 @@ fn Desktop.rects_on(self, next: Screens) -> Map<Text, Rect> {
 // for any other window. `placed` has the new rectangles of the windows that are older than this
 // one.
 fn Desktop.rect_with_parent(self, child: Window, placed: Map<Text, Rect>, next: Screens) -> Rect? {
+  claim if result is some(rect) { next.can_reach(rect) }
+
   parent = try child.parent
   before = @rect(parent) else panic("closing a parent releases its children")
   after = placed.get(parent) else panic("a parent is older than its children")
@@ -209,4 +242,15 @@ spec fn changes_only(id: Str, before: Desktop, after: Desktop) -> Bool {
 
 spec fn Desktop.can_create(self, id: Str, parent: Str?) -> Bool {
   not @windows.has(id) and if parent is some(name) { @windows.has(name) }
+}
+
+spec fn Window.remembers_only_reachable(self, title_bar: TitleBar) -> Bool {
+  every set, rect in @remembered { screens.is_reachable_on(title_bar, rect, set) }
+}
+
+spec fn has_left(leaving: ScreenSet, before: Window, after: Window) -> Bool {
+  every set: ScreenSet {
+    after.remembered.get(set)
+      == if set == leaving { some(before.rect) } else { before.remembered.get(set) }
+  }
 }

@@ -56,7 +56,7 @@ fn Part.matches(self, offset: Int, length: Length, total: Length) -> Bool {
   is_half = total - 1 <= 2 * length <= total + 1
   match self {
     :first_half => is_half and offset == 0
-    :second_half => is_half and offset + length == total
+    :second_half => is_half and offset == total - length
     :whole => offset == 0 and length == total
   }
 }

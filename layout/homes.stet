@@ -9,6 +9,8 @@ pub data Home { display: Display, rect: Rect, dock: Dock?, visible_area: i128 }
 
 // A rectangle that fills a dock counts as docked, since that's all that a window system reports.
 pub fn Home.new(screens: Screens, rect: Rect) -> Home {
+  claim result.rect == rect
+
   display = screens.showing(rect)
   dock = docks.dock_of(rect, display.work_area)
   Home { display, rect, dock, visible_area: screens.visible_area(rect) }

@@ -86,6 +86,8 @@ internal fn TitleBar.is_reachable(self, window: Rect, area: Rect) -> Bool {
 }
 
 pub fn Screens.can_reach(self, window: Rect) -> Bool {
+  claim result == is_reachable_on(@title_bar, window, @displays)
+
   @displays.any(display => @title_bar.is_reachable(window, display.work_area))
 }
 
@@ -93,7 +95,13 @@ pub fn Screens.can_reach(self, window: Rect) -> Bool {
 // edges are part of it, since rectangles that suited other ones could be out of reach.
 pub type ScreenSet = List<Display>
 
-pub fn Screens.set(self) -> ScreenSet { @displays.sorted_by(display => display.id[..]) }
+pub fn Screens.set(self) -> ScreenSet {
+  claim every window: Rect {
+    is_reachable_on(@title_bar, window, result) == @can_reach(window)
+  }
+
+  @displays.sorted_by(display => display.id[..])
+}
 
 pub fn Screens.find(self, id: Str) -> read Display? {
   @displays.first_where(display => display.id == id)
@@ -133,4 +141,8 @@ fn TitleBar.pulled_into(self, window: Rect, area: Area) -> Rect {
     x: window.x.clamp(area.x + grip - window.width, area.right() - grip),
     y: window.y.clamp(area.y, area.bottom() - min(@height, window.height)),
   }
+}
+
+pub spec fn is_reachable_on(title_bar: TitleBar, window: Rect, displays: [Display]) -> Bool {
+  any display in displays { title_bar.is_reachable(window, display.work_area) }
 }

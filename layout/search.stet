@@ -11,11 +11,13 @@ import ./screens { Screens }
 data Spot { rect: Rect, covered: i128 }
 
 // An x where the overlap with a window starts to grow faster, or stops doing so.
-data Bend { x: Int, window: Rect, turn: Int where -1 <= it <= 1 }
+data Bend { x: Int where -(1 << 32) <= it <= 1 << 32, window: Rect, turn: Int where -1 <= it <= 1 }
 
 // Returns the least covered spot on any screen, and prefers an earlier screen in a tie. A window
 // that's too large for them all is shrunk, on the screen that keeps the most of it.
 pub fn best_spot(screens: Screens, width: Length, height: Length, windows: [Rect]) -> Rect {
+  claim screens.displays.any(display => display.work_area.contains(result))
+
   spots = screens.displays.map(display => {
     area = display.work_area
     least_covered(area, min(width, area.width), min(height, area.height), windows)
@@ -31,6 +33,8 @@ pub fn best_spot(screens: Screens, width: Length, height: Length, windows: [Rect
 fn least_covered(area: Area, width: Length, height: Length, windows: [Rect]) -> Spot {
   require width <= area.width and height <= area.height
 
+  claim area.contains(result.rect) and result.rect.width == width and result.rect.height == height
+
   nearby = windows.filter(window => window.overlap(area) > 0)
   bends = bends_across(area, width, nearby)
   var best = best_in_row(area, Rect { ..area, width, height }, bends)
@@ -45,6 +49,8 @@ fn least_covered(area: Area, width: Length, height: Length, windows: [Rect]) -> 
 
 // Returns each y below the area's top where the new window rests against an edge, in order.
 fn lower_rows(area: Area, height: Length, windows: [Rect]) -> List<Int> {
+  claim every y in result { area.y < y <= area.bottom() - height }
+
   lowest = area.bottom() - height
   var rows: List<Int> = [lowest]
   for window in windows {
@@ -79,8 +85,19 @@ fn bends_across(area: Area, width: Length, windows: [Rect]) -> List<Bend> {
 
 // Slides a rectangle across the area, and returns the first place where it covers least.
 fn best_in_row(area: Area, row: Rect, bends: [Bend]) -> Spot {
+  claim result.rect == Rect { ..row, x: result.rect.x }
+  claim area.x <= result.rect.x and result.rect.right() <= area.right()
+
   var best: Spot? = none, x = 0, covered: i128 = 0, slope: i128 = 0
-  for bend in bends {
+  for done, bend in bends {
+    invariant -(1 << 32) <= x <= 1 << 32
+    invariant slope == slope_of(bends[..done], row)
+      and -done * (1 << 31) <= slope <= done * (1 << 31)
+    invariant covered == slope * x - moment_of(bends[..done], row)
+    invariant -done * (1 << 63) <= moment_of(bends[..done], row) <= done * (1 << 63)
+
+    prove covered + slope * (bend.x - x) == slope * bend.x - moment_of(bends[..done], row)
+    proof product_fits(slope, bend.x)
     covered += slope * (bend.x - x)
     x = bend.x
     slope += bend.turn * shared_length(row.y, row.height, bend.window.y, bend.window.height)
@@ -90,4 +107,20 @@ fn best_in_row(area: Area, row: Rect, bends: [Bend]) -> Spot {
   }
 
   best else panic("there is a bend at the area's left edge")
+}
+
+spec fn steepness(bend: Bend, row: Rect) -> Int {
+  bend.turn * shared_length(row.y, row.height, bend.window.y, bend.window.height)
+}
+
+spec fn slope_of(bends: [Bend], row: Rect) -> Int { bends.sum(bend => steepness(bend, row)) }
+
+spec fn moment_of(bends: [Bend], row: Rect) -> Int {
+  bends.sum(bend => steepness(bend, row) * bend.x)
+}
+
+proof fn product_fits(slope: Int, x: Int) {
+  require -(1 << 88) <= slope <= 1 << 88 and -(1 << 32) <= x <= 1 << 32
+
+  claim -(1 << 120) <= slope * x <= 1 << 120
 }
