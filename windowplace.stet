@@ -54,6 +54,13 @@ pub type Desktop { screens: Screens, windows: Map<Text, Window> }
 // List the primary screen first.
 pub fn Desktop.new(attached: [Screen], title_bar: TitleBar = TitleBar {}) -> Desktop
     fails ScreenError {
+  claim succeeds == screens.are_acceptable(attached, title_bar)
+  claim if succeeds {
+    result.screens.displays == screens.displays_of(attached, title_bar)
+      and result.screens.title_bar == title_bar
+      and result.windows.is_empty()
+  }
+
   Desktop { screens: Screens(attached, title_bar), windows: Map() }
 }
 
@@ -106,6 +113,7 @@ pub fn Desktop.move(edit self, id: Str, rect: Rect) -> Rect fails WindowError {
   claim if fails { identical(self, old self) } else { @rect(id) == result }
   claim if succeeds and @screens.can_reach(rect) { result == rect }
   claim changes_only(id, old self, self)
+  claim if (old self).rect(id) == rect { identical(self, old self) }
 
   reachable = @screens.within_reach(rect)
   edit window = @windows.get(id) else fail :unknown_window(id)
@@ -156,7 +164,22 @@ pub fn Desktop.close(edit self, id: Str) fails WindowError {
 // If these screens have been attached before, each window that hasn't been moved since goes back to
 // exactly where it was. The others keep their relative places.
 pub fn Desktop.set_screens(edit self, attached: [Screen]) -> List<Change> fails ScreenError {
+  claim succeeds == screens.are_acceptable(attached, @screens.title_bar)
   claim if fails { identical(self, old self) }
+  claim @screens.title_bar == old @screens.title_bar
+  claim if succeeds {
+    @screens.displays == screens.displays_of(attached, @screens.title_bar)
+  }
+
+  claim @ids() == (old self).ids()
+  claim if succeeds { describes(result, old self, self) }
+
+  // No arrangement is forgotten or altered, and that includes the one that's on screen.
+  claim every id: Text {
+    every set: ScreenSet {
+      if (old self).place_on(set, id) is some(rect) { @place_on(set, id) == rect }
+    }
+  }
 
   next = Screens(attached, @screens.title_bar)
   leaving = @screens.set()
@@ -170,6 +193,16 @@ pub fn Desktop.set_screens(edit self, attached: [Screen]) -> List<Change> fails 
 
 fn changes_to(targets: Map<Text, Rect>, windows: Map<Text, Window>) -> List<Change> {
   proved require every id, _ in windows { targets.has(id) }
+
+  claim every change in result {
+    windows.get(change.id)?.rect == change.from
+      and targets.get(change.id) == change.to
+      and change.from != change.to
+  }
+
+  claim every id, window in windows {
+    targets[id] == window.rect or result.any(change => change.id == id)
+  }
 
   var changes = List<Change>()
   for id, window in windows {
@@ -203,6 +236,9 @@ fn Desktop.rects_on(self, next: Screens) -> Map<Text, Rect> {
   require next.title_bar == @screens.title_bar
 
   claim every id, _ in @windows { result.get(id) is some(rect) and next.can_reach(rect) }
+  claim every id, _ in @windows {
+    if @place_on(next.set(), id) is some(rect) { result.get(id) == rect }
+  }
 
   arriving = next.set()
   is_same_set = arriving == @screens.set()
@@ -234,10 +270,33 @@ fn Desktop.rect_with_parent(self, child: Window, placed: Map<Text, Rect>, next: 
   children.carried_along(child.rect, wanted.width, wanted.height, before, after, next)
 }
 
-// The screens, and all windows but one, are as they were.
+// The claims above are written in terms of these definitions, which are never compiled.
+
+// Where a window is in the arrangement for a set of screens, if it's in that arrangement.
+internal spec fn Desktop.place_on(self, set: ScreenSet, id: Str) -> Rect? {
+  window = try @windows.get(id)
+  if set == @screens.set() { window.rect } else { window.remembered.get(set) }
+}
+
+// The changes are true, and no window has moved without one.
+spec fn describes(changes: [Change], before: Desktop, after: Desktop) -> Bool {
+  (every change in changes {
+    before.rect(change.id) == change.from
+      and after.rect(change.id) == change.to
+      and change.from != change.to
+  })
+    and every id: Text {
+      after.rect(id) == before.rect(id) or changes.any(change => change.id == id)
+    }
+}
+
+// The screens, and all windows but one, are as they were, in every arrangement.
 spec fn changes_only(id: Str, before: Desktop, after: Desktop) -> Bool {
-  after.screens == before.screens
-    and every other: Text { other == id or after.rect(other) == before.rect(other) }
+  after.screens == before.screens and every other: Text {
+    other == id
+      or (after.rect(other) == before.rect(other)
+        and every set: ScreenSet { after.place_on(set, other) == before.place_on(set, other) })
+  }
 }
 
 spec fn Desktop.can_create(self, id: Str, parent: Str?) -> Bool {
@@ -254,3 +313,7 @@ spec fn has_left(leaving: ScreenSet, before: Window, after: Window) -> Bool {
       == if set == leaving { some(before.rect) } else { before.remembered.get(set) }
   }
 }
+
+internal spec fn Desktop.screen_set(self) -> ScreenSet { @screens.set() }
+
+internal spec fn Desktop.title_bar(self) -> TitleBar { @screens.title_bar }

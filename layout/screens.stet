@@ -42,31 +42,38 @@ pub type Screens { pub readonly displays: List<Display>, pub readonly title_bar:
 // Leaves out a screen that has no room for a title bar, such as a dummy of one pixel. Refusing it
 // would keep windows from being rescued onto the others.
 pub fn Screens.new(screens: [Screen], title_bar: TitleBar) -> Screens fails ScreenError {
-  claim if succeeds { result.title_bar == title_bar }
-
-  var displays = List<Display>()
-  for index, screen in screens {
-    if screens[..index].any(other => other.id == screen.id) { fail :duplicate_screen(screen.id) }
-    bounds = Area.of(screen.bounds) else fail :screen_out_of_range(screen.id)
-    if without_edges(bounds, screen.reserved) is some(work_area) and title_bar.fits_in(work_area) {
-      displays.push(Display { id: screen.id, bounds, work_area })
-    }
+  claim succeeds == are_acceptable(screens, title_bar)
+  claim if succeeds {
+    result.title_bar == title_bar and result.displays == displays_of(screens, title_bar)
   }
 
+  for index, screen in screens {
+    if screens[..index].any(other => other.id == screen.id) { fail :duplicate_screen(screen.id) }
+    if Area.of(screen.bounds) is none { fail :screen_out_of_range(screen.id) }
+  }
+
+  displays = displays_of(screens, title_bar)
   if displays.is_empty() { fail :no_usable_screen }
   Screens { displays, title_bar }
 }
 
-fn without_edges(bounds: Area, edges: Edges) -> Area? {
-  claim if result is some(rest) {
-    rest.x == bounds.x + edges.left
-      and rest.right() == bounds.right() - edges.right
-      and rest.y == bounds.y + edges.top
-      and rest.bottom() == bounds.bottom() - edges.bottom
-  } else {
-    edges.left + edges.right >= bounds.width or edges.top + edges.bottom >= bounds.height
+pub fn displays_of(screens: [Screen], title_bar: TitleBar) -> List<Display> {
+  claim every display in result { screens.any(screen => is_display_of(screen, display)) }
+  claim every screen in screens {
+    if has_room(screen, title_bar) { result.any(display => is_display_of(screen, display)) }
   }
 
+  screens.filter_map(screen => {
+    work_area = try without_edges(try Area.of(screen.bounds), screen.reserved)
+    if title_bar.fits_in(work_area) {
+      Display { id: screen.id, bounds: screen.bounds, work_area }
+    } else {
+      none
+    }
+  })
+}
+
+fn without_edges(bounds: Area, edges: Edges) -> Area? {
   width = try Length.of(bounds.width - edges.left - edges.right)
   height = try Length.of(bounds.height - edges.top - edges.bottom)
   Rect { x: bounds.x + edges.left, y: bounds.y + edges.top, width, height }
@@ -145,4 +152,25 @@ fn TitleBar.pulled_into(self, window: Rect, area: Area) -> Rect {
 
 pub spec fn is_reachable_on(title_bar: TitleBar, window: Rect, displays: [Display]) -> Bool {
   any display in displays { title_bar.is_reachable(window, display.work_area) }
+}
+
+pub spec fn are_acceptable(screens: [Screen], title_bar: TitleBar) -> Bool {
+  displays_of(screens, title_bar).size > 0 and every index, screen in screens {
+    Area.of(screen.bounds) is not none and every other in screens[..index] { other.id != screen.id }
+  }
+}
+
+spec fn is_display_of(screen: Screen, display: Display) -> Bool {
+  display.id == screen.id
+    and display.bounds == screen.bounds
+    and display.work_area.x == screen.bounds.x + screen.reserved.left
+    and display.work_area.y == screen.bounds.y + screen.reserved.top
+    and display.work_area.right() == screen.bounds.right() - screen.reserved.right
+    and display.work_area.bottom() == screen.bounds.bottom() - screen.reserved.bottom
+}
+
+spec fn has_room(screen: Screen, title_bar: TitleBar) -> Bool {
+  Area.of(screen.bounds) is not none
+    and screen.reserved.left + title_bar.grip + screen.reserved.right <= screen.bounds.width
+    and screen.reserved.top + title_bar.height + screen.reserved.bottom <= screen.bounds.height
 }

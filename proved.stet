@@ -1,0 +1,52 @@
+// Laws about several calls. This file is only here for its proofs, and users can't import it.
+import ./windowplace { Desktop, Dock, Length, Rect, Screen }
+
+pub type Event =
+  | add(Text, Rect, Text?)
+  | open(Text, Length, Length, Text?)
+  | move(Text, Rect)
+  | dock(Text, Dock, Text?)
+  | close(Text)
+  | set_screens(List<Screen>)
+
+// Attaches some screens, lets anything happen that doesn't move, dock or close the window `id`, and
+// attaches those screens again. The window is then exactly where it was.
+pub fn reconnecting_restores(
+  edit desktop: Desktop,
+  screens: [Screen],
+  events: [Event],
+  id: Str,
+) -> Bool {
+  claim succeeds and result
+
+  _ = desktop.set_screens(screens) catch _ { return true }
+  before = desktop.rect(id) else return true
+  spec set = desktop.screen_set()
+  for event in events {
+    invariant desktop.place_on(set, id) == before
+      and desktop.title_bar() == (old desktop).title_bar()
+
+    match event {
+      :add(other, rect, parent) => _ = desktop.add(other, rect, parent) catch _ { continue }
+      :open(other, width, height, parent) => _ = desktop.open(
+        other, width, height, parent,
+      ) catch _ {
+        continue
+      }
+      // A report that the window is where it already is doesn't count as moving it.
+      :move(other, rect) => if other != id or desktop.rect(id) == rect {
+        _ = desktop.move(other, rect) catch _ { continue }
+      }
+      :dock(other, to, screen) => if other != id {
+        _ = desktop.dock(other, to, screen) catch _ { continue }
+      }
+      :close(other) => if other != id {
+        desktop.close(other) catch _ { continue }
+      }
+      :set_screens(others) => _ = desktop.set_screens(others) catch _ { continue }
+    }
+  }
+
+  _ = desktop.set_screens(screens)
+  desktop.rect(id) == before
+}
