@@ -4,6 +4,8 @@
 // crosses an edge of another window. So the least overlap is always found at a position along
 // existing edges. For n windows there are about 2n rows to try, and one sweep of 4n steps finds the
 // best position in a row.
+part search_proofs
+
 import ./geometry { Area, Coordinate, Length, Rect, shared_length }
 import ./screens { Screens }
 
@@ -66,27 +68,73 @@ fn lower_rows(area: Area, height: Length, windows: [Rect]) -> List<Int> {
 
 // Returns the bends from left to right. They're the same in every row.
 fn bends_across(area: Area, width: Length, windows: [Rect]) -> List<Bend> {
+  require width <= area.width
+
+  claim is_sweepable(result, area.x, area.right() - width)
+  claim every x: Int {
+    every row: Rect {
+      ramps(result, row, x) == covered_by(x, row.y, width, row.height, windows)
+    }
+  }
+
   // These two change nothing, but make the sweep stop at both ends of the row.
   var bends: List<Bend> = [
     Bend { x: area.x, window: area, turn: 0 },
     Bend { x: area.right() - width, window: area, turn: 0 },
   ]
 
-  for window in windows {
-    bends.push(Bend { x: window.x - width, window, turn: 1 })
-    bends.push(Bend { x: window.x, window, turn: -1 })
-    bends.push(Bend { x: window.right() - width, window, turn: -1 })
-    bends.push(Bend { x: window.right(), window, turn: 1 })
+  for done, window in windows {
+    invariant bends.size >= 2 and bends[0].x == area.x and bends[1].x == area.right() - width
+    invariant every x: Int {
+      every row: Rect {
+        ramps(bends, row, x) == covered_by(x, row.y, width, row.height, windows[..done])
+      }
+    }
+
+    prove every x: Int {
+      every row: Rect {
+        ramps(bends + bends_of(window, width), row, x)
+          == covered_by(x, row.y, width, row.height, windows[..done + 1])
+      }
+    } by {
+      one_more_window(bends, windows, done, width, row, x)
+    }
+
+    bends.extend(bends_of(window, width))
   }
 
+  spec unsorted = bends
   bends.sort_by(bend => bend.x)
+  prove every x: Int {
+    every row: Rect { ramps(bends, row, x) == ramps(unsorted, row, x) }
+  } by {
+    order_is_ignored(bends, unsorted, row, x)
+  }
+
   bends
+}
+
+// Coming from the left, the overlap with a window is 0, then grows, then is level, and then
+// shrinks.
+fn bends_of(window: Rect, width: Length) -> [Bend; 4] {
+  [
+    Bend { x: window.x - width, window, turn: 1 },
+    Bend { x: window.x, window, turn: -1 },
+    Bend { x: window.right() - width, window, turn: -1 },
+    Bend { x: window.right(), window, turn: 1 },
+  ]
 }
 
 // Slides a rectangle across the area, and returns the first place where it covers least.
 fn best_in_row(area: Area, row: Rect, bends: [Bend]) -> Spot {
+  proved require is_sweepable(bends, area.x, area.right() - row.width)
+
   claim result.rect == Rect { ..row, x: result.rect.x }
   claim area.x <= result.rect.x and result.rect.right() <= area.right()
+  claim result.covered == ramps(bends, row, result.rect.x)
+  claim every t in area.x..=area.right() - row.width { result.covered <= ramps(bends, row, t) } by {
+    least_is_at_a_bend(bends, row, area.x, area.right() - row.width, result.covered, t)
+  }
 
   var best: Spot? = none, x = 0, covered: i128 = 0, slope: i128 = 0
   for done, bend in bends {
@@ -95,8 +143,15 @@ fn best_in_row(area: Area, row: Rect, bends: [Bend]) -> Spot {
       and -done * (1 << 31) <= slope <= done * (1 << 31)
     invariant covered == slope * x - moment_of(bends[..done], row)
     invariant -done * (1 << 63) <= moment_of(bends[..done], row) <= done * (1 << 63)
+    invariant if best is some(spot) { spot.covered == ramps(bends, row, spot.rect.x) }
+    invariant every passed in bends[..done] {
+      if area.x <= passed.x <= area.right() - row.width {
+        best is some(spot) and spot.covered <= ramps(bends, row, passed.x)
+      }
+    }
 
     prove covered + slope * (bend.x - x) == slope * bend.x - moment_of(bends[..done], row)
+    proof straight_between_bends(bends, done, row, bend.x)
     proof product_fits(slope, bend.x)
     covered += slope * (bend.x - x)
     x = bend.x
@@ -107,20 +162,4 @@ fn best_in_row(area: Area, row: Rect, bends: [Bend]) -> Spot {
   }
 
   best else panic("there is a bend at the area's left edge")
-}
-
-spec fn steepness(bend: Bend, row: Rect) -> Int {
-  bend.turn * shared_length(row.y, row.height, bend.window.y, bend.window.height)
-}
-
-spec fn slope_of(bends: [Bend], row: Rect) -> Int { bends.sum(bend => steepness(bend, row)) }
-
-spec fn moment_of(bends: [Bend], row: Rect) -> Int {
-  bends.sum(bend => steepness(bend, row) * bend.x)
-}
-
-proof fn product_fits(slope: Int, x: Int) {
-  require -(1 << 88) <= slope <= 1 << 88 and -(1 << 32) <= x <= 1 << 32
-
-  claim -(1 << 120) <= slope * x <= 1 << 120
 }
