@@ -70,6 +70,12 @@ pub fn Desktop.rect(self, id: Str) -> Rect? { @windows.get(id)?.rect }
 // Returns the windows' ids, oldest first.
 pub fn Desktop.ids(self) -> List<Text> { @windows.keys() }
 
+fn Desktop.rects(self) -> List<Rect> {
+  claim result.size == @windows.size and every _, window in @windows { result.has(window.rect) }
+
+  @windows.map((_, window) => window.rect)
+}
+
 // Takes charge of a window that's already on screen. Returns where it has to be, which is `rect`
 // unless its title bar was out of reach there.
 pub fn Desktop.add(edit self, id: Str, rect: Rect, parent: Str? = none) -> Rect fails WindowError {
@@ -93,12 +99,30 @@ pub fn Desktop.open(edit self, id: Str, width: Length, height: Length, parent: S
   claim fails == not (old self).can_create(id, parent)
   claim if fails { identical(self, old self) } else { @rect(id) == result }
   claim changes_only(id, old self, self)
+  claim if succeeds {
+    @screens.displays.any(display => display.work_area.contains(result))
+  }
+
+  claim if succeeds and parent is none {
+    search.covers_least(result, width, height, @screens, (old self).rects())
+  }
+
+  // If an empty spot is large enough, a window without a parent covers nothing.
+  claim every spot: Rect {
+    if succeeds
+        and parent is none
+        and spot.width == width
+        and spot.height == height
+        and search.is_empty_spot(spot, @screens, (old self).rects()) {
+      search.is_empty_spot(result, @screens, (old self).rects())
+    }
+  }
 
   if @windows.has(id) { fail :duplicate_window(id) }
   rect = if parent is some(name) {
     children.centered_over(@rect(name) else fail :unknown_window(name), width, height, @screens)
   } else {
-    search.best_spot(@screens, width, height, @windows.map((_, window) => window.rect))
+    search.best_spot(@screens, width, height, @rects())
   }
 
   // A window that happens to open in the shape of a dock hasn't been docked.

@@ -19,6 +19,15 @@ data Bend { x: Int where -(1 << 32) <= it <= 1 << 32, window: Rect, turn: Int wh
 // that's too large for them all is shrunk, on the screen that keeps the most of it.
 pub fn best_spot(screens: Screens, width: Length, height: Length, windows: [Rect]) -> Rect {
   claim screens.displays.any(display => display.work_area.contains(result))
+  claim covers_least(result, width, height, screens, windows)
+  claim every spot: Rect {
+    if spot.width == width and spot.height == height and is_empty_spot(spot, screens, windows) {
+      is_empty_spot(result, screens, windows)
+    }
+  } by {
+    only_an_empty_spot_covers_nothing(spot, windows)
+    only_an_empty_spot_covers_nothing(result, windows)
+  }
 
   spots = screens.displays.map(display => {
     area = display.work_area
@@ -36,14 +45,41 @@ fn least_covered(area: Area, width: Length, height: Length, windows: [Rect]) -> 
   require width <= area.width and height <= area.height
 
   claim area.contains(result.rect) and result.rect.width == width and result.rect.height == height
+  claim result.covered == covered_by(result.rect.x, result.rect.y, width, height, windows) by {
+    far_windows_are_ignored(area, result.rect.x, result.rect.y, width, height, windows)
+  }
+
+  claim every x in area.x..=area.right() - width {
+    every y in area.y..=area.bottom() - height {
+      result.covered <= covered_by(x, y, width, height, windows)
+    }
+  } by {
+    far_windows_are_ignored(area, x, y, width, height, windows)
+  }
 
   nearby = windows.filter(window => window.overlap(area) > 0)
   bends = bends_across(area, width, nearby)
   var best = best_in_row(area, Rect { ..area, width, height }, bends)
-  for y in lower_rows(area, height, nearby) {
+  rows = lower_rows(area, height, nearby)
+  for done, y in rows {
+    invariant area.contains(best.rect) and best.rect.width == width and best.rect.height == height
+    invariant best.covered == covered_by(best.rect.x, best.rect.y, width, height, nearby)
+    invariant is_least_in_row(best.covered, area, area.y, width, height, nearby)
+    invariant every row in rows[..done] {
+      is_least_in_row(best.covered, area, row, width, height, nearby)
+    }
+
     if best.covered == 0 { break }
     spot = best_in_row(area, Rect { x: area.x, y, width, height }, bends)
     if spot.covered < best.covered { best = spot }
+  }
+
+  prove every x in area.x..=area.right() - width {
+    every y in area.y..=area.bottom() - height {
+      best.covered <= covered_by(x, y, width, height, nearby)
+    }
+  } by {
+    least_is_along_an_edge(area, rows, width, height, nearby, best.covered, x, y)
   }
 
   best
@@ -52,10 +88,16 @@ fn least_covered(area: Area, width: Length, height: Length, windows: [Rect]) -> 
 // Returns each y below the area's top where the new window rests against an edge, in order.
 fn lower_rows(area: Area, height: Length, windows: [Rect]) -> List<Int> {
   claim every y in result { area.y < y <= area.bottom() - height }
+  claim has_every_edge(result, area, height, windows)
 
   lowest = area.bottom() - height
   var rows: List<Int> = [lowest]
-  for window in windows {
+  for done, window in windows {
+    invariant rows.has(lowest)
+    invariant every other in windows[..done] {
+      rows.has(other.y - height) and rows.has(other.bottom())
+    }
+
     rows.push(window.y - height)
     rows.push(window.bottom())
   }

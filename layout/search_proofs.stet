@@ -1,8 +1,41 @@
 // Why the search's answer is the best of all positions. Nothing here is compiled.
 part of search
 
+// If any screen has room for a window of this size, then `chosen` has that size, and no position on
+// any screen covers less.
+pub spec fn covers_least(
+  chosen: Rect,
+  width: Int,
+  height: Int,
+  screens: Screens,
+  windows: [Rect],
+) -> Bool {
+  every display in screens.displays {
+    every other: Rect {
+      if other.width == width and other.height == height and display.work_area.contains(other) {
+        chosen.width == width
+          and chosen.height == height
+          and covered_by(chosen.x, chosen.y, width, height, windows)
+            <= covered_by(other.x, other.y, width, height, windows)
+      }
+    }
+  }
+}
+
+// The rectangle is inside a work area, and is beside, above or below every window.
+pub spec fn is_empty_spot(spot: Rect, screens: Screens, windows: [Rect]) -> Bool {
+  screens.displays.any(display => display.work_area.contains(spot))
+    and every window in windows { are_apart(spot, window) }
+}
+
+spec fn are_apart(a: Rect, b: Rect) -> Bool {
+  a.right() <= b.x or b.right() <= a.x or a.bottom() <= b.y or b.bottom() <= a.y
+}
+
 // What the search minimizes: the sum of a rectangle's overlaps with the windows.
 pub spec fn covered_by(x: Int, y: Int, width: Int, height: Int, windows: [Rect]) -> Int {
+  claim if width >= 0 and height >= 0 { result >= 0 }
+
   windows.sum(
     window => in_common(x, width, window.x, window.width)
       * in_common(y, height, window.y, window.height)
@@ -128,6 +161,115 @@ proof fn lowest_at_an_end(slope: Int, left: Int, x: Int, right: Int) {
   require left <= x <= right
 
   claim slope * left <= slope * x or slope * right <= slope * x
+}
+
+spec fn is_least_in_row(
+  least: Int,
+  area: Rect,
+  y: Int,
+  width: Int,
+  height: Int,
+  windows: [Rect],
+) -> Bool {
+  every x in area.x..=area.right() - width { least <= covered_by(x, y, width, height, windows) }
+}
+
+// The rows include each y below the area's top where a rectangle rests against an edge.
+spec fn has_every_edge(rows: [Int], area: Rect, height: Int, windows: [Rect]) -> Bool {
+  every y in area.y + 1..=area.bottom() - height {
+    if y + height == area.bottom() or touches(y, height, windows) { rows.has(y) }
+  }
+}
+
+spec fn touches(y: Int, height: Int, windows: [Rect]) -> Bool {
+  any window in windows { y + height == window.y or y == window.bottom() }
+}
+
+// From any other row, a step up covers no more or a step down covers less. Such steps can't go on
+// forever, so they reach one of the rows that were tried.
+proof fn least_is_along_an_edge(
+  area: Rect,
+  rows: [Int],
+  width: Length,
+  height: Length,
+  windows: [Rect],
+  least: Int,
+  x: Int,
+  y: Int,
+) {
+  require area.x <= x <= area.right() - width and area.y <= y <= area.bottom() - height
+  require has_every_edge(rows, area, height, windows)
+  require least == 0
+    or (is_least_in_row(least, area, area.y, width, height, windows)
+      and every row in rows { is_least_in_row(least, area, row, width, height, windows) })
+  decreases (covered_by(x, y, width, height, windows), y - area.y)
+
+  claim least <= covered_by(x, y, width, height, windows)
+
+  if least != 0 and y != area.y and not rows.has(y) {
+    no_dip_away_from_edges(x, y, width, height, windows)
+    is_up = covered_by(x, y - 1, width, height, windows) <= covered_by(x, y, width, height, windows)
+    least_is_along_an_edge(
+      area,
+      rows,
+      width,
+      height,
+      windows,
+      least,
+      x,
+      if is_up { y - 1 } else { y + 1 },
+    )
+  }
+}
+
+proof fn no_dip_away_from_edges(x: Int, y: Int, width: Length, height: Length, windows: [Rect]) {
+  require not touches(y, height, windows)
+
+  claim covered_by(x, y - 1, width, height, windows) + covered_by(x, y + 1, width, height, windows)
+    <= 2 * covered_by(x, y, width, height, windows)
+
+  if windows.last() is some(last) {
+    no_dip_away_from_edges(x, y, width, height, windows[..windows.size - 1])
+    no_dip_when_scaled(
+      in_common(x, width, last.x, last.width),
+      in_common(y - 1, height, last.y, last.height),
+      in_common(y, height, last.y, last.height),
+      in_common(y + 1, height, last.y, last.height),
+    )
+  }
+}
+
+proof fn no_dip_when_scaled(scale: Int, above: Int, here: Int, below: Int) {
+  require scale >= 0 and above + below <= 2 * here
+
+  claim scale * above + scale * below <= 2 * (scale * here)
+}
+
+proof fn far_windows_are_ignored(
+  area: Rect,
+  x: Int,
+  y: Int,
+  width: Length,
+  height: Length,
+  windows: [Rect],
+) {
+  require area.x <= x <= area.right() - width and area.y <= y <= area.bottom() - height
+
+  claim covered_by(x, y, width, height, windows)
+    == covered_by(x, y, width, height, windows.filter(window => window.overlap(area) > 0))
+
+  if windows.size > 0 {
+    far_windows_are_ignored(area, x, y, width, height, windows[..windows.size - 1])
+  }
+}
+
+proof fn only_an_empty_spot_covers_nothing(spot: Rect, windows: [Rect]) {
+  claim (covered_by(spot.x, spot.y, spot.width, spot.height, windows) == 0)
+    == every window in windows { are_apart(spot, window) }
+
+  if windows.size > 0 {
+    only_an_empty_spot_covers_nothing(spot, windows[..windows.size - 1])
+  }
 }
 
 proof fn product_fits(slope: Int, x: Int) {
