@@ -48,8 +48,12 @@ fn Window.new(take home: Home, parent: Str?) -> Window { Window { rect: home.rec
 pub type Desktop { screens: Screens, windows: Map<Text, Window> }
   // Every window's title bar is reachable on some screen.
   claim every _, window in @windows { @screens.can_reach(window.rect) }
-  // So it is in each remembered arrangement.
-  claim every _, window in @windows { window.remembers_only_reachable(@screens.title_bar) }
+  // Every docked window fills its dock on some screen.
+  claim every _, window in @windows { window.home.allows(window.rect, @screens.displays) }
+  // Both hold in each remembered arrangement too, so it can be restored as it is.
+  claim every _, window in @windows {
+    every set, rect in window.remembered { suits(window.home, rect, set, @screens.title_bar) }
+  }
 
 // List the primary screen first.
 pub fn Desktop.new(attached: [Screen], title_bar: TitleBar = TitleBar {}) -> Desktop
@@ -66,6 +70,9 @@ pub fn Desktop.new(attached: [Screen], title_bar: TitleBar = TitleBar {}) -> Des
 
 // Returns where a window is, or none if there is no such window.
 pub fn Desktop.rect(self, id: Str) -> Rect? { @windows.get(id)?.rect }
+
+// Returns what a window is docked to, or none if it isn't docked or there is no such window.
+pub fn Desktop.docked_to(self, id: Str) -> Dock? { (try @windows.get(id)).home.dock }
 
 // Returns the windows' ids, oldest first.
 pub fn Desktop.ids(self) -> List<Text> { @windows.keys() }
@@ -126,7 +133,7 @@ pub fn Desktop.open(edit self, id: Str, width: Length, height: Length, parent: S
   }
 
   // A window that happens to open in the shape of a dock hasn't been docked.
-  @windows[id] = Window(Home { ..Home(@screens, rect), dock: none }, parent)
+  @windows[id] = Window(Home.undocked(@screens, rect), parent)
   rect
 }
 
@@ -151,6 +158,7 @@ pub fn Desktop.move(edit self, id: Str, rect: Rect) -> Rect fails WindowError {
 pub fn Desktop.dock(edit self, id: Str, to: Dock, screen: Str? = none) -> Rect fails WindowError {
   claim fails
     == (not (old @windows).has(id) or (screen is some(name) and @screens.find(name) is none))
+  claim if succeeds { @docked_to(id) == to }
   claim if fails { identical(self, old self) } else { @rect(id) == result }
   claim changes_only(id, old self, self)
 
@@ -161,12 +169,9 @@ pub fn Desktop.dock(edit self, id: Str, to: Dock, screen: Str? = none) -> Rect f
     @screens.showing(window.rect)
   }
 
-  rect = docks.rect_of(to, display.work_area)
-  if rect != window.rect or window.home.dock != to {
-    window = Window(Home { ..Home(@screens, rect), display, dock: to }, window.parent)
-  }
-
-  rect
+  home = Home.docked(@screens, display, to)
+  if home.rect != window.rect or window.home.dock != to { window = Window(home, window.parent) }
+  window.rect
 }
 
 // Forgets a window. Its children stay open, and no longer have a parent.
@@ -196,6 +201,7 @@ pub fn Desktop.set_screens(edit self, attached: [Screen]) -> List<Change> fails 
   }
 
   claim @ids() == (old self).ids()
+  claim every id: Text { @docked_to(id) == (old self).docked_to(id) }
   claim if succeeds { describes(result, old self, self) }
 
   // No arrangement is forgotten or altered, and that includes the one that's on screen.
@@ -209,8 +215,13 @@ pub fn Desktop.set_screens(edit self, attached: [Screen]) -> List<Change> fails 
   leaving = @screens.set()
   targets = @rects_on(next)
   changes = changes_to(targets, @windows)
-  rearrange(edit @windows, leaving, targets)
+  prove every _, window in @windows {
+    suits(window.home, window.rect, leaving, @screens.title_bar)
+  } by {
+    order_is_ignored(window.home, window.rect, @screens)
+  }
 
+  rearrange(edit @windows, leaving, targets)
   @screens = next
   changes
 }
@@ -246,6 +257,7 @@ fn rearrange(edit windows: Map<Text, Window>, leaving: ScreenSet, targets: Map<T
   claim every id, after in windows {
     (old windows).get(id) is some(before)
       and after.rect == targets[id]
+      and after.home == before.home
       and has_left(leaving, before, after)
   }
 
@@ -260,6 +272,7 @@ fn Desktop.rects_on(self, next: Screens) -> Map<Text, Rect> {
   require next.title_bar == @screens.title_bar
 
   claim every id, _ in @windows { result.get(id) is some(rect) and next.can_reach(rect) }
+  claim every id, window in @windows { window.home.allows(result[id], next.displays) }
   claim every id, _ in @windows {
     if @place_on(next.set(), id) is some(rect) { result.get(id) == rect }
   }
@@ -268,7 +281,15 @@ fn Desktop.rects_on(self, next: Screens) -> Map<Text, Rect> {
   is_same_set = arriving == @screens.set()
   var rects = Map<Text, Rect>()
   for id, window in @windows {
+    invariant every done, rect in rects {
+      @windows.get(done) is some(other)
+        and next.can_reach(rect)
+        and other.home.allows(rect, next.displays)
+    }
+
     known = if is_same_set { window.rect } else { window.remembered.get(arriving) }
+    proof order_is_ignored(window.home, window.rect, @screens)
+    proof order_is_ignored(window.home, known else window.rect, next)
     rects[id] = known
       else @rect_with_parent(window, rects, next)
       else window.home.rect_on(next, @screens.showing(window.rect).id)
@@ -281,7 +302,7 @@ fn Desktop.rects_on(self, next: Screens) -> Map<Text, Rect> {
 // for any other window. `placed` has the new rectangles of the windows that are older than this
 // one.
 fn Desktop.rect_with_parent(self, child: Window, placed: Map<Text, Rect>, next: Screens) -> Rect? {
-  claim if result is some(rect) { next.can_reach(rect) }
+  claim if result is some(rect) { next.can_reach(rect) and child.home.dock is none }
 
   parent = try child.parent
   before = @rect(parent) else panic("closing a parent releases its children")
@@ -319,6 +340,7 @@ spec fn changes_only(id: Str, before: Desktop, after: Desktop) -> Bool {
   after.screens == before.screens and every other: Text {
     other == id
       or (after.rect(other) == before.rect(other)
+        and after.docked_to(other) == before.docked_to(other)
         and every set: ScreenSet { after.place_on(set, other) == before.place_on(set, other) })
   }
 }
@@ -327,8 +349,14 @@ spec fn Desktop.can_create(self, id: Str, parent: Str?) -> Bool {
   not @windows.has(id) and if parent is some(name) { @windows.has(name) }
 }
 
-spec fn Window.remembers_only_reachable(self, title_bar: TitleBar) -> Bool {
-  every set, rect in @remembered { screens.is_reachable_on(title_bar, rect, set) }
+spec fn suits(home: Home, rect: Rect, set: ScreenSet, title_bar: TitleBar) -> Bool {
+  opaque
+  screens.is_reachable_on(title_bar, rect, set) and home.allows(rect, set)
+}
+
+proof fn order_is_ignored(home: Home, rect: Rect, attached: Screens) {
+  claim suits(home, rect, attached.set(), attached.title_bar)
+    == (attached.can_reach(rect) and home.allows(rect, attached.displays))
 }
 
 spec fn has_left(leaving: ScreenSet, before: Window, after: Window) -> Bool {

@@ -17,7 +17,7 @@ pub table Dock | across: Part | down: Part {
 
 // Where a length is odd, the second half gets the extra unit.
 pub fn rect_of(dock: Dock, area: Area) -> Rect {
-  claim area.contains(result)
+  claim area.contains(result) and fills(result, dock, area)
 
   Rect {
     x: area.x + dock.across.offset(area.width),
@@ -30,6 +30,12 @@ pub fn rect_of(dock: Dock, area: Area) -> Rect {
 // Returns the dock that a rectangle fills. Window managers differ in which half gets the extra unit
 // of an odd length, so either will do.
 pub fn dock_of(rect: Rect, area: Area) -> Dock? {
+  claim if result is some(dock) {
+    fills(rect, dock, area)
+  } else {
+    every dock: Dock { not fills(rect, dock, area) }
+  }
+
   for dock in Dock.all {
     if dock.across.matches(rect.x - area.x, rect.width, area.width)
         and dock.down.matches(rect.y - area.y, rect.height, area.height) {
@@ -59,4 +65,28 @@ fn Part.matches(self, offset: Int, length: Length, total: Length) -> Bool {
     :second_half => is_half and offset == total - length
     :whole => offset == 0 and length == total
   }
+}
+
+// What it means to be docked: the window touches the dock's edges, and ends at the middle or the
+// far edge. It doesn't use the table above, so that a slip in that can't pass.
+pub spec fn fills(rect: Rect, dock: Dock, area: Rect) -> Bool {
+  spans(
+    rect.x - area.x,
+    rect.right() - area.x,
+    area.width,
+    dock is :left | :top_left | :bottom_left,
+    dock is :right | :top_right | :bottom_right,
+  )
+    and spans(
+      rect.y - area.y,
+      rect.bottom() - area.y,
+      area.height,
+      dock is :top | :top_left | :top_right,
+      dock is :bottom | :bottom_left | :bottom_right,
+    )
+}
+
+spec fn spans(start: Int, end: Int, total: Int, is_first_half: Bool, is_second_half: Bool) -> Bool {
+  (if is_second_half { (2 * start - total).abs() <= 1 } else { start == 0 })
+    and (if is_first_half { (2 * end - total).abs() <= 1 } else { end == total })
 }

@@ -5,27 +5,41 @@ import ./screens { Display, Screens }
 
 // Where a window was opened, or where the user last put it. Every rescue starts from here and not
 // from the previous rescue, so a small screen doesn't shrink a window for good.
-pub data Home { display: Display, rect: Rect, dock: Dock?, visible_area: i128 }
+pub type Home {
+  display: Display,
+  pub readonly rect: Rect,
+  pub readonly dock: Dock?,
+  visible_area: i128,
+}
+  claim if @dock is some(dock) { docks.fills(@rect, dock, @display.work_area) }
 
 // A rectangle that fills a dock counts as docked, since that's all that a window system reports.
 pub fn Home.new(screens: Screens, rect: Rect) -> Home {
-  claim result.rect == rect
+  claim result.rect == rect and result.allows(rect, screens.displays)
 
   display = screens.showing(rect)
   dock = docks.dock_of(rect, display.work_area)
   Home { display, rect, dock, visible_area: screens.visible_area(rect) }
 }
 
+pub fn Home.undocked(screens: Screens, rect: Rect) -> Home {
+  Home { ..Home(screens, rect), dock: none }
+}
+
+pub fn Home.docked(screens: Screens, display: Display, dock: Dock) -> Home {
+  rect = docks.rect_of(dock, display.work_area)
+  Home { display, rect, dock, visible_area: screens.visible_area(rect) }
+}
+
 // Returns the window's rectangle on its own screen if that's attached, or else on the screen that
 // it was last on, or else on the primary one.
 pub fn Home.rect_on(self, screens: Screens, last_screen: Str) -> Rect {
-  claim screens.can_reach(result)
+  claim screens.can_reach(result) and @allows(result, screens.displays)
 
   display = screens.find(@display.id) else screens.find(last_screen) else screens.displays[0]
   if @dock is some(dock) {
     // The window's own rectangle may round a half the other way, so it's kept where it can be.
-    is_unchanged = display.work_area == @display.work_area
-    if is_unchanged and display.work_area.contains(@rect) { return @rect }
+    if display.work_area == @display.work_area { return @rect }
     return docks.rect_of(dock, display.work_area)
   }
 
@@ -77,4 +91,11 @@ fn rescaled_margin(margin: Int, old_space: Int, new_space: Int) -> Int {
 
   if old_space <= 0 { return new_space / 2 }
   (margin.clamp(0, old_space) * new_space + old_space / 2) / old_space
+}
+
+// A docked window may only be where it fills its dock on one of the displays.
+pub spec fn Home.allows(self, rect: Rect, displays: [Display]) -> Bool {
+  if @dock is some(dock) {
+    any display in displays { docks.fills(rect, dock, display.work_area) }
+  }
 }

@@ -103,6 +103,7 @@ pub fn Screens.can_reach(self, window: Rect) -> Bool {
 pub type ScreenSet = List<Display>
 
 pub fn Screens.set(self) -> ScreenSet {
+  claim is_permutation(result, @displays)
   claim every window: Rect {
     is_reachable_on(@title_bar, window, result) == @can_reach(window)
   }

@@ -22,7 +22,7 @@ test "a docked window is docked to the same part of its new screen" {
   on_laptop = desktop.dock("mail", dock)
   _ = desktop.dock("mail", dock, screen: "monitor")
   _ = desktop.set_screens([laptop])
-  expect desktop.rect("mail") == on_laptop
+  expect desktop.rect("mail") == on_laptop and desktop.docked_to("mail") == dock
 }
 
 test "a window that the window system docked counts as docked" {
@@ -45,7 +45,7 @@ test "a window that only happened to open in a dock's shape keeps its size" {
   var desktop = Desktop([laptop])
   expect desktop.open("mail", 720, 438) == rect(0, 24, 720, 438)
   _ = desktop.set_screens([monitor])
-  expect desktop.rect("mail") == rect(1440, 0, 720, 438)
+  expect desktop.rect("mail") == rect(1440, 0, 720, 438) and desktop.docked_to("mail") is none
 }
 
 test "a window that was shrunk to fit gets its size back on a larger screen" {
