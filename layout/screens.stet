@@ -86,6 +86,10 @@ internal fn TitleBar.fits_in(self, area: Rect) -> Bool {
 internal fn TitleBar.is_reachable(self, window: Rect, area: Rect) -> Bool {
   claim if area.contains(window) { result }
   claim if result { area.overlap(window) > 0 }
+  claim result == any x: Int { can_grab_at(x, self, window, area) }
+
+  prove can_grab_at(max(window.x, area.x), self, window, area)
+    or every x: Int { not can_grab_at(x, self, window, area) }
 
   shared_length(window.x, window.width, area.x, area.width) >= min(@grip, window.width)
     and area.y <= window.y
@@ -149,6 +153,18 @@ fn TitleBar.pulled_into(self, window: Rect, area: Area) -> Rect {
     x: window.x.clamp(area.x + grip - window.width, area.right() - grip),
     y: window.y.clamp(area.y, area.bottom() - min(@height, window.height)),
   }
+}
+
+// The piece of the title bar that starts at x is within the window's width, and inside the area.
+spec fn can_grab_at(x: Int, title_bar: TitleBar, window: Rect, area: Rect) -> Bool {
+  right = x + min(title_bar.grip, window.width)
+  bottom = window.y + min(title_bar.height, window.height)
+  window.x <= x
+    and right <= window.right()
+    and area.x <= x
+    and right <= area.right()
+    and area.y <= window.y
+    and bottom <= area.bottom()
 }
 
 pub spec fn is_reachable_on(title_bar: TitleBar, window: Rect, displays: [Display]) -> Bool {
