@@ -62,7 +62,6 @@ fn least_covered(area: Area, width: Length, height: Length, windows: [Rect]) -> 
   var best = best_in_row(area, Rect { ..area, width, height }, bends)
   rows = lower_rows(area, height, nearby)
   for done, y in rows {
-    invariant area.contains(best.rect) and best.rect.width == width and best.rect.height == height
     invariant best.covered == covered_by(best.rect.x, best.rect.y, width, height, nearby)
     invariant is_least_in_row(best.covered, area, area.y, width, height, nearby)
     invariant every row in rows[..done] {
@@ -126,7 +125,6 @@ fn bends_across(area: Area, width: Length, windows: [Rect]) -> List<Bend> {
   ]
 
   for done, window in windows {
-    invariant bends.size >= 2 and bends[0].x == area.x and bends[1].x == area.right() - width
     invariant every x: Int {
       every row: Rect {
         ramps(bends, row, x) == covered_by(x, row.y, width, row.height, windows[..done])

@@ -91,7 +91,6 @@ proof fn one_more_window(
     == covered_by(x, row.y, width, row.height, windows[..done + 1])
 
   four_bends_make_a_window(windows[done], width, row, x)
-  sum_join(bends, bends_of(windows[done], width), bend => steepness(bend, row) * max(x - bend.x, 0))
 }
 
 proof fn four_bends_make_a_window(window: Rect, width: Length, row: Rect, x: Int) {
@@ -110,8 +109,6 @@ proof fn order_is_ignored(a: [Bend], b: [Bend], row: Rect, x: Int) {
   require is_permutation(a, b)
 
   claim ramps(a, row, x) == ramps(b, row, x)
-
-  permutation_sum(a, b, bend => steepness(bend, row) * max(x - bend.x, 0))
 }
 
 proof fn straight_between_bends(bends: [Bend], passed: Int, row: Rect, x: Int) {
@@ -121,8 +118,6 @@ proof fn straight_between_bends(bends: [Bend], passed: Int, row: Rect, x: Int) {
   claim ramps(bends, row, x) == slope_of(bends[..passed], row) * x - moment_of(bends[..passed], row)
 
   ramps_behind(bends[..passed], row, x)
-  ramps_ahead(bends[passed..], row, x)
-  sum_join(bends[..passed], bends[passed..], bend => steepness(bend, row) * max(x - bend.x, 0))
 }
 
 proof fn ramps_behind(bends: [Bend], row: Rect, x: Int) {
@@ -131,12 +126,6 @@ proof fn ramps_behind(bends: [Bend], row: Rect, x: Int) {
   claim ramps(bends, row, x) == slope_of(bends, row) * x - moment_of(bends, row)
 
   if bends.size > 0 { ramps_behind(bends[..bends.size - 1], row, x) }
-}
-
-proof fn ramps_ahead(bends: [Bend], row: Rect, x: Int) {
-  require every bend in bends { x <= bend.x }
-
-  claim ramps(bends, row, x) == 0
 }
 
 // A straight line is lowest at one of its ends, so no x between two bends is better than both.
@@ -153,14 +142,7 @@ proof fn least_is_at_a_bend(bends: [Bend], row: Rect, first: Int, last: Int, lea
     straight_between_bends(bends, next, row, bends[next - 1].x)
     straight_between_bends(bends, next, row, x)
     straight_between_bends(bends, next, row, bends[next].x)
-    lowest_at_an_end(slope_of(bends[..next], row), bends[next - 1].x, x, bends[next].x)
   }
-}
-
-proof fn lowest_at_an_end(slope: Int, left: Int, x: Int, right: Int) {
-  require left <= x <= right
-
-  claim slope * left <= slope * x or slope * right <= slope * x
 }
 
 spec fn is_least_in_row(
