@@ -20,3 +20,37 @@
 4. A window that I docked to a half or a corner is still docked there when the screens change.
 5. No window is lost, and none moves without my program being told.
 6. A call that's refused changes nothing.
+
+## Other rules
+Screens
+- A set of screens is known if its ids, rectangles and reserved edges are all the same, in any order.
+- A screen whose work area is too small for a title bar is ignored.
+- Each screen is judged alone, so a panel on one mirrored screen doesn't reserve any of the other.
+- A window is on the screen that shows the most of it, or the earlier one in a tie.
+
+Opening and moving
+- Among equally good spots, a new window takes the earliest screen, then the highest spot, and then
+  the one furthest left.
+- A new window is only shrunk if no screen is large enough, and then goes on the one that keeps the
+  most of its area. It would rather cover other windows than be shrunk.
+- A title bar that's put out of reach is moved the shortest way back, and the window keeps its size.
+- A window that's added or moved so that it fills a half, a corner or a whole work area is docked.
+  An odd length may be halved either way. A window that happens to open in that shape isn't docked.
+- Docking counts as a move, unless the window was docked there already.
+
+On a set of screens where a window has no remembered place
+- It goes to the screen where the user last put it. If that's gone, it stays on its present screen,
+  and if that's gone too, it goes to the primary one.
+- Its place and size are worked out from where the user last put it, and not from an earlier rescue.
+- On a screen of the same size it keeps its distance from the corner, unless more of it would be
+  hidden or its title bar would be out of reach.
+- Otherwise it ends up inside the work area, with the free space on either side in the same
+  proportions. If it had no free space along an axis, it's centered along that axis.
+- Rescued windows may cover others, since keeping their relative places comes first.
+
+Parents
+- A child opens inside its parent's screen, and is shrunk if that's too small.
+- When the screens change, a child that overlaps its parent goes with it, unless the child is docked
+  or has a remembered place. So a child that wasn't moved is restored even if its parent was moved.
+- Moving or closing a parent doesn't move or close its children. Once it's closed, they have no
+  parent.
