@@ -59,12 +59,12 @@ demo/main.stet is a longer program, which draws each step as text. Build it with
 - **Use one unit for all screens.** Rectangles include the title bar, and their numbers have to fit
   in 32 signed bits.
 - A call fails with a `WindowError` for an id that's unknown or already in use, and with a
-  `ScreenError` for screens that can't be used. One of those is `:no_usable_screen`, as when a
-  laptop's lid is closed. You can ignore that one, and the windows wait for the next screens.
+  `ScreenError` if two screens share an id, one ends beyond 32 bits, or none is usable. You can
+  ignore `:no_usable_screen`, as when a laptop's lid is closed, and the windows wait where they are.
 
 Arrangements are kept in memory, for as long as the `Desktop` is. NOTES.md has the finer rules.
 
-On three crowded 4K screens, `open` takes about 0.2 ms with 100 windows and 9 ms with 1,000, and
+On three crowded 4K screens, `open` takes about 0.2 ms with 100 windows and 10 ms with 1,000, and
 `set_screens` takes under 1 ms (bench/main.stet).
 
 ## What's proved
@@ -77,7 +77,7 @@ On three crowded 4K screens, `open` takes about 0.2 ms with 100 windows and 9 ms
   whatever happened in between, unless that window was moved, docked or closed (proved.stet).
 - A docked window stays docked when the screens change, and fills its half or corner of some screen.
 - `set_screens` loses no window, each `Change` is true, and no window moves without one. The other
-  calls leave all other windows alone.
+  calls move no window but their own.
 - A call fails only for the reasons above, and then changes nothing.
 - No sum overflows, and no index is out of range.
 
