@@ -216,6 +216,13 @@ pub fn Desktop.set_screens(edit self, attached: [Screen]) -> List<Change> fails 
   targets = @rects_on(next)
   changes = changes_to(targets, @windows)
 
+  // What's on screen now is fit to be remembered.
+  prove every _, window in @windows {
+    suits(window.home, window.rect, leaving, @screens.title_bar)
+  } by {
+    order_is_ignored(window.home, window.rect, @screens)
+  }
+
   rearrange(edit @windows, leaving, targets)
   @screens = next
   changes
