@@ -79,3 +79,25 @@ test "a child outlives its parent, and isn't adopted by a window with the same i
   _ = desktop.set_screens([laptop])
   expect desktop.rect("save") == rect(1000, 300, 400, 200)
 }
+
+test "a dialog that the user has dragged still travels with its parent" {
+  var desktop = Desktop([laptop, monitor])
+  _ = desktop.add("editor", rect(2220, 300, 1000, 800))
+  _ = desktop.open("save", 400, 200, parent: "editor")
+
+  // It may have been docked on the way.
+  if each(false, true) { _ = desktop.dock("save", :left) }
+  _ = desktop.move("save", rect(2270, 400, 400, 200))
+  expect desktop.set_screens([laptop]).map(change => change.to)
+    == [rect(220, 62, 1000, 800), rect(270, 162, 400, 200)]
+}
+
+test "closing a window doesn't release the children of another" {
+  var desktop = Desktop([laptop, monitor])
+  _ = desktop.add("mail", rect(100, 100, 600, 400))
+  _ = desktop.add("editor", rect(2220, 300, 1000, 800))
+  _ = desktop.add("save", rect(2270, 400, 400, 200), parent: "editor")
+  desktop.close("mail")
+  expect desktop.set_screens([laptop]).map(change => change.to)
+    == [rect(220, 62, 1000, 800), rect(270, 162, 400, 200)]
+}

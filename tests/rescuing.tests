@@ -105,3 +105,24 @@ test "windows wait where they are while there are no screens" {
   expect desktop.rect("editor") == before
   expect desktop.set_screens([laptop, monitor]).is_empty()
 }
+
+test "a screen is only the same size if both its width and its height are" {
+  (bounds, centered) = each(
+    (rect(0, 0, 1920, 1200), rect(660, 400, 600, 400)),
+    (rect(0, 0, 2560, 1080), rect(980, 340, 600, 400)),
+  )
+
+  var desktop = Desktop([Screen { id: "old", bounds: rect(0, 0, 1920, 1080) }])
+  _ = desktop.add("centered", rect(660, 340, 600, 400))
+  _ = desktop.set_screens([Screen { id: "new", bounds }])
+  expect desktop.rect("centered") == centered
+}
+
+test "a window that had no free space along an axis is centered along it" {
+  var desktop = Desktop([laptop])
+  _ = desktop.add("wide", rect(0, 24, 1440, 300))
+  _ = desktop.add("too wide", rect(-10, 24, 1600, 300))
+  _ = desktop.add("tall", rect(0, 24, 500, 876))
+  expect desktop.set_screens([monitor]).map(change => change.to)
+    == [rect(2000, 0, 1440, 300), rect(1920, 0, 1600, 300), rect(1440, 262, 500, 876)]
+}

@@ -1,6 +1,6 @@
 // Adding, moving and closing windows, while the screens stay the same.
 import windowplace { Desktop, TitleBar }
-import ./fixtures { laptop, monitor, rect }
+import ./fixtures { laptop, monitor, projector, rect }
 
 test "a window stays where the user puts it, even across two screens or over an edge" {
   var desktop = Desktop([laptop, monitor])
@@ -52,4 +52,21 @@ test "a window that's evenly split docks on the earlier screen" {
   var desktop = Desktop([laptop, monitor])
   _ = desktop.add("mail", rect(1140, 100, 600, 400))
   expect desktop.dock("mail", :full) == rect(0, 24, 1440, 876)
+}
+
+test "a rescued window docks on the screen that shows it now" {
+  var desktop = Desktop([laptop, monitor])
+  _ = desktop.add("mail", rect(2000, 300, 600, 400))
+  _ = desktop.set_screens([laptop])
+  _ = desktop.set_screens([projector, laptop])
+  expect desktop.dock("mail", :left) == rect(0, 24, 720, 876)
+}
+
+test "a dialog that followed its parent docks there, though its own screen is still attached" {
+  var desktop = Desktop([laptop, monitor])
+  _ = desktop.add("editor", rect(2220, 300, 1000, 800))
+  _ = desktop.set_screens([laptop])
+  _ = desktop.open("save", 400, 200, parent: "editor")
+  _ = desktop.set_screens([laptop, monitor])
+  expect desktop.dock("save", :left) == rect(1440, 0, 1280, 1400)
 }
