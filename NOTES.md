@@ -26,6 +26,7 @@ Screens
 - A set of screens is known if its ids, rectangles and reserved edges are all the same, in any order.
 - A screen whose work area is too small for a title bar is ignored.
 - Each screen is judged alone, so a panel on one mirrored screen doesn't reserve any of the other.
+- Where screens overlap, a part of a window is hidden only if none of them shows it.
 - A window is on the screen that shows the most of it, or the earlier one in a tie.
 
 Opening and moving

@@ -311,7 +311,7 @@ fn Desktop.rect_with_parent(self, child: Window, placed: Map<Text, Rect>, next: 
   after = placed.get(parent) else panic("a parent is older than its children")
   if child.home.dock is not none or child.rect.overlap(before) == 0 { return none }
 
-  is_as_visible = next.visible_area(child.rect) >= @screens.visible_area(child.rect)
+  is_as_visible = next.hidden_area(child.rect) <= @screens.hidden_area(child.rect)
   if after == before and is_as_visible and next.can_reach(child.rect) { return child.rect }
   wanted = child.home.rect
   children.carried_along(child.rect, wanted.width, wanted.height, before, after, next)

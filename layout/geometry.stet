@@ -30,6 +30,26 @@ pub fn Rect.overlap(self, other: Rect) -> Int {
     * shared_length(@y, @height, other.y, other.height)
 }
 
+// Returns what's left of a rectangle when an area is cut out of it, as up to four separate parts.
+internal fn Rect.outside(self, area: Area) -> List<Rect> {
+  height = Length.of(shared_length(@y, @height, area.y, area.height)) else return [self]
+  if shared_length(@x, @width, area.x, area.width) == 0 { return [self] }
+
+  var parts = List<Rect>()
+  if @y < area.y { parts.push(Rect { ..self, height: area.y - @y }) }
+  if area.bottom() < @bottom() {
+    parts.push(Rect { ..self, y: area.bottom(), height: @bottom() - area.bottom() })
+  }
+
+  beside = Rect { ..self, y: max(@y, area.y), height }
+  if @x < area.x { parts.push(Rect { ..beside, width: area.x - @x }) }
+  if area.right() < @right() {
+    parts.push(Rect { ..beside, x: area.right(), width: @right() - area.right() })
+  }
+
+  parts
+}
+
 // Returns how much two stretches of the same axis have in common.
 pub fn shared_length(
   start: Coordinate,

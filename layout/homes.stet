@@ -9,7 +9,7 @@ pub type Home {
   display: Display,
   pub readonly rect: Rect,
   pub readonly dock: Dock?,
-  visible_area: i128,
+  hidden_area: i128,
 }
   claim if @dock is some(dock) { docks.fills(@rect, dock, @display.work_area) }
 
@@ -19,7 +19,7 @@ pub fn Home.new(screens: Screens, rect: Rect) -> Home {
 
   display = screens.showing(rect)
   dock = docks.dock_of(rect, display.work_area)
-  Home { display, rect, dock, visible_area: screens.visible_area(rect) }
+  Home { display, rect, dock, hidden_area: screens.hidden_area(rect) }
 }
 
 pub fn Home.undocked(screens: Screens, rect: Rect) -> Home {
@@ -28,7 +28,7 @@ pub fn Home.undocked(screens: Screens, rect: Rect) -> Home {
 
 pub fn Home.docked(screens: Screens, display: Display, dock: Dock) -> Home {
   rect = docks.rect_of(dock, display.work_area)
-  Home { display, rect, dock, visible_area: screens.visible_area(rect) }
+  Home { display, rect, dock, hidden_area: screens.hidden_area(rect) }
 }
 
 // Returns the window's rectangle on its own screen if that's attached, or else on the screen that
@@ -45,7 +45,7 @@ pub fn Home.rect_on(self, screens: Screens, last_screen: Str) -> Rect {
 
   if @carried_to(display) is some(rect)
       and screens.can_reach(rect)
-      and screens.visible_area(rect) >= @visible_area {
+      and screens.hidden_area(rect) <= @hidden_area {
     return rect
   }
 

@@ -125,9 +125,16 @@ pub fn Screens.showing(self, window: Rect) -> read Display {
     else panic("there is always a display")
 }
 
-// Returns how much of a window is inside work areas.
-pub fn Screens.visible_area(self, window: Rect) -> i128 {
-  @displays.sum(display => i128(display.work_area.overlap(window)))
+// Returns how much of a window is outside every work area. Mirrored screens overlap, so this can't
+// be worked out by adding up what each screen shows.
+pub fn Screens.hidden_area(self, window: Rect) -> i128 {
+  if @displays.any(display => display.work_area.contains(window)) { return 0 }
+  var hidden: List<Rect> = [window]
+  for display in @displays {
+    hidden = hidden.flat_map(part => part.outside(display.work_area))
+  }
+
+  hidden.sum(part => i128(part.width * part.height))
 }
 
 // Moves a window the shortest way that makes its title bar reachable.

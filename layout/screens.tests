@@ -45,3 +45,24 @@ test "a title bar that's out of reach is pulled onto the nearest screen" {
   expect screens.within_reach(rect(-9000, 0, 500, 400)) == rect(-2320, 0, 500, 400)
   expect screens.within_reach(rect(9000, 9000, 500, 400)) == rect(1340, 868, 500, 400)
 }
+
+type Near = Int where -6 <= it <= 6
+type Short = Int where 1 <= it <= 9
+
+test "the hidden area is the number of cells that no screen shows" (
+  corner: (Near, Near),
+  size: (Short, Short),
+  others: List<(Near, Near, Short, Short)>,
+) {
+  areas = [rect(0, 0, 3, 2)] + others.map(((x, y, w, h)) => rect(x, y, w, h))
+  attached = List.filled_by(areas.size, i => Screen { id: "{i}", bounds: areas[i] })
+  window = rect(corner.0, corner.1, size.0, size.1)
+  var cells = 0
+  for y in window.y..window.y + window.height {
+    for x in window.x..window.x + window.width {
+      if not areas.any(a => a.x <= x < a.x + a.width and a.y <= y < a.y + a.height) { cells += 1 }
+    }
+  }
+
+  expect Screens(attached, TitleBar { height: 1, grip: 1 }).hidden_area(window) == cells
+}
