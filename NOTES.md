@@ -35,9 +35,10 @@ Opening and moving
 - A new window is only shrunk if no screen is large enough, and then goes on the one that keeps the
   most of its area. It would rather cover other windows than be shrunk.
 - A title bar that's put out of reach is moved the shortest way back, and the window keeps its size.
-- A window that's added or moved so that it fills a half, a corner or a whole work area is docked.
-  An odd length may be halved either way. A window that happens to open in that shape isn't docked.
-- Docking counts as a move, unless the window was docked there already.
+- A window that's added or moved so that it fills a half, a corner or a whole work area is docked,
+  on the earliest screen where it does. An odd length may be halved either way. A window that happens
+  to open in that shape isn't docked.
+- Docking counts as a move, unless the window already has that dock and that very rectangle.
 
 On a set of screens where a window has no remembered place
 - It goes to the screen where the user last put it. If that's gone, it stays on its present screen,

@@ -89,6 +89,7 @@ pub fn Desktop.add(edit self, id: Str, rect: Rect, parent: Str? = none) -> Rect 
   claim fails == not (old self).can_create(id, parent)
   claim if fails { identical(self, old self) } else { @rect(id) == result }
   claim if succeeds and @screens.can_reach(rect) { result == rect }
+  claim if succeeds { @notices_dock(id, result) }
   claim changes_only(id, old self, self)
 
   if @windows.has(id) { fail :duplicate_window(id) }
@@ -143,6 +144,7 @@ pub fn Desktop.move(edit self, id: Str, rect: Rect) -> Rect fails WindowError {
   claim fails == not (old @windows).has(id)
   claim if fails { identical(self, old self) } else { @rect(id) == result }
   claim if succeeds and @screens.can_reach(rect) { result == rect }
+  claim if succeeds and (old self).rect(id) != result { @notices_dock(id, result) }
   claim changes_only(id, old self, self)
   claim if (old self).rect(id) == rect { identical(self, old self) }
 
@@ -169,7 +171,7 @@ pub fn Desktop.dock(edit self, id: Str, to: Dock, screen: Str? = none) -> Rect f
     @screens.showing(window.rect)
   }
 
-  home = Home.docked(@screens, display, to)
+  home = Home.docked(display, to)
   if home.rect != window.rect or window.home.dock != to { window = Window(home, window.parent) }
   window.rect
 }
@@ -345,6 +347,11 @@ spec fn changes_only(id: Str, before: Desktop, after: Desktop) -> Bool {
         and after.docked_to(other) == before.docked_to(other)
         and every set: ScreenSet { after.place_on(set, other) == before.place_on(set, other) })
   }
+}
+
+// The window is docked if its rectangle fills a dock on any screen, and only then.
+spec fn Desktop.notices_dock(self, id: Str, rect: Rect) -> Bool {
+  (@docked_to(id) is not none) == homes.fills_a_dock(rect, @screens.displays)
 }
 
 spec fn Desktop.can_create(self, id: Str, parent: Str?) -> Bool {

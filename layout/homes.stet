@@ -14,21 +14,26 @@ pub type Home {
   claim if @dock is some(dock) { docks.fills(@rect, dock, @display.work_area) }
 
 // A rectangle that fills a dock counts as docked, since that's all that a window system reports.
+// Every screen is tried, because a mirror may show all of a window that's docked on another.
 pub fn Home.new(screens: Screens, rect: Rect) -> Home {
   claim result.rect == rect and result.allows(rect, screens.displays)
+  claim (result.dock is not none) == fills_a_dock(rect, screens.displays)
 
-  display = screens.showing(rect)
-  dock = docks.dock_of(rect, display.work_area)
-  Home { display, rect, dock, hidden_area: screens.hidden_area(rect) }
+  for display in screens.displays {
+    if docks.dock_of(rect, display.work_area) is some(dock) {
+      return Home { display, rect, dock, hidden_area: 0 }
+    }
+  }
+
+  Home.undocked(screens, rect)
 }
 
 pub fn Home.undocked(screens: Screens, rect: Rect) -> Home {
-  Home { ..Home(screens, rect), dock: none }
+  Home { display: screens.showing(rect), rect, dock: none, hidden_area: screens.hidden_area(rect) }
 }
 
-pub fn Home.docked(screens: Screens, display: Display, dock: Dock) -> Home {
-  rect = docks.rect_of(dock, display.work_area)
-  Home { display, rect, dock, hidden_area: screens.hidden_area(rect) }
+pub fn Home.docked(display: Display, dock: Dock) -> Home {
+  Home { display, rect: docks.rect_of(dock, display.work_area), dock, hidden_area: 0 }
 }
 
 // Returns the window's rectangle on its own screen if that's attached, or else on the screen that
@@ -97,5 +102,11 @@ fn rescaled_margin(margin: Int, old_space: Int, new_space: Int) -> Int {
 pub spec fn Home.allows(self, rect: Rect, displays: [Display]) -> Bool {
   if @dock is some(dock) {
     any display in displays { docks.fills(rect, dock, display.work_area) }
+  }
+}
+
+pub spec fn fills_a_dock(rect: Rect, displays: [Display]) -> Bool {
+  any display in displays {
+    any dock: Dock { docks.fills(rect, dock, display.work_area) }
   }
 }

@@ -17,3 +17,12 @@ test "a mirror doesn't make up for the part of a window whose screen has gone" {
   _ = desktop.set_screens([laptop, twin])
   expect desktop.rect("across") == rect(840, 100, 600, 400)
 }
+
+test "a window that the window system docked on a smaller mirror counts as docked" {
+  small = Screen { id: "small", bounds: rect(0, 24, 1024, 768) }
+  var desktop = Desktop([laptop, small])
+  _ = desktop.add("mail", rect(0, 24, 512, 768))
+  expect desktop.docked_to("mail") == :left
+  expect desktop.set_screens([laptop, small, monitor]).is_empty()
+  expect desktop.set_screens([laptop]).map(change => change.to) == [rect(0, 24, 720, 876)]
+}
