@@ -90,6 +90,7 @@ pub fn Desktop.add(edit self, id: Str, rect: Rect, parent: Str? = none) -> Rect 
   claim if fails { identical(self, old self) } else { @rect(id) == result }
   claim if succeeds and @screens.can_reach(rect) { result == rect }
   claim if succeeds { @notices_dock(id, result) }
+  claim if succeeds { adds_window(id, parent, old self, self) }
   claim changes_only(id, old self, self)
 
   if @windows.has(id) { fail :duplicate_window(id) }
@@ -106,6 +107,10 @@ pub fn Desktop.open(edit self, id: Str, width: Length, height: Length, parent: S
     fails WindowError {
   claim fails == not (old self).can_create(id, parent)
   claim if fails { identical(self, old self) } else { @rect(id) == result }
+  claim if succeeds {
+    adds_window(id, parent, old self, self) and @docked_to(id) is none
+  }
+
   claim changes_only(id, old self, self)
   claim if succeeds {
     @screens.displays.any(display => display.work_area.contains(result))
@@ -145,7 +150,7 @@ pub fn Desktop.move(edit self, id: Str, rect: Rect) -> Rect fails WindowError {
   claim if fails { identical(self, old self) } else { @rect(id) == result }
   claim if succeeds and @screens.can_reach(rect) { result == rect }
   claim if succeeds and (old self).rect(id) != result { @notices_dock(id, result) }
-  claim changes_only(id, old self, self)
+  claim changes_only(id, old self, self) and keeps_family(old self, self)
   claim if (old self).rect(id) == rect { identical(self, old self) }
 
   reachable = @screens.within_reach(rect)
@@ -162,7 +167,7 @@ pub fn Desktop.dock(edit self, id: Str, to: Dock, screen: Str? = none) -> Rect f
     == (not (old @windows).has(id) or (screen is some(name) and @screens.find(name) is none))
   claim if succeeds { @docked_to(id) == to }
   claim if fails { identical(self, old self) } else { @rect(id) == result }
-  claim changes_only(id, old self, self)
+  claim changes_only(id, old self, self) and keeps_family(old self, self)
 
   edit window = @windows.get(id) else fail :unknown_window(id)
   display = if screen is some(name) {
@@ -181,9 +186,17 @@ pub fn Desktop.close(edit self, id: Str) fails WindowError {
   claim fails == not (old @windows).has(id)
   claim if fails { identical(self, old self) } else { @rect(id) is none }
   claim changes_only(id, old self, self)
+  claim @ids() == (old self).ids().filter(other => other != id)
+
+  // Only its own children lose their parent.
+  claim every other: Text {
+    before = (old self).parent_of(other)
+    other == id or @parent_of(other) == if succeeds and before == id { none } else { before }
+  }
 
   if not @windows.has(id) { fail :unknown_window(id) }
   @windows.retain((other, _) => other != id)
+  prove @windows.keys() == (old @windows).keys().filter(other => other != id)
   for _, edit window in @windows {
     if window.parent == id { window.parent = none }
   }
@@ -202,7 +215,7 @@ pub fn Desktop.set_screens(edit self, attached: [Screen]) -> List<Change> fails 
     @screens.displays == screens.displays_of(attached, @screens.title_bar)
   }
 
-  claim @ids() == (old self).ids()
+  claim keeps_family(old self, self)
   claim every id: Text { @docked_to(id) == (old self).docked_to(id) }
   claim if succeeds { describes(result, old self, self) }
 
@@ -262,6 +275,7 @@ fn rearrange(edit windows: Map<Text, Window>, leaving: ScreenSet, targets: Map<T
     (old windows).get(id) is some(before)
       and after.rect == targets[id]
       and after.home == before.home
+      and after.parent == before.parent
       and has_left(leaving, before, after)
   }
 
@@ -346,6 +360,20 @@ spec fn changes_only(id: Str, before: Desktop, after: Desktop) -> Bool {
       or (after.rect(other) == before.rect(other)
         and after.docked_to(other) == before.docked_to(other)
         and every set: ScreenSet { after.place_on(set, other) == before.place_on(set, other) })
+  }
+}
+
+spec fn Desktop.parent_of(self, id: Str) -> Text? { (try @windows.get(id)).parent }
+
+// There are the same windows, in the same order, and each has the same parent.
+spec fn keeps_family(before: Desktop, after: Desktop) -> Bool {
+  after.ids() == before.ids() and every id: Text { after.parent_of(id) == before.parent_of(id) }
+}
+
+// There is one more window, which is the youngest, and the others have the same parents.
+spec fn adds_window(id: Str, parent: Str?, before: Desktop, after: Desktop) -> Bool {
+  after.ids() == before.ids() + [id] and every other: Text {
+    after.parent_of(other) == if other == id { parent } else { before.parent_of(other) }
   }
 }
 
