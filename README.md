@@ -73,8 +73,8 @@ On three crowded 4K screens, `open` takes about 0.2 ms with 100 windows and 10 m
 - A new window lies inside one screen's work area. If it has no parent and some screen has room for
   it, it isn't shrunk, and no position on any screen covers less. If an empty spot is large enough,
   it covers nothing.
-- Giving `set_screens` the same list of screens again puts a window back exactly where it was,
-  whatever happened in between, unless that window was moved, docked or closed (proved.stet).
+- Giving `set_screens` the same screens again, in any order, puts a window back exactly where it
+  was, whatever happened in between, unless that window was moved, docked or closed (proved.stet).
 - A docked window stays docked when the screens change, and fills its half or corner of some screen.
 - `set_screens` loses no window, each `Change` is true, and no window moves without one. The other
   calls move no window but their own.
@@ -86,7 +86,6 @@ On three crowded 4K screens, `open` takes about 0.2 ms with 100 windows and 10 m
 - Which screen a window is rescued to or docked on, and the relative place of one that isn't docked.
 - That `add` and `move` notice a window that the window system has docked.
 - That a child opens over its parent, and travels with it.
-- That a set of screens is recognized when it's listed in another order.
 - Which spot wins a tie, and how a window is shrunk when no screen is large enough.
 
 Random sessions on tiny screens also compare the package with checks that try every position. A few

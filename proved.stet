@@ -1,4 +1,5 @@
 // Laws about several calls. This file is only here for its proofs, and users can't import it.
+import ./layout/screens { any_order_is_the_same_set }
 import ./windowplace { Desktop, Dock, Length, Rect, Screen }
 
 pub type Event =
@@ -10,16 +11,35 @@ pub type Event =
   | set_screens(List<Screen>)
 
 // Attaches some screens, lets anything happen that doesn't move, dock or close the window `id`, and
-// attaches those screens again. The window is then exactly where it was.
+// attaches those screens again, in any order. The window is then exactly where it was.
 pub fn reconnecting_restores(
   edit desktop: Desktop,
   screens: [Screen],
   events: [Event],
+  reordered: [Screen],
   id: Str,
 ) -> Bool {
+  proved require is_permutation(screens, reordered)
+
   claim succeeds and result
 
   _ = desktop.set_screens(screens) catch _ { return true }
+  returning_restores(edit desktop, screens, events, reordered, id)
+}
+
+// The same, from any moment at which the screens are attached. So it also covers the screens that a
+// Desktop starts with, and a window that was opened or moved while they were attached.
+pub fn returning_restores(
+  edit desktop: Desktop,
+  screens: [Screen],
+  events: [Event],
+  reordered: [Screen],
+  id: Str,
+) -> Bool {
+  proved require desktop.has_attached(screens) and is_permutation(screens, reordered)
+
+  claim succeeds and result
+
   before = desktop.rect(id) else return true
   spec set = desktop.screen_set()
   for event in events {
@@ -47,6 +67,7 @@ pub fn reconnecting_restores(
     }
   }
 
-  _ = desktop.set_screens(screens)
+  proof any_order_is_the_same_set(screens, reordered, desktop.title_bar())
+  _ = desktop.set_screens(reordered)
   desktop.rect(id) == before
 }

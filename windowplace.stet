@@ -60,9 +60,7 @@ pub fn Desktop.new(attached: [Screen], title_bar: TitleBar = TitleBar {}) -> Des
     fails ScreenError {
   claim succeeds == screens.are_acceptable(attached, title_bar)
   claim if succeeds {
-    result.screens.displays == screens.displays_of(attached, title_bar)
-      and result.screens.title_bar == title_bar
-      and result.windows.is_empty()
+    result.has_attached(attached) and result.title_bar() == title_bar and result.windows.is_empty()
   }
 
   Desktop { screens: Screens(attached, title_bar), windows: Map() }
@@ -211,10 +209,7 @@ pub fn Desktop.set_screens(edit self, attached: [Screen]) -> List<Change> fails 
   claim succeeds == screens.are_acceptable(attached, @screens.title_bar)
   claim if fails { identical(self, old self) }
   claim @screens.title_bar == old @screens.title_bar
-  claim if succeeds {
-    @screens.displays == screens.displays_of(attached, @screens.title_bar)
-  }
-
+  claim if succeeds { @has_attached(attached) }
   claim keeps_family(old self, self)
   claim every id: Text { @docked_to(id) == (old self).docked_to(id) }
   claim if succeeds { describes(result, old self, self) }
@@ -401,6 +396,11 @@ spec fn has_left(leaving: ScreenSet, before: Window, after: Window) -> Bool {
     after.remembered.get(set)
       == if set == leaving { some(before.rect) } else { before.remembered.get(set) }
   }
+}
+
+internal spec fn Desktop.has_attached(self, attached: [Screen]) -> Bool {
+  screens.are_acceptable(attached, @screens.title_bar)
+    and @screens.displays == screens.displays_of(attached, @screens.title_bar)
 }
 
 internal spec fn Desktop.screen_set(self) -> ScreenSet { @screens.set() }

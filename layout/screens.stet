@@ -1,4 +1,6 @@
 // The screens that are attached, and what it takes for a title bar to be reachable on them.
+part screens_proofs
+
 import ./geometry { Area, Length, Rect, max_coordinate, shared_length }
 
 pub type Thickness = Int where 0 <= it <= max_coordinate
@@ -112,8 +114,10 @@ pub fn Screens.set(self) -> ScreenSet {
     is_reachable_on(@title_bar, window, result) == @can_reach(window)
   }
 
-  @displays.sorted_by(display => display.id[..])
+  set_of(@displays)
 }
+
+pub fn set_of(displays: [Display]) -> ScreenSet { displays.sorted_by(display => display.id[..]) }
 
 pub fn Screens.find(self, id: Str) -> read Display? {
   @displays.first_where(display => display.id == id)
