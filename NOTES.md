@@ -34,7 +34,8 @@ Opening and moving
   the one furthest left.
 - A new window is only shrunk if no screen is large enough, and then goes on the one that keeps the
   most of its area. It would rather cover other windows than be shrunk.
-- A title bar that's put out of reach is moved the shortest way back, and the window keeps its size.
+- A title bar that's put out of reach is moved the shortest way back, adding the distances across
+  and down, and the window keeps its size.
 - A window that's added or moved so that it fills a half, a corner or a whole work area is docked,
   on the earliest screen where it does. An odd length may be halved either way. A window that happens
   to open in that shape isn't docked.

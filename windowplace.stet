@@ -87,6 +87,7 @@ pub fn Desktop.add(edit self, id: Str, rect: Rect, parent: Str? = none) -> Rect 
   claim fails == not (old self).can_create(id, parent)
   claim if fails { identical(self, old self) } else { @rect(id) == result }
   claim if succeeds and @screens.can_reach(rect) { result == rect }
+  claim if succeeds { @screens.is_nearest_in_reach(result, rect) }
   claim if succeeds { @notices_dock(id, result) }
   claim if succeeds { adds_window(id, parent, old self, self) }
   claim changes_only(id, old self, self)
@@ -147,9 +148,11 @@ pub fn Desktop.move(edit self, id: Str, rect: Rect) -> Rect fails WindowError {
   claim fails == not (old @windows).has(id)
   claim if fails { identical(self, old self) } else { @rect(id) == result }
   claim if succeeds and @screens.can_reach(rect) { result == rect }
+  claim if succeeds { @screens.is_nearest_in_reach(result, rect) }
   claim if succeeds and (old self).rect(id) != result { @notices_dock(id, result) }
   claim changes_only(id, old self, self) and keeps_family(old self, self)
   claim if (old self).rect(id) == rect { identical(self, old self) }
+  claim if succeeds and (old self).rect(id) != result { @has_no_other_place(id) }
 
   reachable = @screens.within_reach(rect)
   edit window = @windows.get(id) else fail :unknown_window(id)
@@ -164,6 +167,25 @@ pub fn Desktop.dock(edit self, id: Str, to: Dock, screen: Str? = none) -> Rect f
   claim fails
     == (not (old @windows).has(id) or (screen is some(name) and @screens.find(name) is none))
   claim if succeeds { @docked_to(id) == to }
+
+  // It fills the dock on the screen that was named, or else on the one that showed it.
+  claim if succeeds and screen is some(name) {
+    @screens.find(name) is some(display) and docks.fills(result, to, display.work_area)
+  }
+
+  claim if succeeds and screen is none {
+    (old self).rect(id) is some(before)
+      and docks.fills(result, to, @screens.showing(before).work_area)
+  }
+
+  claim if succeeds {
+    if (old self).rect(id) == result and (old self).docked_to(id) == to {
+      identical(self, old self)
+    } else {
+      @has_no_other_place(id)
+    }
+  }
+
   claim if fails { identical(self, old self) } else { @rect(id) == result }
   claim changes_only(id, old self, self) and keeps_family(old self, self)
 
@@ -356,6 +378,11 @@ spec fn changes_only(id: Str, before: Desktop, after: Desktop) -> Bool {
         and after.docked_to(other) == before.docked_to(other)
         and every set: ScreenSet { after.place_on(set, other) == before.place_on(set, other) })
   }
+}
+
+// No other set of screens has a place for the window, so none can undo what the user has just done.
+spec fn Desktop.has_no_other_place(self, id: Str) -> Bool {
+  every set: ScreenSet { set == @screens.set() or @place_on(set, id) is none }
 }
 
 spec fn Desktop.parent_of(self, id: Str) -> Text? { (try @windows.get(id)).parent }

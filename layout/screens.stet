@@ -120,11 +120,21 @@ pub fn Screens.set(self) -> ScreenSet {
 pub fn set_of(displays: [Display]) -> ScreenSet { displays.sorted_by(display => display.id[..]) }
 
 pub fn Screens.find(self, id: Str) -> read Display? {
+  claim if result is some(display) {
+    display.id == id and @displays.has(display)
+  } else {
+    every display in @displays { display.id != id }
+  }
+
   @displays.first_where(display => display.id == id)
 }
 
 // Returns the display that a window is on, which is the first of those that show the most of it.
 pub fn Screens.showing(self, window: Rect) -> read Display {
+  claim any index in 0..@displays.size {
+    @displays[index] == result and shows_most(@displays, index, window)
+  }
+
   @displays.max_by(display => display.work_area.overlap(window))
     else panic("there is always a display")
 }
@@ -146,6 +156,7 @@ pub fn Screens.within_reach(self, window: Rect) -> Rect {
   claim @can_reach(result)
   claim result.width == window.width and result.height == window.height
   claim if @can_reach(window) { result == window }
+  claim @is_nearest_in_reach(result, window)
 
   choices = @displays.map(display => @title_bar.pulled_into(window, display.work_area))
   choices.min_by(choice => (choice.x - window.x).abs() + (choice.y - window.y).abs())
@@ -157,6 +168,13 @@ fn TitleBar.pulled_into(self, window: Rect, area: Area) -> Rect {
 
   claim @is_reachable(result, area)
   claim if @is_reachable(window, area) { result == window }
+  claim every other: Rect {
+    if other.width == window.width
+        and other.height == window.height
+        and @is_reachable(other, area) {
+      distance(result, window) <= distance(other, window)
+    }
+  }
 
   grip = min(@grip, window.width)
   Rect {
@@ -180,6 +198,26 @@ spec fn can_grab_at(x: Int, title_bar: TitleBar, window: Rect, area: Rect) -> Bo
 
 pub spec fn is_reachable_on(title_bar: TitleBar, window: Rect, displays: [Display]) -> Bool {
   any display in displays { title_bar.is_reachable(window, display.work_area) }
+}
+
+// `chosen` has the size that was asked for, and no reachable rectangle of that size is nearer.
+pub spec fn Screens.is_nearest_in_reach(self, chosen: Rect, asked: Rect) -> Bool {
+  chosen.width == asked.width and chosen.height == asked.height and every other: Rect {
+    if other.width == asked.width and other.height == asked.height and @can_reach(other) {
+      distance(chosen, asked) <= distance(other, asked)
+    }
+  }
+}
+
+spec fn distance(a: Rect, b: Rect) -> Int { (a.x - b.x).abs() + (a.y - b.y).abs() }
+
+// No display shows more of the window than this one does, and each earlier one shows less.
+spec fn shows_most(displays: [Display], index: Int, window: Rect) -> Bool {
+  0 <= index < displays.size and every other, display in displays {
+    most = displays[index].work_area.overlap(window)
+    shown = display.work_area.overlap(window)
+    if other < index { shown < most } else { shown <= most }
+  }
 }
 
 pub spec fn are_acceptable(screens: [Screen], title_bar: TitleBar) -> Bool {
