@@ -51,9 +51,7 @@ pub type Desktop { screens: Screens, windows: Map<Text, Window> }
   // Every docked window fills its dock on some screen.
   claim every _, window in @windows { window.home.allows(window.rect, @screens.displays) }
   // Both hold in each remembered arrangement too, so it can be restored as it is.
-  claim every _, window in @windows {
-    every set, rect in window.remembered { suits(window.home, rect, set, @screens.title_bar) }
-  }
+  claim every _, window in @windows { remembers_well(window, @screens.title_bar) }
 
 // List the primary screen first.
 pub fn Desktop.new(attached: [Screen], title_bar: TitleBar = TitleBar {}) -> Desktop
@@ -88,7 +86,7 @@ pub fn Desktop.add(edit self, id: Str, rect: Rect, parent: Str? = none) -> Rect 
   claim if fails { identical(self, old self) } else { @rect(id) == result }
   claim if succeeds and @screens.can_reach(rect) { result == rect }
   claim if succeeds { @screens.is_nearest_in_reach(result, rect) }
-  claim if succeeds { @notices_dock(id, result) }
+  claim if succeeds { @is_at_home(id) and @notices_dock(id, result) }
   claim if succeeds { adds_window(id, parent, old self, self) }
   claim changes_only(id, old self, self)
 
@@ -106,10 +104,8 @@ pub fn Desktop.open(edit self, id: Str, width: Length, height: Length, parent: S
     fails WindowError {
   claim fails == not (old self).can_create(id, parent)
   claim if fails { identical(self, old self) } else { @rect(id) == result }
-  claim if succeeds {
-    adds_window(id, parent, old self, self) and @docked_to(id) is none
-  }
-
+  claim if succeeds { @is_at_home(id) and @docked_to(id) is none }
+  claim if succeeds { adds_window(id, parent, old self, self) }
   claim changes_only(id, old self, self)
   claim if succeeds {
     @screens.displays.any(display => display.work_area.contains(result))
@@ -149,10 +145,13 @@ pub fn Desktop.move(edit self, id: Str, rect: Rect) -> Rect fails WindowError {
   claim if fails { identical(self, old self) } else { @rect(id) == result }
   claim if succeeds and @screens.can_reach(rect) { result == rect }
   claim if succeeds { @screens.is_nearest_in_reach(result, rect) }
-  claim if succeeds and (old self).rect(id) != result { @notices_dock(id, result) }
+  claim if succeeds and (old self).rect(id) != result {
+    @is_at_home(id) and @notices_dock(id, result)
+  }
+
   claim changes_only(id, old self, self) and keeps_family(old self, self)
   claim if (old self).rect(id) == rect { identical(self, old self) }
-  claim if succeeds and (old self).rect(id) != result { @has_no_other_place(id) }
+  claim if succeeds and (old self).rect(id) == result { identical(self, old self) }
 
   reachable = @screens.within_reach(rect)
   edit window = @windows.get(id) else fail :unknown_window(id)
@@ -182,7 +181,7 @@ pub fn Desktop.dock(edit self, id: Str, to: Dock, screen: Str? = none) -> Rect f
     if (old self).rect(id) == result and (old self).docked_to(id) == to {
       identical(self, old self)
     } else {
-      @has_no_other_place(id)
+      @is_at_home(id)
     }
   }
 
@@ -236,6 +235,14 @@ pub fn Desktop.set_screens(edit self, attached: [Screen]) -> List<Change> fails 
   claim every id: Text { @docked_to(id) == (old self).docked_to(id) }
   claim if succeeds { describes(result, old self, self) }
 
+  // A window with no remembered place keeps its relative place, as the user last left it.
+  claim every id: Text { @home_of(id) == (old self).home_of(id) }
+  claim every id, window in old @windows {
+    if succeeds and (old self).place_on(@screens.set(), id) is none {
+      @rect(id) is some(rect) and (old self).is_rescued_to(window, rect, @screens)
+    }
+  }
+
   // No arrangement is forgotten or altered, and that includes the one that's on screen.
   claim every id: Text {
     every set: ScreenSet {
@@ -255,7 +262,14 @@ pub fn Desktop.set_screens(edit self, attached: [Screen]) -> List<Change> fails 
     order_is_ignored(window.home, window.rect, @screens)
   }
 
+  spec before = @windows
   rearrange(edit @windows, leaving, targets)
+
+  // So every arrangement still is. Without this step, the proof takes a long search.
+  prove every id, window in @windows { remembers_well(window, next.title_bar) } by {
+    leaving_keeps_memory_fit(leaving, before[id], window, next.title_bar)
+  }
+
   @screens = next
   changes
 }
@@ -312,6 +326,10 @@ fn Desktop.rects_on(self, next: Screens) -> Map<Text, Rect> {
     if @place_on(next.set(), id) is some(rect) { result.get(id) == rect }
   }
 
+  claim every id, window in @windows {
+    if @place_on(next.set(), id) is none { @is_rescued_to(window, result[id], next) }
+  }
+
   arriving = next.set()
   is_same_set = arriving == @screens.set()
   var rects = Map<Text, Rect>()
@@ -320,6 +338,7 @@ fn Desktop.rects_on(self, next: Screens) -> Map<Text, Rect> {
       @windows.get(done) is some(other)
         and next.can_reach(rect)
         and other.home.allows(rect, next.displays)
+        and if @place_on(arriving, done) is none { @is_rescued_to(other, rect, next) }
     }
 
     known = if is_same_set { window.rect } else { window.remembered.get(arriving) }
@@ -376,14 +395,33 @@ spec fn changes_only(id: Str, before: Desktop, after: Desktop) -> Bool {
     other == id
       or (after.rect(other) == before.rect(other)
         and after.docked_to(other) == before.docked_to(other)
+        and after.home_of(other) == before.home_of(other)
         and every set: ScreenSet { after.place_on(set, other) == before.place_on(set, other) })
   }
 }
 
-// No other set of screens has a place for the window, so none can undo what the user has just done.
-spec fn Desktop.has_no_other_place(self, id: Str) -> Bool {
-  every set: ScreenSet { set == @screens.set() or @place_on(set, id) is none }
+// A rescue will start from where the window is now. No other set of screens has a place for it, so
+// none can undo what the user has just done.
+spec fn Desktop.is_at_home(self, id: Str) -> Bool {
+  @windows.get(id) is some(window)
+    and window.home.is_at(window.rect, @screens)
+    and every set: ScreenSet { set == @screens.set() or @place_on(set, id) is none }
 }
+
+// `rect` is the right place for a window on screens that it has no remembered place on.
+spec fn Desktop.is_rescued_to(self, window: Window, rect: Rect, next: Screens) -> Bool {
+  opaque
+  if window.parent is some(name)
+      and @rect(name) is some(parent)
+      and window.home.dock is none
+      and window.rect.overlap(parent) > 0 {
+    return true
+  }
+
+  window.home.keeps_its_place(rect, next, @screens.showing(window.rect).id)
+}
+
+spec fn Desktop.home_of(self, id: Str) -> Home? { @windows.get(id)?.home }
 
 spec fn Desktop.parent_of(self, id: Str) -> Text? { (try @windows.get(id)).parent }
 
@@ -411,6 +449,22 @@ spec fn Desktop.can_create(self, id: Str, parent: Str?) -> Bool {
 spec fn suits(home: Home, rect: Rect, set: ScreenSet, title_bar: TitleBar) -> Bool {
   opaque
   screens.is_reachable_on(title_bar, rect, set) and home.allows(rect, set)
+}
+
+spec fn remembers_well(window: Window, title_bar: TitleBar) -> Bool {
+  every set, rect in window.remembered { suits(window.home, rect, set, title_bar) }
+}
+
+proof fn leaving_keeps_memory_fit(
+  leaving: ScreenSet,
+  before: Window,
+  after: Window,
+  title_bar: TitleBar,
+) {
+  require remembers_well(before, title_bar), suits(before.home, before.rect, leaving, title_bar)
+  require has_left(leaving, before, after), after.home == before.home
+
+  claim remembers_well(after, title_bar)
 }
 
 proof fn order_is_ignored(home: Home, rect: Rect, attached: Screens) {

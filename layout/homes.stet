@@ -1,6 +1,6 @@
 // Works out where a window goes on screens that it hasn't been on before.
 import ./docks { Dock }
-import ./geometry { Area, Coordinate, Length, Rect }
+import ./geometry { Area, Coordinate, Length, Rect, max_coordinate }
 import ./screens { Display, Screens }
 
 // Where a window was opened, or where the user last put it. Every rescue starts from here and not
@@ -16,7 +16,7 @@ pub type Home {
 // A rectangle that fills a dock counts as docked, since that's all that a window system reports.
 // Every screen is tried, because a mirror may show all of a window that's docked on another.
 pub fn Home.new(screens: Screens, rect: Rect) -> Home {
-  claim result.rect == rect and result.allows(rect, screens.displays)
+  claim result.is_at(rect, screens) and result.allows(rect, screens.displays)
   claim (result.dock is not none) == fills_a_dock(rect, screens.displays)
 
   for display in screens.displays {
@@ -40,6 +40,7 @@ pub fn Home.docked(display: Display, dock: Dock) -> Home {
 // it was last on, or else on the primary one.
 pub fn Home.rect_on(self, screens: Screens, last_screen: Str) -> Rect {
   claim screens.can_reach(result) and @allows(result, screens.displays)
+  claim @keeps_its_place(result, screens, last_screen)
 
   display = screens.find(@display.id) else screens.find(last_screen) else screens.displays[0]
   if @dock is some(dock) {
@@ -75,6 +76,7 @@ fn rescaled(rect: Rect, from: Area, to: Area) -> Rect {
   claim to.contains(result)
   claim result.width == min(rect.width, to.width) and result.height == min(rect.height, to.height)
   claim if from == to and from.contains(rect) { result == rect }
+  claim is_in_proportion(rect, from, result, to)
 
   width = min(rect.width, to.width)
   height = min(rect.height, to.height)
@@ -89,10 +91,11 @@ fn rescaled(rect: Rect, from: Area, to: Area) -> Rect {
 // Returns the share of `new_space` that `margin` was of `old_space`. A window that hung over an
 // edge ends up against it, and one that had no space to either side is centered.
 fn rescaled_margin(margin: Int, old_space: Int, new_space: Int) -> Int {
-  require old_space < geometry.max_coordinate and 0 <= new_space < geometry.max_coordinate
+  require old_space < max_coordinate and 0 <= new_space < max_coordinate
 
   claim 0 <= result <= new_space
   claim if new_space == old_space and 0 <= margin <= old_space { result == margin }
+  claim is_same_share(margin, old_space, result, new_space)
 
   if old_space <= 0 { return new_space / 2 }
   (margin.clamp(0, old_space) * new_space + old_space / 2) / old_space
@@ -109,4 +112,76 @@ pub spec fn fills_a_dock(rect: Rect, displays: [Display]) -> Bool {
   any display in displays {
     any dock: Dock { docks.fills(rect, dock, display.work_area) }
   }
+}
+
+// What it means to keep a relative place. None of these definitions calls the code above.
+pub spec fn Home.keeps_its_place(self, rect: Rect, screens: Screens, last_screen: Str) -> Bool {
+  opaque
+  any display in screens.displays {
+    is_first_choice(display, screens, @display.id, last_screen)
+      and if @dock is some(dock) {
+        docks.fills(rect, dock, display.work_area)
+      } else {
+        @floats_at(rect, display, screens)
+      }
+  }
+}
+
+spec fn is_first_choice(display: Display, screens: Screens, own: Str, last: Str) -> Bool {
+  if screens.displays.any(other => other.id == own) { return display.id == own }
+  if screens.displays.any(other => other.id == last) { return display.id == last }
+  display == screens.displays[0]
+}
+
+// The window keeps its distance from the corner where it can, and its proportions otherwise.
+spec fn Home.floats_at(self, rect: Rect, display: Display, screens: Screens) -> Bool {
+  x = display.bounds.x + (@rect.x - @display.bounds.x)
+  y = display.bounds.y + (@rect.y - @display.bounds.y)
+  if display.bounds.width == @display.bounds.width
+      and display.bounds.height == @display.bounds.height
+      and -max_coordinate - 1 <= x <= max_coordinate
+      and -max_coordinate - 1 <= y <= max_coordinate {
+    carried = Rect { ..@rect, x, y }
+    if screens.can_reach(carried) and screens.hidden_area(carried) <= @hidden_area {
+      return rect == carried
+    }
+  }
+
+  is_in_proportion(@rect, @display.work_area, rect, display.work_area)
+}
+
+spec fn is_in_proportion(before: Rect, from: Rect, after: Rect, to: Rect) -> Bool {
+  to.contains(after)
+    and after.width == min(before.width, to.width)
+    and after.height == min(before.height, to.height)
+    and is_same_share(
+      before.x - from.x,
+      from.width - before.width,
+      after.x - to.x,
+      to.width - after.width,
+    )
+    and is_same_share(
+      before.y - from.y,
+      from.height - before.height,
+      after.y - to.y,
+      to.height - after.height,
+    )
+}
+
+// The new margin is within half a unit of the same share of the free space.
+spec fn is_same_share(margin: Int, space: Int, new_margin: Int, new_space: Int) -> Bool {
+  opaque
+  if space <= 0 { return (2 * new_margin - new_space).abs() <= 1 }
+  if margin <= 0 { return new_margin == 0 }
+  if margin >= space { return new_margin == new_space }
+  2 * (new_margin * space - margin * new_space).abs() <= space
+}
+
+// The home is at `rect` on these screens, which is what a later rescue starts from.
+pub spec fn Home.is_at(self, rect: Rect, screens: Screens) -> Bool {
+  @rect == rect
+    and screens.displays.has(@display)
+    and if @dock is none {
+      @display == screens.showing(rect) and @hidden_area == screens.hidden_area(rect)
+    }
 }
