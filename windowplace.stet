@@ -115,6 +115,13 @@ pub fn Desktop.open(edit self, id: Str, width: Length, height: Length, parent: S
     search.covers_least(result, width, height, @screens, (old self).rects())
   }
 
+  claim if succeeds and parent is some(name) {
+    (old self).rect(name) is some(under)
+      and result.overlap(under) > 0
+      and children.is_on_screen_of(under, result, width, height, @screens)
+      and children.is_centered(result, under, @screens.showing(under).work_area)
+  }
+
   // If an empty spot is large enough, a window without a parent covers nothing.
   claim every spot: Rect {
     if succeeds
@@ -235,11 +242,13 @@ pub fn Desktop.set_screens(edit self, attached: [Screen]) -> List<Change> fails 
   claim every id: Text { @docked_to(id) == (old self).docked_to(id) }
   claim if succeeds { describes(result, old self, self) }
 
-  // A window with no remembered place keeps its relative place, as the user last left it.
+  // A window with no remembered place goes with its parent, or else keeps its relative place as the
+  // user last left it.
   claim every id: Text { @home_of(id) == (old self).home_of(id) }
   claim every id, window in old @windows {
     if succeeds and (old self).place_on(@screens.set(), id) is none {
-      @rect(id) is some(rect) and (old self).is_rescued_to(window, rect, @screens)
+      parent_after = if window.parent is some(name) { @rect(name) } else { none }
+      @rect(id) is some(rect) and (old self).is_rescued_to(window, rect, parent_after, @screens)
     }
   }
 
@@ -327,34 +336,59 @@ fn Desktop.rects_on(self, next: Screens) -> Map<Text, Rect> {
   }
 
   claim every id, window in @windows {
-    if @place_on(next.set(), id) is none { @is_rescued_to(window, result[id], next) }
+    if @place_on(next.set(), id) is none {
+      @is_rescued_to(window, result[id], parent_in(result, window), next)
+    }
   }
 
   arriving = next.set()
   is_same_set = arriving == @screens.set()
   var rects = Map<Text, Rect>()
   for id, window in @windows {
+    invariant every other, _ in @windows { rects.has(other) == not _rest.has(other) }
     invariant every done, rect in rects {
       @windows.get(done) is some(other)
         and next.can_reach(rect)
         and other.home.allows(rect, next.displays)
-        and if @place_on(arriving, done) is none { @is_rescued_to(other, rect, next) }
+    }
+
+    invariant every done, rect in rects {
+      if @place_on(arriving, done) is none {
+        other = @windows[done]
+        (if other.parent is some(name) { rects.has(name) })
+          and @is_rescued_to(other, rect, parent_in(rects, other), next)
+      }
     }
 
     known = if is_same_set { window.rect } else { window.remembered.get(arriving) }
     proof order_is_ignored(window.home, window.rect, @screens)
     proof order_is_ignored(window.home, known else window.rect, next)
-    rects[id] = known
-      else @rect_with_parent(window, rects, next)
-      else window.home.rect_on(next, @screens.showing(window.rect).id)
+    prove not rects.has(id)
+    spec earlier = rects
+    rects[id] = known else @rescued(window, rects, next)
+    prove every _, other in @windows {
+      if other.parent is some(name) and earlier.has(name) {
+        parent_in(rects, other) == parent_in(earlier, other)
+      }
+    }
   }
 
   rects
 }
 
+// Returns where a window goes on screens that it has no remembered place on. `placed` has the new
+// rectangles of the windows that are older than this one.
+fn Desktop.rescued(self, window: Window, placed: Map<Text, Rect>, next: Screens) -> Rect {
+  claim next.can_reach(result) and window.home.allows(result, next.displays)
+  claim @is_rescued_to(window, result, parent_in(placed, window), next)
+  claim if window.parent is some(name) { placed.has(name) }
+
+  @rect_with_parent(window, placed, next)
+    else window.home.rect_on(next, @screens.showing(window.rect).id)
+}
+
 // A window that lies over its parent goes where the parent goes, unless it's docked. Returns none
-// for any other window. `placed` has the new rectangles of the windows that are older than this
-// one.
+// for any other window.
 fn Desktop.rect_with_parent(self, child: Window, placed: Map<Text, Rect>, next: Screens) -> Rect? {
   claim if result is some(rect) { next.can_reach(rect) and child.home.dock is none }
 
@@ -409,17 +443,35 @@ spec fn Desktop.is_at_home(self, id: Str) -> Bool {
 }
 
 // `rect` is the right place for a window on screens that it has no remembered place on.
-spec fn Desktop.is_rescued_to(self, window: Window, rect: Rect, next: Screens) -> Bool {
+// `parent_after` is where its parent goes, if it has one.
+spec fn Desktop.is_rescued_to(
+  self,
+  window: Window,
+  rect: Rect,
+  parent_after: Rect?,
+  next: Screens,
+) -> Bool {
   opaque
   if window.parent is some(name)
-      and @rect(name) is some(parent)
+      and @rect(name) is some(before)
       and window.home.dock is none
-      and window.rect.overlap(parent) > 0 {
-    return true
+      and window.rect.overlap(before) > 0 {
+    return parent_after is some(after)
+      and if after == before and @can_stay(window.rect, next) {
+        rect == window.rect
+      } else {
+        children.is_on_screen_of(after, rect, window.home.rect.width, window.home.rect.height, next)
+      }
   }
 
   window.home.keeps_its_place(rect, next, @screens.showing(window.rect).id)
 }
+
+spec fn Desktop.can_stay(self, rect: Rect, next: Screens) -> Bool {
+  next.can_reach(rect) and next.hidden_area(rect) <= @screens.hidden_area(rect)
+}
+
+spec fn parent_in(rects: Map<Text, Rect>, window: Window) -> Rect? { rects.get(try window.parent) }
 
 spec fn Desktop.home_of(self, id: Str) -> Home? { @windows.get(id)?.home }
 
