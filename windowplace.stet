@@ -52,6 +52,9 @@ pub type Desktop { screens: Screens, windows: Map<Text, Window> }
   claim every _, window in @windows { window.home.allows(window.rect, @screens.displays) }
   // Both hold in each remembered arrangement too, so it can be restored as it is.
   claim every _, window in @windows { remembers_well(window, @screens.title_bar) }
+  // A window's parent is open and is older than it, so parents can be rescued before their
+  // children.
+  claim parents_are_open(@windows) and no_parent_is_younger(@windows)
 
 // List the primary screen first.
 pub fn Desktop.new(attached: [Screen], title_bar: TitleBar = TitleBar {}) -> Desktop
@@ -223,8 +226,31 @@ pub fn Desktop.close(edit self, id: Str) fails WindowError {
   if not @windows.has(id) { fail :unknown_window(id) }
   @windows.retain((other, _) => other != id)
   prove @windows.keys() == (old @windows).keys().filter(other => other != id)
-  for _, edit window in @windows {
-    if window.parent == id { window.parent = none }
+  prove every _, window in @windows {
+    if window.parent is some(name) { name == id or @windows.has(name) }
+  }
+
+  prove no_parent_is_younger(@windows)
+  release_children(edit @windows, id)
+}
+
+fn release_children(edit windows: Map<Text, Window>, closed: Str) {
+  proved require no_parent_is_younger(windows)
+  proved require every _, window in windows {
+    if window.parent is some(name) { name == closed or windows.has(name) }
+  }
+
+  claim parents_are_open(windows) and no_parent_is_younger(windows)
+  claim windows.keys() == (old windows).keys()
+  claim every id, after in windows {
+    (old windows).get(id) is some(before) and identical(after, Window {
+      ..before,
+      parent: if before.parent == closed { none } else { before.parent },
+    })
+  }
+
+  for _, edit window in windows {
+    if window.parent == closed { window.parent = none }
   }
 }
 
@@ -309,7 +335,9 @@ fn changes_to(targets: Map<Text, Rect>, windows: Map<Text, Window>) -> List<Chan
 // Moves each window to its target, and remembers where it was on the screens that it's leaving.
 fn rearrange(edit windows: Map<Text, Window>, leaving: ScreenSet, targets: Map<Text, Rect>) {
   proved require every id, _ in windows { targets.has(id) }
+  proved require parents_are_open(windows) and no_parent_is_younger(windows)
 
+  claim parents_are_open(windows) and no_parent_is_younger(windows)
   claim windows.keys() == (old windows).keys()
   claim every id, after in windows {
     (old windows).get(id) is some(before)
@@ -379,9 +407,10 @@ fn Desktop.rects_on(self, next: Screens) -> Map<Text, Rect> {
 // Returns where a window goes on screens that it has no remembered place on. `placed` has the new
 // rectangles of the windows that are older than this one.
 fn Desktop.rescued(self, window: Window, placed: Map<Text, Rect>, next: Screens) -> Rect {
+  proved require if window.parent is some(name) { @windows.has(name) and placed.has(name) }
+
   claim next.can_reach(result) and window.home.allows(result, next.displays)
   claim @is_rescued_to(window, result, parent_in(placed, window), next)
-  claim if window.parent is some(name) { placed.has(name) }
 
   @rect_with_parent(window, placed, next)
     else window.home.rect_on(next, @screens.showing(window.rect).id)
@@ -390,11 +419,13 @@ fn Desktop.rescued(self, window: Window, placed: Map<Text, Rect>, next: Screens)
 // A window that lies over its parent goes where the parent goes, unless it's docked. Returns none
 // for any other window.
 fn Desktop.rect_with_parent(self, child: Window, placed: Map<Text, Rect>, next: Screens) -> Rect? {
+  proved require if child.parent is some(name) { @windows.has(name) and placed.has(name) }
+
   claim if result is some(rect) { next.can_reach(rect) and child.home.dock is none }
 
   parent = try child.parent
-  before = @rect(parent) else panic("closing a parent releases its children")
-  after = placed.get(parent) else panic("a parent is older than its children")
+  before = @windows[parent].rect
+  after = placed[parent]
   if child.home.dock is not none or child.rect.overlap(before) == 0 { return none }
 
   is_as_visible = next.hidden_area(child.rect) <= @screens.hidden_area(child.rect)
@@ -474,6 +505,21 @@ spec fn Desktop.can_stay(self, rect: Rect, next: Screens) -> Bool {
 spec fn parent_in(rects: Map<Text, Rect>, window: Window) -> Rect? { rects.get(try window.parent) }
 
 spec fn Desktop.home_of(self, id: Str) -> Home? { @windows.get(id)?.home }
+
+spec fn parents_are_open(windows: Map<Text, Window>) -> Bool {
+  opaque
+  every _, window in windows {
+    if window.parent is some(name) { windows.has(name) }
+  }
+}
+
+spec fn no_parent_is_younger(windows: Map<Text, Window>) -> Bool {
+  opaque
+  entries = windows.entry_list()
+  every younger in 0..entries.size {
+    every older in 0..=younger { entries[older].value.parent != entries[younger].key }
+  }
+}
 
 spec fn Desktop.parent_of(self, id: Str) -> Text? { (try @windows.get(id)).parent }
 
