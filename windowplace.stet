@@ -78,6 +78,7 @@ pub fn Desktop.ids(self) -> List<Text> { @windows.keys() }
 
 fn Desktop.rects(self) -> List<Rect> {
   claim result.size == @windows.size and every _, window in @windows { result.has(window.rect) }
+  claim every index, id in @ids() { result[index] == @rect(id) }
 
   @windows.map((_, window) => window.rect)
 }
@@ -116,6 +117,7 @@ pub fn Desktop.open(edit self, id: Str, width: Length, height: Length, parent: S
 
   claim if succeeds and parent is none {
     search.covers_least(result, width, height, @screens, (old self).rects())
+      and search.is_shrunk_least(result, width, height, @screens)
   }
 
   claim if succeeds and parent is some(name) {
@@ -268,6 +270,9 @@ pub fn Desktop.set_screens(edit self, attached: [Screen]) -> List<Change> fails 
   claim every id: Text { @docked_to(id) == (old self).docked_to(id) }
   claim if succeeds { describes(result, old self, self) }
 
+  // No window gets two changes, and the oldest comes first.
+  claim if succeeds { is_in_order_of(result, @ids()) }
+
   // A window with no remembered place goes with its parent, or else keeps its relative place as the
   // user last left it.
   claim every id: Text { @home_of(id) == (old self).home_of(id) }
@@ -321,6 +326,8 @@ fn changes_to(targets: Map<Text, Rect>, windows: Map<Text, Window>) -> List<Chan
   claim every id, window in windows {
     targets[id] == window.rect or result.any(change => change.id == id)
   }
+
+  claim is_in_order_of(result, windows.keys())
 
   var changes = List<Change>()
   for id, window in windows {
@@ -452,6 +459,17 @@ spec fn describes(changes: [Change], before: Desktop, after: Desktop) -> Bool {
     and every id: Text {
       after.rect(id) == before.rect(id) or changes.any(change => change.id == id)
     }
+}
+
+spec fn is_in_order_of(changes: [Change], ids: [Text]) -> Bool {
+  opaque
+  every later in 0..changes.size {
+    every earlier in 0..later {
+      any j in 0..ids.size {
+        ids[j] == changes[later].id and ids[..j].has(changes[earlier].id)
+      }
+    }
+  }
 }
 
 // The screens, and all windows but one, are as they were, in every arrangement.

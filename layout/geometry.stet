@@ -26,6 +26,12 @@ pub fn Rect.contains(self, inner: Rect) -> Bool {
 
 // Returns the area that the two rectangles share. It's 0 if they only touch.
 pub fn Rect.overlap(self, other: Rect) -> Int {
+  claim (result > 0)
+    == (@x < other.x + other.width
+      and other.x < @x + @width
+      and @y < other.y + other.height
+      and other.y < @y + @height)
+
   shared_length(@x, @width, other.x, other.width)
     * shared_length(@y, @height, other.y, other.height)
 }

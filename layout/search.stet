@@ -20,6 +20,7 @@ data Bend { x: Int where -(1 << 32) <= it <= 1 << 32, window: Rect, turn: Int wh
 pub fn best_spot(screens: Screens, width: Length, height: Length, windows: [Rect]) -> Rect {
   claim screens.displays.any(display => display.work_area.contains(result))
   claim covers_least(result, width, height, screens, windows)
+  claim is_shrunk_least(result, width, height, screens)
   claim every spot: Rect {
     if spot.width == width and spot.height == height and is_empty_spot(spot, screens, windows) {
       is_empty_spot(result, screens, windows)

@@ -22,6 +22,14 @@ pub spec fn covers_least(
   }
 }
 
+// `chosen` is no larger than was asked for, and no screen could hold more of its area.
+pub spec fn is_shrunk_least(chosen: Rect, width: Int, height: Int, screens: Screens) -> Bool {
+  chosen.width <= width and chosen.height <= height and every display in screens.displays {
+    min(width, display.work_area.width) * min(height, display.work_area.height)
+      <= chosen.width * chosen.height
+  }
+}
+
 // The rectangle is inside a work area, and is beside, above or below every window.
 pub spec fn is_empty_spot(spot: Rect, screens: Screens, windows: [Rect]) -> Bool {
   screens.displays.any(display => display.work_area.contains(spot))
