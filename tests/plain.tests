@@ -1,0 +1,274 @@
+// A plain version of the whole package, which follows NOTES.md and tries every position. Random
+// sessions have to get exactly its answers, so this pins the ties and the rounding too.
+import random
+import windowplace { Change, Desktop, Dock, Edges, Rect, Screen, TitleBar }
+import ./cells { has_cell, is_docked, shared_cells, work_area }
+import ./fixtures { rect }
+
+const title_bar = TitleBar { height: 2, grip: 3 }
+
+// Several have the same size, or just the same width or height, and the last two mirror the first.
+const catalog: List<Screen> = [
+  Screen { id: "a", bounds: rect(0, 0, 10, 8), reserved: Edges { top: 1 } },
+  Screen { id: "a", bounds: rect(0, 0, 10, 8), reserved: Edges { left: 2, bottom: 2 } },
+  Screen { id: "b", bounds: rect(10, -3, 15, 11), reserved: Edges { right: 2 } },
+  Screen { id: "b", bounds: rect(-3, -11, 15, 11), reserved: Edges { right: 2 } },
+  Screen { id: "c", bounds: rect(-10, 1, 10, 8) },
+  Screen { id: "c", bounds: rect(-10, 1, 10, 5) },
+  Screen { id: "d", bounds: rect(0, 8, 7, 8) },
+  Screen { id: "twin", bounds: rect(0, 0, 10, 8), reserved: Edges { top: 1 } },
+  Screen { id: "small", bounds: rect(0, 1, 5, 4) },
+]
+
+// Where the user last put a window.
+data Origin { rect: Rect, screen: Screen, dock: Dock?, hidden: Int }
+
+data Window { rect: Rect, origin: Origin, parent: Text?, places: Map<List<Screen>, Rect> = Map() }
+
+data Plain { screens: List<Screen>, windows: Map<Text, Window> = Map() }
+
+// Lists the positions of a size in an area, in reading order.
+fn spots_in(area: Rect, width: Int, height: Int) -> List<Rect> {
+  var spots = List<Rect>()
+  for y in area.y..=area.y + area.height - height {
+    for x in area.x..=area.x + area.width - width { spots.push(rect(x, y, width, height)) }
+  }
+
+  spots
+}
+
+fn shrunk_spots_in(area: Rect, size: Rect) -> List<Rect> {
+  spots_in(area, min(size.width, area.width), min(size.height, area.height))
+}
+
+fn Plain.showing(self, window: Rect) -> Screen {
+  @screens.max_by(screen => shared_cells(window, work_area(screen))) else panic("no screens")
+}
+
+fn Plain.find(self, id: Str) -> Screen? { @screens.first_where(screen => screen.id == id) }
+
+fn Plain.hidden(self, window: Rect) -> Int {
+  areas = @screens.map(work_area)
+  spots_in(window, 1, 1).count(cell => not areas.any(area => has_cell(area, cell.x, cell.y)))
+}
+
+// Tries every place for the grip on each screen, with the nearest part of the title bar in it.
+fn Plain.within_reach(self, window: Rect) -> Rect {
+  grip = min(title_bar.grip, window.width)
+  @screens
+      .flat_map(screen => spots_in(work_area(screen), grip, min(title_bar.height, window.height)))
+      .map(spot => Rect {
+        ..window,
+        x: window.x.clamp(spot.x + grip - window.width, spot.x),
+        y: spot.y,
+      })
+      .min_by(moved => (moved.x - window.x).abs() + (moved.y - window.y).abs())
+    else panic("no screens")
+}
+
+fn Plain.suits(self, window: Rect, hidden: Int) -> Bool {
+  @within_reach(window) == window and @hidden(window) <= hidden
+}
+
+fn Plain.floating(self, window: Rect) -> Origin {
+  Origin { rect: window, screen: @showing(window), dock: none, hidden: @hidden(window) }
+}
+
+fn Plain.reported(self, asked: Rect) -> Origin {
+  window = @within_reach(asked)
+  for screen in @screens {
+    if Dock.all.first_where(dock => is_docked(window, dock, work_area(screen))) is some(dock) {
+      return Origin { rect: window, screen, dock, hidden: 0 }
+    }
+  }
+
+  @floating(window)
+}
+
+fn Plain.put(edit self, id: Str, origin: Origin, parent: Str?) -> Rect {
+  @windows[id] = Window { rect: origin.rect, origin, parent }
+  origin.rect
+}
+
+// Returns the spot on the parent's screen whose center is nearest to a point that's given doubled.
+fn Plain.over(self, parent: Rect, size: Rect, across: Int, down: Int) -> Rect {
+  shrunk_spots_in(work_area(@showing(parent)), size).min_by(spot => {
+    (2 * (spot.x - parent.x) + spot.width - across).abs()
+      + (2 * (spot.y - parent.y) + spot.height - down).abs()
+  }) else panic("a shrunk window fits")
+}
+
+fn Plain.open(edit self, id: Str, size: Rect, parent: Str?) -> Rect {
+  window = if parent is some(name) {
+    under = @windows[name].rect
+    @over(under, size, under.width, under.height)
+  } else {
+    others = @windows.map((_, other) => other.rect)
+    @screens
+        .flat_map(screen => shrunk_spots_in(work_area(screen), size))
+        .min_by(spot => (-spot.width * spot.height, others.sum(other => shared_cells(spot, other))))
+      else panic("no screens")
+  }
+
+  @put(id, @floating(window), parent)
+}
+
+fn Plain.move(edit self, id: Str, asked: Rect) -> Rect {
+  window = @windows[id]
+  origin = @reported(asked)
+  if origin.rect == window.rect { window.rect } else { @put(id, origin, window.parent) }
+}
+
+// The second half gets the extra unit.
+fn dock_rect(dock: Dock, area: Rect) -> Rect {
+  x = if dock.name.contains("right") { area.width / 2 } else { 0 }
+  y = if dock.name.contains("bottom") { area.height / 2 } else { 0 }
+  right = if dock.name.contains("left") { area.width / 2 } else { area.width }
+  bottom = if dock.name.contains("top") { area.height / 2 } else { area.height }
+  rect(area.x + x, area.y + y, right - x, bottom - y)
+}
+
+fn Plain.dock(edit self, id: Str, dock: Dock, named: Screen?) -> Rect {
+  window = @windows[id]
+  screen = named else @showing(window.rect)
+  docked = dock_rect(dock, work_area(screen))
+  if docked == window.rect and window.origin.dock == dock { return docked }
+  @put(id, Origin { rect: docked, screen, dock, hidden: 0 }, window.parent)
+}
+
+fn Plain.close(edit self, id: Str) {
+  @windows.retain((other, _) => other != id)
+  for _, edit window in @windows {
+    if window.parent == id { window.parent = none }
+  }
+}
+
+// Returns the margin whose share of the new space is nearest, and the larger one in a tie.
+fn same_share(margin: Int, space: Int, new_space: Int) -> Int {
+  if space <= 0 { return new_space / 2 }
+  List
+      .filled_by(new_space + 1, step => new_space - step)
+      .min_by(new => (new * space - margin.clamp(0, space) * new_space).abs())
+    else panic("there is always a margin of 0")
+}
+
+// `next` has the new screens, and the older windows.
+fn Plain.rescued(self, window: Window, next: Plain) -> Rect {
+  Origin { rect: put, screen: own, dock, hidden } = window.origin
+  if window.parent is some(name)
+      and dock is none
+      and shared_cells(window.rect, @windows[name].rect) > 0 {
+    before = @windows[name].rect
+    after = next.windows[name].rect
+    if after == before and next.suits(window.rect, @hidden(window.rect)) { return window.rect }
+    across = (2 * (window.rect.x - before.x) + window.rect.width) * after.width / before.width
+    down = (2 * (window.rect.y - before.y) + window.rect.height) * after.height / before.height
+    return next.over(after, put, across, down)
+  }
+
+  screen = next.find(own.id) else next.find(@showing(window.rect).id) else next.screens[0]
+  from = work_area(own)
+  to = work_area(screen)
+  if dock is some(part) {
+    return if from == to { put } else { dock_rect(part, to) }
+  }
+
+  carried = Rect {
+    ..put,
+    x: put.x - own.bounds.x + screen.bounds.x,
+    y: put.y - own.bounds.y + screen.bounds.y,
+  }
+
+  is_same_size =
+    (own.bounds.width, own.bounds.height) == (screen.bounds.width, screen.bounds.height)
+  if is_same_size and next.suits(carried, hidden) { return carried }
+
+  width = min(put.width, to.width)
+  height = min(put.height, to.height)
+  x = to.x + same_share(put.x - from.x, from.width - put.width, to.width - width)
+  y = to.y + same_share(put.y - from.y, from.height - put.height, to.height - height)
+  rect(x, y, width, height)
+}
+
+fn Plain.set_screens(edit self, screens: [Screen]) -> List<Change> {
+  var next = Plain { screens }, changes = List<Change>()
+  for id, window in @windows {
+    var places = window.places
+    places[@screens.sorted_by(screen => screen.id[..])] = window.rect
+    to = places.get(screens.sorted_by(screen => screen.id[..])) else @rescued(window, next)
+    if to != window.rect { changes.push(Change { id, from: window.rect, to }) }
+    next.windows[id] = Window { ..window, rect: to, places }
+  }
+
+  self = next
+  changes
+}
+
+fn any_screens(edit rng: random.Rng) -> List<Screen> {
+  var screens = copy catalog
+  rng.shuffle(edit screens)
+  Map.of(screens[..1 + rng.below(3)], screen => (screen.id, screen)).values()
+}
+
+// Most are on or near the screen, and some are a dock's rectangle, perhaps one unit wider.
+fn any_rect(screen: Screen, edit rng: random.Rng) -> Rect {
+  area = work_area(screen)
+  if rng.below(4) == 0 {
+    docked = dock_rect(Dock.all[rng.below(Dock.all.size)], area)
+    return Rect { ..docked, width: docked.width + rng.below(2) }
+  }
+
+  rect(
+    area.x - 5 + rng.below(area.width + 8),
+    area.y - 2 + rng.below(area.height + 4),
+    1 + rng.below(14),
+    1 + rng.below(10),
+  )
+}
+
+fn take_step(edit desktop: Desktop, edit plain: Plain, sets: [List<Screen>], edit rng: random.Rng) {
+  id = "window {rng.below(5)}"
+  screen = plain.screens[rng.below(plain.screens.size)]
+  asked = any_rect(screen, edit rng)
+  ids = plain.windows.keys()
+  parent = ids.get(rng.below(5))
+  dock = Dock.all[rng.below(Dock.all.size)]
+  match (plain.windows.has(id), rng.below(12)) {
+    (_, 0..=3) => {
+      var screens = if rng.below(2) == 0 {
+        any_screens(edit rng)
+      } else {
+        sets[rng.below(sets.size)]
+      }
+
+      rng.shuffle(edit screens)
+      expect desktop.set_screens(screens) == plain.set_screens(screens)
+    }
+    (false, 4..=7) =>
+      expect desktop.add(id, asked, parent) == plain.put(id, plain.reported(asked), parent)
+    (false, _) =>
+      expect desktop.open(id, asked.width, asked.height, parent) == plain.open(id, asked, parent)
+    (true, 4..=7) => expect desktop.move(id, asked) == plain.move(id, asked)
+    (true, 8) => expect desktop.dock(id, dock) == plain.dock(id, dock, none)
+    (true, 9) => expect desktop.dock(id, dock, screen.id) == plain.dock(id, dock, screen)
+    (true, _) => {
+      desktop.close(id)
+      plain.close(id)
+    }
+  }
+}
+
+fn compare_session(seed: u64) {
+  var rng = random.new(seed)
+  sets = List.filled_by(3, _ => any_screens(edit rng))
+  var desktop = Desktop(sets[0], title_bar), plain = Plain { screens: sets[0] }
+  for _ in 0..60 {
+    take_step(edit desktop, edit plain, sets, edit rng)
+    expect desktop.ids() == plain.windows.keys()
+    for id, window in plain.windows {
+      expect desktop.rect(id) == window.rect and desktop.docked_to(id) == window.origin.dock
+    }
+  }
+}
+
+test "every answer is the plain version's" (seed: u64) { compare_session(seed) }
