@@ -1,5 +1,5 @@
 // Where a new window opens.
-import windowplace { Desktop }
+import windowplace { Desktop, Screen }
 import ./fixtures { laptop, monitor, projector, rect }
 
 test "new windows fill the primary screen, and then the next" {
@@ -43,4 +43,10 @@ test "an id can't be opened twice" {
   first = desktop.open("a", 700, 400)
   expect desktop.open("a", 100, 100) fails :duplicate_window("a")
   expect desktop.rect("a") == first
+}
+
+test "a window that has to be shrunk still covers as little as it can" {
+  var desktop = Desktop([projector, Screen { id: "second", bounds: rect(0, 0, 1024, 768) }])
+  _ = desktop.add("slides", rect(-1000, 100, 600, 600))
+  expect desktop.open("wide", 2000, 300) == rect(0, 0, 1024, 300)
 }

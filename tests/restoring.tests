@@ -82,3 +82,12 @@ test "docking counts as a move, even if the window had been shrunk to that very 
   _ = desktop.set_screens([monitor])
   expect desktop.rect("editor") == rect(1440, 0, 2560, 1400)
 }
+
+test "an unusable screen doesn't make a known set look new" {
+  var desktop = Desktop([monitor])
+  _ = desktop.add("mail", rect(1440, 0, 600, 400))
+  _ = desktop.set_screens([laptop, projector])
+  _ = desktop.set_screens([projector])
+  _ = desktop.set_screens([projector, Screen { id: "dummy", bounds: rect(0, 0, 1, 1) }, laptop])
+  expect desktop.rect("mail") == rect(0, 24, 600, 400)
+}
