@@ -299,6 +299,7 @@ pub fn Desktop.set_screens(edit self, attached: [Screen]) -> List<Change> fails 
   prove every _, window in @windows {
     suits(window.home, window.rect, leaving, @screens.title_bar)
   } by {
+    // It suits the screens in the caller's order, and so it suits them sorted.
     order_is_ignored(window.home, window.rect, @screens)
   }
 

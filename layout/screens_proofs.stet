@@ -11,12 +11,8 @@ pub proof fn any_order_is_the_same_set(a: [Screen], b: [Screen], title_bar: Titl
   permutation_distinct(a, b, screen => screen.id)
   permutation_has_same_items(a, b)
   ids_stay_distinct(a, title_bar)
-  ids_stay_distinct(b, title_bar)
-  first = displays_of(a, title_bar)
-  second = displays_of(b, title_bar)
-  prove every display in first { second.has(display) }
-  prove every display in second { first.has(display) }
-  sorted_sets_agree(first, second)
+  ids_stay_distinct(b, title_bar)  // Neither list of displays repeats an id.
+  sorted_sets_agree(displays_of(a, title_bar), displays_of(b, title_bar))
 }
 
 // With no two ids alike, there is only one way to sort the displays.
@@ -27,8 +23,6 @@ proof fn sorted_sets_agree(a: [Display], b: [Display]) {
 
   claim set_of(a) == set_of(b)
 
-  permutation_distinct(set_of(a), a, display => display.id)
-  permutation_distinct(set_of(b), b, display => display.id)
   same_members_sorted(set_of(a), set_of(b), (first, second) => first.id < second.id)
 }
 
