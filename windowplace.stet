@@ -3,7 +3,7 @@
 
 pub module
 
-must only panic explicitly
+must not panic
 
 import ./layout/children
 import ./layout/docks
