@@ -37,8 +37,8 @@ Opening and moving
 - A title bar that's put out of reach is moved the shortest way back, adding the distances across
   and down, and the window keeps its size.
 - A window that's added or moved so that it fills a half, a corner or a whole work area is docked,
-  on the earliest screen where it does. An odd length may be halved either way. A window that happens
-  to open in that shape isn't docked.
+  on the earliest screen where it does. An odd length may be halved either way. A window that
+  happens to open in that shape isn't docked.
 - Docking counts as a move, unless the window already has that dock and that very rectangle.
 
 On a set of screens where a window has no remembered place
@@ -55,5 +55,8 @@ Parents
 - A child opens inside its parent's screen, and is shrunk if that's too small.
 - When the screens change, a child that overlaps its parent goes with it, unless the child is docked
   or has a remembered place. So a child that wasn't moved is restored even if its parent was moved.
+- A child that goes with its parent keeps its center at the same relative place. So one that hung
+  mostly off a parent that grows may end up beside it, and then no longer goes with it.
+- A child keeps its parent when it's moved or docked.
 - Moving or closing a parent doesn't move or close its children. Once it's closed, they have no
   parent.

@@ -69,25 +69,41 @@ On three crowded 4K screens, `open` takes about 0.2 ms with 100 windows and 10 m
 
 ## What's proved
 
-- After every call, each window's title bar is reachable on one of the screens that you gave.
+- After every call, each window's title bar is reachable on one of the screens that you gave. `add`
+  and `move` keep the size, and return the nearest rectangle for which that's true.
 - A new window lies inside one screen's work area. If it has no parent and some screen has room for
   it, it isn't shrunk, and no position on any screen covers less. If an empty spot is large enough,
-  it covers nothing.
+  it covers nothing. If no screen has room, it keeps as much of its area as any screen allows.
+- A new child overlaps its parent, and is as near to centered as the parent's screen allows.
 - Giving `set_screens` the same screens again, in any order, puts a window back exactly where it
   was, whatever happened in between, unless that window was moved, docked or closed (proved.stet).
+  A window that was moved has no old place to go back to.
+- `dock` uses the screen that you name, or else the one that shows the most of the window. `add` and
+  `move` count a window as docked just when they put it where it fills a dock on some screen.
 - A docked window stays docked when the screens change, and fills its half or corner of some screen.
-- `set_screens` loses no window, each `Change` is true, and no window moves without one. The other
-  calls move no window but their own.
+- A window with no remembered place goes to the screen that NOTES.md gives, and keeps its distance
+  from the corner or its share of the free space, as the user last left it. If it's an undocked child
+  that overlaps its parent, it goes onto the parent's screen instead, or stays where both can.
+- A window keeps its parent until that parent is closed.
+- `set_screens` loses no window, each `Change` is true, and no window moves without one. Each window
+  has at most one, oldest first. The other calls move no window but their own.
 - A call fails only for the reasons above, and then changes nothing.
-- No sum overflows, and no index is out of range.
+- No call panics, so no sum overflows and no index is out of range.
+
+The proofs stop at the rectangles that are returned. They say nothing about time or memory, or about
+whether your program applies those rectangles. No rule relies on a check at run time.
 
 ## What's only tested
 
-- Which screen a window is rescued to or docked on, and the relative place of one that isn't docked.
-- That `add` and `move` notice a window that the window system has docked.
-- That a child opens over its parent, and travels with it.
-- Which spot wins a tie, and how a window is shrunk when no screen is large enough.
+- Measuring how much of a window one screen shows, and how much no screen does. The proofs about
+  docking, rescues and children take those two numbers as given.
+- Just where on its parent's screen a child goes when it follows its parent.
+- That screens stay in the order that you listed them, so that the first is the primary one.
+- Which of two equally good spots wins, and which way an odd length is rounded.
+- Which screen a docked window belongs to, if it fills its dock on two that overlap.
+- That a window which is too large for every screen still covers as little as it can.
+- That an unusable screen doesn't make a known set look new.
+- Which error a refused call gives, and its wording.
 
-Random sessions on tiny screens also compare the package with checks that try every position. A few
-assumptions, such as that a parent is older than its children, are checked at run time, and the
-package panics if one is false.
+Random sessions on tiny screens check the rules after every step (tests/sessions.tests), and compare
+every answer with a plain version that tries every position (tests/plain.tests).
