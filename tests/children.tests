@@ -101,3 +101,56 @@ test "closing a window doesn't release the children of another" {
   expect desktop.set_screens([laptop]).map(change => change.to)
     == [rect(220, 62, 1000, 800), rect(270, 162, 400, 200)]
 }
+
+test "a child isn't carried off by a parent that it only met in a rescue" {
+  (editor, palette) = each(
+    (rect(100, 100, 1200, 700), rect(2600, 500, 200, 400)),
+    (rect(2220, 300, 1000, 800), rect(600, 100, 200, 400)),
+  )
+
+  var desktop = Desktop([laptop, monitor])
+  _ = desktop.add("editor", editor)
+  _ = desktop.add("palette", palette, parent: "editor")
+  _ = desktop.set_screens([laptop])
+  _ = desktop.set_screens([laptop, monitor, projector])
+  expect desktop.rect("editor") == editor and desktop.rect("palette") == palette
+}
+
+test "a rescued child goes back to its own screen, even if its parent was moved under it" {
+  var desktop = Desktop([laptop, monitor])
+  _ = desktop.add("editor", rect(0, 24, 300, 200))
+  palette = desktop.add("palette", rect(2600, 500, 200, 400), parent: "editor")
+  _ = desktop.set_screens([laptop])
+  _ = desktop.dock("editor", :full)
+  _ = desktop.set_screens([laptop, monitor, projector])
+  expect desktop.rect("palette") == palette
+}
+
+test "a child that was shrunk gets its size back, even if its parent never moved" {
+  var desktop = Desktop([Screen { id: "tv", bounds: rect(0, 0, 2560, 1440) }])
+  _ = desktop.open("editor", 600, 400)
+  _ = desktop.open("preview", 2000, 1000, parent: "editor")
+  _ = desktop.set_screens([Screen { id: "tv", bounds: rect(0, 0, 1024, 768) }])
+  if each(false, true) { _ = desktop.move("editor", rect(10, 10, 600, 400)) }
+  _ = desktop.set_screens([Screen { id: "tv", bounds: rect(0, 0, 3840, 2160) }])
+  expect desktop.rect("preview") == rect(0, 0, 2000, 1000)
+}
+
+test "a dialog that a small screen pushed off center is centered again on a large one" {
+  var desktop = Desktop([laptop, monitor])
+  _ = desktop.add("editor", rect(1700, 300, 400, 400))
+  centered = desktop.open("save", 900, 300, parent: "editor")
+  _ = desktop.set_screens([laptop])
+  _ = desktop.set_screens([laptop, monitor, projector])
+  expect desktop.rect("save") == centered
+}
+
+test "a child that ended up beside a parent that grew still follows it" {
+  var desktop = Desktop([laptop])
+  _ = desktop.add("editor", rect(0, 24, 720, 876))
+  _ = desktop.add("find", rect(700, 300, 400, 200), parent: "editor")
+  _ = desktop.set_screens([monitor])
+  _ = desktop.set_screens([Screen { id: "small", bounds: rect(0, 0, 1200, 876) }])
+  expect desktop.rect("editor") == rect(0, 0, 600, 876)
+  expect desktop.rect("find") == rect(550, 276, 400, 200)
+}
