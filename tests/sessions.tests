@@ -152,6 +152,26 @@ test "the rules hold throughout a session" (seed: u64) {
   }
 }
 
+// A window whose own screen has gone stays on its present one, which a detour could change. So the
+// last set is either one screen or all of them.
+test "screens that come and go make no difference to where a window ends up" (seed: u64) {
+  var rng = random.new(seed)
+  sets = List.filled_by(5, _ => any_screens(edit rng))
+  var desktop = Desktop(sets[0], title_bar), model = Model { screens: sets[0] }
+  for _ in 0..30 {
+    take_step(edit desktop, edit model, sets, edit rng)
+    var shuffled = copy catalog, direct = copy desktop, by_detour = copy desktop
+    rng.shuffle(edit shuffled)
+    if rng.below(2) == 0 { shuffled.truncate(1) }
+    last = Map.of(shuffled, screen => (screen.id, screen)).values()
+
+    _ = direct.set_screens(last)
+    for _ in 0..=rng.below(2) { _ = by_detour.set_screens(any_screens(edit rng)) }
+    _ = by_detour.set_screens(last)
+    for id in desktop.ids() { expect by_detour.rect(id) == direct.rect(id) }
+  }
+}
+
 // Generated values lean toward the ends of their ranges, where arithmetic could overflow.
 test "extreme rectangles are rescued and restored" (
   near: Rect,
