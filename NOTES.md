@@ -53,10 +53,12 @@ On a set of screens where a window has no remembered place
 
 Parents
 - A child opens inside its parent's screen, and is shrunk if that's too small.
-- When the screens change, a child that overlaps its parent goes with it, unless the child is docked
-  or has a remembered place. So a child that wasn't moved is restored even if its parent was moved.
+- When the screens change, a child goes with its parent if they overlapped when the user last put
+  either of them, unless the child is docked or has a remembered place. So a child that wasn't moved
+  is restored even if its parent was moved.
+- A child whose own screen has gone doesn't start to go with a parent that's moved under it.
 - A child that goes with its parent keeps its center at the same relative place. So one that hung
-  mostly off a parent that grows may end up beside it, and then no longer goes with it.
+  mostly off a parent that grows may end up beside it.
 - A child keeps its parent when it's moved or docked.
 - Moving or closing a parent doesn't move or close its children. Once it's closed, they have no
   parent.

@@ -5,7 +5,7 @@ pub module
 
 must not panic
 
-import ./layout/children
+import ./layout/children { Perch }
 import ./layout/docks
 import ./layout/geometry
 import ./layout/homes { Home }
@@ -39,9 +39,13 @@ pub data Change { id: Text, from: Rect, to: Rect }
 
 // `remembered` is this window's part of the arrangement for each set of screens: where it was when
 // that set was last replaced. Moving a window makes a new Window, which remembers nothing.
-type Window { rect: Rect, home: Home, parent: Text?, remembered: Map<ScreenSet, Rect> = Map() }
-
-fn Window.new(take home: Home, parent: Str?) -> Window { Window { rect: home.rect, home, parent } }
+type Window {
+  rect: Rect,
+  home: Home,
+  parent: Text?,
+  perch: Perch?,
+  remembered: Map<ScreenSet, Rect> = Map(),
+}
 
 // The attached screens and the windows on them. It only works out rectangles, and the caller
 // applies them to the real windows.
@@ -83,6 +87,15 @@ fn Desktop.rects(self) -> List<Rect> {
   @windows.map((_, window) => window.rect)
 }
 
+// Returns a window that has just been put at its home.
+fn Desktop.new_window(self, take home: Home, parent: Str?) -> Window {
+  Window { rect: home.rect, perch: @perch_at(home.rect, parent), home, parent }
+}
+
+fn Desktop.perch_at(self, rect: Rect, parent: Str?) -> Perch? {
+  children.perch_of(rect, try @rect(try parent), @screens)
+}
+
 // Takes charge of a window that's already on screen. Returns where it has to be, which is `rect`
 // unless its title bar was out of reach there.
 pub fn Desktop.add(edit self, id: Str, rect: Rect, parent: Str? = none) -> Rect fails WindowError {
@@ -97,7 +110,7 @@ pub fn Desktop.add(edit self, id: Str, rect: Rect, parent: Str? = none) -> Rect 
   if @windows.has(id) { fail :duplicate_window(id) }
   if parent is some(name) and not @windows.has(name) { fail :unknown_window(name) }
   reachable = @screens.within_reach(rect)
-  @windows[id] = Window(Home(@screens, reachable), parent)
+  @windows[id] = @new_window(Home(@screens, reachable), parent)
   reachable
 }
 
@@ -146,7 +159,7 @@ pub fn Desktop.open(edit self, id: Str, width: Length, height: Length, parent: S
   }
 
   // A window that happens to open in the shape of a dock hasn't been docked.
-  @windows[id] = Window(Home.undocked(@screens, rect), parent)
+  @windows[id] = @new_window(Home.undocked(@screens, rect), parent)
   rect
 }
 
@@ -158,7 +171,7 @@ pub fn Desktop.move(edit self, id: Str, rect: Rect) -> Rect fails WindowError {
   claim if succeeds and @screens.can_reach(rect) { result == rect }
   claim if succeeds { @screens.is_nearest_in_reach(result, rect) }
   claim if succeeds and (old self).rect(id) != result {
-    @is_at_home(id) and @notices_dock(id, result)
+    @is_at_home(id) and @notices_dock(id, result) and notices_children(id, old self, self)
   }
 
   claim changes_only(id, old self, self) and keeps_family(old self, self)
@@ -166,8 +179,8 @@ pub fn Desktop.move(edit self, id: Str, rect: Rect) -> Rect fails WindowError {
   claim if succeeds and (old self).rect(id) == result { identical(self, old self) }
 
   reachable = @screens.within_reach(rect)
-  edit window = @windows.get(id) else fail :unknown_window(id)
-  if reachable != window.rect { window = Window(Home(@screens, reachable), window.parent) }
+  window = @windows.get(id) else fail :unknown_window(id)
+  if reachable != window.rect { @rehome(id, Home(@screens, reachable)) }
   reachable
 }
 
@@ -193,14 +206,14 @@ pub fn Desktop.dock(edit self, id: Str, to: Dock, screen: Str? = none) -> Rect f
     if (old self).rect(id) == result and (old self).docked_to(id) == to {
       identical(self, old self)
     } else {
-      @is_at_home(id)
+      @is_at_home(id) and notices_children(id, old self, self)
     }
   }
 
   claim if fails { identical(self, old self) } else { @rect(id) == result }
   claim changes_only(id, old self, self) and keeps_family(old self, self)
 
-  edit window = @windows.get(id) else fail :unknown_window(id)
+  window = @windows.get(id) else fail :unknown_window(id)
   display = if screen is some(name) {
     @screens.find(name) else fail :unknown_screen(name)
   } else {
@@ -208,8 +221,56 @@ pub fn Desktop.dock(edit self, id: Str, to: Dock, screen: Str? = none) -> Rect f
   }
 
   home = Home.docked(display, to)
-  if home.rect != window.rect or window.home.dock != to { window = Window(home, window.parent) }
-  window.rect
+  rect = home.rect
+  if rect != window.rect or window.home.dock != to { @rehome(id, home) }
+  rect
+}
+
+// Records that the user has put a window somewhere else.
+fn Desktop.rehome(edit self, id: Str, take home: Home) {
+  proved require @windows.has(id)
+  proved require @screens.can_reach(home.rect) and home.allows(home.rect, @screens.displays)
+  proved require home.is_at(home.rect, @screens)
+
+  claim @home_of(id) == (old home) and @rect(id) == (old home).rect
+  claim @is_at_home(id)
+  claim notices_children(id, old self, self)
+  claim changes_only(id, old self, self)
+  claim keeps_family(old self, self)
+
+  rect = home.rect
+  @windows[id] = @new_window(home, @windows[id].parent)
+  perch_children(edit @windows, id, rect, @screens)
+}
+
+// Notes how a window's children lie over it, now that it's at `rect`. A child that's only nearby
+// because its own screen has gone doesn't start to follow it.
+fn perch_children(edit windows: Map<Text, Window>, parent: Str, rect: Rect, attached: Screens) {
+  proved require parents_are_open(windows) and no_parent_is_younger(windows)
+
+  claim parents_are_open(windows) and no_parent_is_younger(windows)
+  claim windows.keys() == (old windows).keys()
+  claim every id, after in windows {
+    (old windows).get(id) is some(before) and identical(after, Window {
+      ..before,
+      perch: if before.parent == parent and not before.is_stranded(attached) {
+        children.perch_of(before.rect, rect, attached)
+      } else {
+        before.perch
+      },
+    })
+  }
+
+  for _, edit window in windows {
+    if window.parent == parent and not window.is_stranded(attached) {
+      window.perch = children.perch_of(window.rect, rect, attached)
+    }
+  }
+}
+
+// Its own screen has gone, and it isn't following a parent.
+fn Window.is_stranded(self, attached: Screens) -> Bool {
+  @perch is none and not @home.is_attached(attached)
 }
 
 // Forgets a window. Its children stay open, and no longer have a parent.
@@ -276,6 +337,7 @@ pub fn Desktop.set_screens(edit self, attached: [Screen]) -> List<Change> fails 
   // A window with no remembered place goes with its parent, or else keeps its relative place as the
   // user last left it.
   claim every id: Text { @home_of(id) == (old self).home_of(id) }
+  claim every id: Text { @perch_of(id) == (old self).perch_of(id) }
   claim every id, window in old @windows {
     if succeeds and (old self).place_on(@screens.set(), id) is none {
       parent_after = if window.parent is some(name) { @rect(name) } else { none }
@@ -352,6 +414,7 @@ fn rearrange(edit windows: Map<Text, Window>, leaving: ScreenSet, targets: Map<T
       and after.rect == targets[id]
       and after.home == before.home
       and after.parent == before.parent
+      and after.perch == before.perch
       and has_left(leaving, before, after)
   }
 
@@ -415,31 +478,17 @@ fn Desktop.rects_on(self, next: Screens) -> Map<Text, Rect> {
 // Returns where a window goes on screens that it has no remembered place on. `placed` has the new
 // rectangles of the windows that are older than this one.
 fn Desktop.rescued(self, window: Window, placed: Map<Text, Rect>, next: Screens) -> Rect {
-  proved require if window.parent is some(name) { @windows.has(name) and placed.has(name) }
+  proved require if window.parent is some(name) { placed.has(name) }
 
   claim next.can_reach(result) and window.home.allows(result, next.displays)
   claim @is_rescued_to(window, result, parent_in(placed, window), next)
 
-  @rect_with_parent(window, placed, next)
-    else window.home.rect_on(next, @screens.showing(window.rect).id)
-}
+  home = window.home
+  if window.parent is some(name) and window.perch is some(perch) and home.dock is none {
+    return perch.rect_over(placed[name], home.rect.width, home.rect.height, next)
+  }
 
-// A window that lies over its parent goes where the parent goes, unless it's docked. Returns none
-// for any other window.
-fn Desktop.rect_with_parent(self, child: Window, placed: Map<Text, Rect>, next: Screens) -> Rect? {
-  proved require if child.parent is some(name) { @windows.has(name) and placed.has(name) }
-
-  claim if result is some(rect) { next.can_reach(rect) and child.home.dock is none }
-
-  parent = try child.parent
-  before = @windows[parent].rect
-  after = placed[parent]
-  if child.home.dock is not none or child.rect.overlap(before) == 0 { return none }
-
-  is_as_visible = next.hidden_area(child.rect) <= @screens.hidden_area(child.rect)
-  if after == before and is_as_visible and next.can_reach(child.rect) { return child.rect }
-  wanted = child.home.rect
-  children.carried_along(child.rect, wanted.width, wanted.height, before, after, next)
+  home.rect_on(next, @screens.showing(window.rect).id)
 }
 
 // The claims above are written in terms of these definitions, which are never compiled.
@@ -473,13 +522,15 @@ spec fn is_in_order_of(changes: [Change], ids: [Text]) -> Bool {
   }
 }
 
-// The screens, and all windows but one, are as they were, in every arrangement.
+// The screens, and all windows but one, are as they were, in every arrangement. Only its children
+// may lie differently over their parent.
 spec fn changes_only(id: Str, before: Desktop, after: Desktop) -> Bool {
   after.screens == before.screens and every other: Text {
     other == id
       or (after.rect(other) == before.rect(other)
         and after.docked_to(other) == before.docked_to(other)
         and after.home_of(other) == before.home_of(other)
+        and (after.perch_of(other) == before.perch_of(other) or before.parent_of(other) == id)
         and every set: ScreenSet { after.place_on(set, other) == before.place_on(set, other) })
   }
 }
@@ -489,7 +540,19 @@ spec fn changes_only(id: Str, before: Desktop, after: Desktop) -> Bool {
 spec fn Desktop.is_at_home(self, id: Str) -> Bool {
   @windows.get(id) is some(window)
     and window.home.is_at(window.rect, @screens)
+    and window.perch == @perch_at(window.rect, window.parent)
     and every set: ScreenSet { set == @screens.set() or @place_on(set, id) is none }
+}
+
+// Each child of a window that was just moved will follow it from where they both are now, unless
+// that child is stranded.
+spec fn notices_children(id: Str, before: Desktop, after: Desktop) -> Bool {
+  every other, child in before.windows {
+    if child.parent == id {
+      after.perch_of(other)
+        == if child.is_stranded(before.screens) { none } else { after.perch_at(child.rect, id) }
+    }
+  }
 }
 
 // `rect` is the right place for a window on screens that it has no remembered place on.
@@ -502,28 +565,19 @@ spec fn Desktop.is_rescued_to(
   next: Screens,
 ) -> Bool {
   opaque
-  if window.parent is some(name)
-      and @rect(name) is some(before)
-      and window.home.dock is none
-      and window.rect.overlap(before) > 0 {
+  if window.parent is not none and window.perch is some(perch) and window.home.dock is none {
     return parent_after is some(after)
-      and if after == before and @can_stay(window.rect, next) {
-        rect == window.rect
-      } else {
-        children.is_on_screen_of(after, rect, window.home.rect.width, window.home.rect.height, next)
-      }
+      and perch.is_followed(rect, after, window.home.rect.width, window.home.rect.height, next)
   }
 
   window.home.keeps_its_place(rect, next, @screens.showing(window.rect).id)
 }
 
-spec fn Desktop.can_stay(self, rect: Rect, next: Screens) -> Bool {
-  next.can_reach(rect) and next.hidden_area(rect) <= @screens.hidden_area(rect)
-}
-
 spec fn parent_in(rects: Map<Text, Rect>, window: Window) -> Rect? { rects.get(try window.parent) }
 
 spec fn Desktop.home_of(self, id: Str) -> Home? { @windows.get(id)?.home }
+
+spec fn Desktop.perch_of(self, id: Str) -> Perch? { (try @windows.get(id)).perch }
 
 spec fn parents_are_open(windows: Map<Text, Window>) -> Bool {
   opaque

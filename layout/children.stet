@@ -14,24 +14,62 @@ pub fn centered_over(parent: Rect, width: Length, height: Length, screens: Scree
   pushed_into(screens.showing(parent).work_area, x, y, width, height)
 }
 
-// Gives a child the size that it wants, and puts its center over the same part of its parent as
-// before, as nearly as the parent's screen allows.
-pub fn carried_along(
-  child: Rect,
+// How a child lay over its parent when the user last put either of them. The child follows its
+// parent from here, since a rescue may push the two together or apart.
+pub type Perch { child: Rect, parent: Rect, hidden_area: i128 }
+
+// Returns none if the child doesn't overlap its parent.
+pub fn perch_of(child: Rect, parent: Rect, screens: Screens) -> Perch? {
+  claim (result is not none) == (child.overlap(parent) > 0)
+  claim if result is some(perch) {
+    perch.child == child
+      and perch.parent == parent
+      and perch.hidden_area == screens.hidden_area(child)
+  }
+
+  if child.overlap(parent) == 0 { return none }
+  Perch { child, parent, hidden_area: screens.hidden_area(child) }
+}
+
+// Returns where a child that wants this size goes, now that its parent is at `parent`.
+pub fn Perch.rect_over(
+  self,
+  parent: Rect,
   width: Length,
   height: Length,
-  parent_before: Rect,
+  screens: Screens,
+) -> Rect {
+  claim screens.can_reach(result)
+  claim @is_followed(result, parent, width, height, screens)
+
+  is_full_size = @child.width == width and @child.height == height
+  if parent == @parent
+      and is_full_size
+      and screens.can_reach(@child)
+      and screens.hidden_area(@child) <= @hidden_area {
+    return @child
+  }
+
+  @carried_along(parent, width, height, screens)
+}
+
+// Gives a child the size that it wants, and puts its center over the same part of its parent as
+// before, as nearly as the parent's screen allows.
+fn Perch.carried_along(
+  self,
   parent: Rect,
+  width: Length,
+  height: Length,
   screens: Screens,
 ) -> Rect {
   claim screens.can_reach(result)
   claim is_on_screen_of(parent, result, width, height, screens)
 
   // Centers are doubled, so that odd lengths lose nothing.
-  across = 2 * (child.x - parent_before.x) + child.width
-  down = 2 * (child.y - parent_before.y) + child.height
-  x = parent.x + (i128(across) * parent.width / parent_before.width - width).floor_div(2)
-  y = parent.y + (i128(down) * parent.height / parent_before.height - height).floor_div(2)
+  across = 2 * (@child.x - @parent.x) + @child.width
+  down = 2 * (@child.y - @parent.y) + @child.height
+  x = parent.x + (i128(across) * parent.width / @parent.width - width).floor_div(2)
+  y = parent.y + (i128(down) * parent.height / @parent.height - height).floor_div(2)
   pushed_into(screens.showing(parent).work_area, x, y, width, height)
 }
 
@@ -47,6 +85,25 @@ fn pushed_into(area: Area, x: i128, y: i128, width: Length, height: Length) -> R
     y: Int(y.clamp(area.y, area.bottom() - fitting_height)),
     width: fitting_width,
     height: fitting_height,
+  }
+}
+
+// The child is where it was if both can be, and otherwise on its parent's screen.
+pub spec fn Perch.is_followed(
+  self,
+  child: Rect,
+  parent: Rect,
+  width: Int,
+  height: Int,
+  screens: Screens,
+) -> Bool {
+  if parent == @parent
+      and (@child.width, @child.height) == (width, height)
+      and screens.can_reach(@child)
+      and screens.hidden_area(@child) <= @hidden_area {
+    child == @child
+  } else {
+    is_on_screen_of(parent, child, width, height, screens)
   }
 }
 

@@ -36,6 +36,8 @@ pub fn Home.docked(display: Display, dock: Dock) -> Home {
   Home { display, rect: docks.rect_of(dock, display.work_area), dock, hidden_area: 0 }
 }
 
+pub fn Home.is_attached(self, screens: Screens) -> Bool { screens.find(@display.id) is not none }
+
 // Returns the window's rectangle on its own screen if that's attached, or else on the screen that
 // it was last on, or else on the primary one.
 pub fn Home.rect_on(self, screens: Screens, last_screen: Str) -> Rect {

@@ -154,3 +154,13 @@ test "a child that ended up beside a parent that grew still follows it" {
   expect desktop.rect("editor") == rect(0, 0, 600, 876)
   expect desktop.rect("find") == rect(550, 276, 400, 200)
 }
+
+test "a child follows a parent that was moved under it, and not one that was moved away" {
+  var desktop = Desktop([laptop, monitor])
+  _ = desktop.add("editor", rect(0, 24, 1000, 800))
+  left = desktop.open("left behind", 400, 200, parent: "editor")
+  _ = desktop.add("met", rect(2270, 400, 400, 200), parent: "editor")
+  _ = desktop.move("editor", rect(2220, 300, 1000, 800))
+  _ = desktop.set_screens([laptop])
+  expect desktop.rect("left behind") == left and desktop.rect("met") == rect(270, 162, 400, 200)
+}

@@ -23,7 +23,14 @@ const catalog: List<Screen> = [
 // Where the user last put a window.
 data Origin { rect: Rect, screen: Screen, dock: Dock?, hidden: Int }
 
-data Window { rect: Rect, origin: Origin, parent: Text?, places: Map<List<Screen>, Rect> = Map() }
+// `pair` has a child and its parent as they were when the user last put either, if they overlapped.
+data Window {
+  rect: Rect,
+  origin: Origin,
+  parent: Text?,
+  pair: (Origin, Origin)? = none,
+  places: Map<List<Screen>, Rect> = Map(),
+}
 
 data Plain { screens: List<Screen>, windows: Map<Text, Window> = Map() }
 
@@ -87,6 +94,19 @@ fn Plain.reported(self, asked: Rect) -> Origin {
 
 fn Plain.put(edit self, id: Str, origin: Origin, parent: Str?) -> Rect {
   @windows[id] = Window { rect: origin.rect, origin, parent }
+  for other in @windows.keys() {
+    child = @windows[other]
+    name = child.parent else continue
+    is_stranded = child.pair is none and @find(child.origin.screen.id) is none
+    if (other != id and name != id) or is_stranded { continue }
+    under = @windows[name].rect
+    @windows[other].pair = if shared_cells(child.rect, under) > 0 {
+      (@floating(child.rect), @floating(under))
+    } else {
+      none
+    }
+  }
+
   origin.rect
 }
 
@@ -155,14 +175,16 @@ fn same_share(margin: Int, space: Int, new_space: Int) -> Int {
 // `next` has the new screens, and the older windows.
 fn Plain.rescued(self, window: Window, next: Plain) -> Rect {
   Origin { rect: put, screen: own, dock, hidden } = window.origin
-  if window.parent is some(name)
-      and dock is none
-      and shared_cells(window.rect, @windows[name].rect) > 0 {
-    before = @windows[name].rect
+  if window.parent is some(name) and dock is none and window.pair is some((child, parent)) {
+    before = parent.rect
     after = next.windows[name].rect
-    if after == before and next.suits(window.rect, @hidden(window.rect)) { return window.rect }
-    across = (2 * (window.rect.x - before.x) + window.rect.width) * after.width / before.width
-    down = (2 * (window.rect.y - before.y) + window.rect.height) * after.height / before.height
+    is_full_size = (child.rect.width, child.rect.height) == (put.width, put.height)
+    if after == before and is_full_size and next.suits(child.rect, child.hidden) {
+      return child.rect
+    }
+
+    across = (2 * (child.rect.x - before.x) + child.rect.width) * after.width / before.width
+    down = (2 * (child.rect.y - before.y) + child.rect.height) * after.height / before.height
     return next.over(after, put, across, down)
   }
 
