@@ -164,3 +164,21 @@ test "a child follows a parent that was moved under it, and not one that was mov
   _ = desktop.set_screens([laptop])
   expect desktop.rect("left behind") == left and desktop.rect("met") == rect(270, 162, 400, 200)
 }
+
+// The corner of the primary screen is (0, 0) in many window systems.
+test "a child stays as it is on its screen when another screen becomes the origin" {
+  (before, after) = each(
+    (rect(1490, 100, 400, 600), rect(50, 100, 400, 600)),
+    (rect(600, 700, 400, 400), rect(-840, 700, 400, 400)),
+  )
+
+  var desktop = Desktop([laptop, monitor])
+  _ = desktop.add("editor", rect(500, 100, 1000, 700))
+  _ = desktop.add("palette", before, parent: "editor")
+  _ = desktop.set_screens([
+    Screen { ..monitor, bounds: rect(0, 0, 2560, 1440) },
+    Screen { ..laptop, bounds: rect(-1440, 0, 1440, 900) },
+  ])
+
+  expect desktop.rect("palette") == after
+}
