@@ -172,6 +172,28 @@ test "screens that come and go make no difference to where a window ends up" (se
   }
 }
 
+test "when all the screens shift together, every window shifts with them" (seed: u64) {
+  var rng = random.new(seed)
+  screens = any_screens(edit rng)
+  var desktop = Desktop(screens, title_bar), model = Model { screens }
+  for _ in 0..60 {
+    take_step(edit desktop, edit model, [screens], edit rng)
+    across = rng.below(41) - 20
+    down = rng.below(41) - 20
+    var after = copy desktop
+    _ = after.set_screens(model.screens.map(screen => Screen {
+      ..screen,
+      bounds: shifted(screen.bounds, across, down),
+    }))
+
+    for id, window in model.rects { expect after.rect(id) == shifted(window, across, down) }
+  }
+}
+
+fn shifted(area: Rect, across: Int, down: Int) -> Rect {
+  Rect { ..area, x: area.x + across, y: area.y + down }
+}
+
 // Generated values lean toward the ends of their ranges, where arithmetic could overflow.
 test "extreme rectangles are rescued and restored" (
   near: Rect,
