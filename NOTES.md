@@ -57,8 +57,10 @@ Parents
   either of them, unless the child is docked or has a remembered place. So a child that wasn't moved
   is restored even if its parent was moved.
 - A child whose own screen has gone doesn't start to go with a parent that's moved under it.
-- A child that goes with its parent keeps its center at the same relative place. So one that hung
-  mostly off a parent that grows may end up beside it.
+- If a parent stays as it is on its screen, so does a child that goes with it, unless more of the
+  child would be hidden or its title bar would be out of reach.
+- Otherwise that child goes inside its parent's screen, with its center at the same relative place.
+  So one that hung mostly off a parent that grows may end up beside it.
 - A child keeps its parent when it's moved or docked.
 - Moving or closing a parent doesn't move or close its children. Once it's closed, they have no
   parent.

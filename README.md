@@ -83,8 +83,8 @@ On three crowded 4K screens, `open` takes about 0.2 ms with 100 windows and 10 m
 - A docked window stays docked when the screens change, and fills its half or corner of some screen.
 - A window with no remembered place goes to the screen that NOTES.md gives, and keeps its distance
   from the corner or its share of the free space, as the user last left it. If it's an undocked child
-  that the user left overlapping its parent, it goes onto the parent's screen instead, or is where
-  the user left it if both can be.
+  that the user left overlapping its parent, it goes onto the parent's screen instead, or stays as the
+  user left it if both can.
 - A window keeps its parent until that parent is closed.
 - `set_screens` loses no window, each `Change` is true, and no window moves without one. Each window
   has at most one, oldest first. The other calls move no window but their own.

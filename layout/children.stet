@@ -1,6 +1,6 @@
 // Keeps a dialog, or any other window that has a parent, over that parent.
-import ./geometry { Area, Length, Rect }
-import ./screens { Screens }
+import ./geometry { Area, Coordinate, Length, Rect, max_coordinate }
+import ./screens { Display, Screens }
 
 // Centers a new window over its parent, as nearly as the parent's screen allows.
 pub fn centered_over(parent: Rect, width: Length, height: Length, screens: Screens) -> Rect {
@@ -15,8 +15,9 @@ pub fn centered_over(parent: Rect, width: Length, height: Length, screens: Scree
 }
 
 // How a child lay over its parent when the user last put either of them. The child follows its
-// parent from here, since a rescue may push the two together or apart.
-pub type Perch { child: Rect, parent: Rect, hidden_area: i128 }
+// parent from here, since a rescue may push the two together or apart. `display` is the
+// parent's, and `hidden_area` is the child's.
+pub type Perch { child: Rect, parent: Rect, display: Display, hidden_area: i128 }
 
 // Returns none if the child doesn't overlap its parent.
 pub fn perch_of(child: Rect, parent: Rect, screens: Screens) -> Perch? {
@@ -24,11 +25,12 @@ pub fn perch_of(child: Rect, parent: Rect, screens: Screens) -> Perch? {
   claim if result is some(perch) {
     perch.child == child
       and perch.parent == parent
+      and perch.display == screens.showing(parent)
       and perch.hidden_area == screens.hidden_area(child)
   }
 
   if child.overlap(parent) == 0 { return none }
-  Perch { child, parent, hidden_area: screens.hidden_area(child) }
+  Perch { child, parent, display: screens.showing(parent), hidden_area: screens.hidden_area(child) }
 }
 
 // Returns where a child that wants this size goes, now that its parent is at `parent`.
@@ -42,15 +44,34 @@ pub fn Perch.rect_over(
   claim screens.can_reach(result)
   claim @is_followed(result, parent, width, height, screens)
 
-  is_full_size = @child.width == width and @child.height == height
-  if parent == @parent
-      and is_full_size
-      and screens.can_reach(@child)
-      and screens.hidden_area(@child) <= @hidden_area {
-    return @child
+  if @child.width == width
+      and @child.height == height
+      and @is_in_place(parent, screens)
+      and @shifted_with(parent) is some(child)
+      and screens.can_reach(child)
+      and screens.hidden_area(child) <= @hidden_area {
+    return child
   }
 
   @carried_along(parent, width, height, screens)
+}
+
+// The parent is as the user left it, either on the desktop or on a screen that has been shifted.
+fn Perch.is_in_place(self, parent: Rect, screens: Screens) -> Bool {
+  if parent == @parent { return true }
+  display = screens.find(@display.id) else return false
+  parent.width == @parent.width
+    and parent.height == @parent.height
+    and parent.x - display.bounds.x == @parent.x - @display.bounds.x
+    and parent.y - display.bounds.y == @parent.y - @display.bounds.y
+}
+
+fn Perch.shifted_with(self, parent: Rect) -> Rect? {
+  Rect {
+    ..@child,
+    x: try Coordinate.of(@child.x - @parent.x + parent.x),
+    y: try Coordinate.of(@child.y - @parent.y + parent.y),
+  }
 }
 
 // Gives a child the size that it wants, and puts its center over the same part of its parent as
@@ -88,7 +109,8 @@ fn pushed_into(area: Area, x: i128, y: i128, width: Length, height: Length) -> R
   }
 }
 
-// The child is where it was if both can be, and otherwise on its parent's screen.
+// If the parent has at most been shifted along with its screen, the child lies over it as before
+// where it can. Otherwise it's on its parent's screen.
 pub spec fn Perch.is_followed(
   self,
   child: Rect,
@@ -97,14 +119,23 @@ pub spec fn Perch.is_followed(
   height: Int,
   screens: Screens,
 ) -> Bool {
-  if parent == @parent
-      and (@child.width, @child.height) == (width, height)
-      and screens.can_reach(@child)
-      and screens.hidden_area(@child) <= @hidden_area {
-    child == @child
-  } else {
-    is_on_screen_of(parent, child, width, height, screens)
+  shift = (parent.x - @parent.x, parent.y - @parent.y)
+  is_screens_shift = screens.find(@display.id) is some(display)
+    and shift == (display.bounds.x - @display.bounds.x, display.bounds.y - @display.bounds.y)
+  x = @child.x + shift.0
+  y = @child.y + shift.1
+  if (shift == (0, 0) or is_screens_shift)
+      and (parent.width, parent.height) == (@parent.width, @parent.height)
+      and (width, height) == (@child.width, @child.height)
+      and -max_coordinate - 1 <= x <= max_coordinate
+      and -max_coordinate - 1 <= y <= max_coordinate {
+    shifted = Rect { ..@child, x, y }
+    if screens.can_reach(shifted) and screens.hidden_area(shifted) <= @hidden_area {
+      return child == shifted
+    }
   }
+
+  is_on_screen_of(parent, child, width, height, screens)
 }
 
 // The child is inside its parent's screen, and is only shrunk as far as that takes.

@@ -172,15 +172,27 @@ fn same_share(margin: Int, space: Int, new_space: Int) -> Int {
     else panic("there is always a margin of 0")
 }
 
+fn carried_to(screen: Screen, window: Rect, from: Screen) -> Rect {
+  Rect {
+    ..window,
+    x: window.x - from.bounds.x + screen.bounds.x,
+    y: window.y - from.bounds.y + screen.bounds.y,
+  }
+}
+
 // `next` has the new screens, and the older windows.
 fn Plain.rescued(self, window: Window, next: Plain) -> Rect {
   Origin { rect: put, screen: own, dock, hidden } = window.origin
   if window.parent is some(name) and dock is none and window.pair is some((child, parent)) {
     before = parent.rect
     after = next.windows[name].rect
-    is_full_size = (child.rect.width, child.rect.height) == (put.width, put.height)
-    if after == before and is_full_size and next.suits(child.rect, child.hidden) {
-      return child.rect
+    if (child.rect.width, child.rect.height) == (put.width, put.height) {
+      if after == before and next.suits(child.rect, child.hidden) { return child.rect }
+      if next.find(parent.screen.id) is some(screen)
+          and after == carried_to(screen, before, parent.screen) {
+        shifted = carried_to(screen, child.rect, parent.screen)
+        if next.suits(shifted, child.hidden) { return shifted }
+      }
     }
 
     across = (2 * (child.rect.x - before.x) + child.rect.width) * after.width / before.width
@@ -195,12 +207,7 @@ fn Plain.rescued(self, window: Window, next: Plain) -> Rect {
     return if from == to { put } else { dock_rect(part, to) }
   }
 
-  carried = Rect {
-    ..put,
-    x: put.x - own.bounds.x + screen.bounds.x,
-    y: put.y - own.bounds.y + screen.bounds.y,
-  }
-
+  carried = carried_to(screen, put, own)
   is_same_size =
     (own.bounds.width, own.bounds.height) == (screen.bounds.width, screen.bounds.height)
   if is_same_size and next.suits(carried, hidden) { return carried }
