@@ -26,3 +26,12 @@ test "a window that the window system docked on a smaller mirror counts as docke
   expect desktop.set_screens([laptop, small, monitor]).is_empty()
   expect desktop.set_screens([laptop]).map(change => change.to) == [rect(0, 24, 720, 876)]
 }
+
+test "a window that's docked on a mirror by name goes with it, wherever it was docked before" {
+  var desktop = Desktop([laptop, twin])
+  _ = desktop.open("slides", 600, 400)
+  if each(false, true) { _ = desktop.dock("slides", :full, screen: "laptop") }
+  _ = desktop.dock("slides", :full, screen: "twin")
+  _ = desktop.set_screens([laptop, Screen { ..twin, bounds: rect(1440, 0, 1440, 900) }])
+  expect desktop.rect("slides") == rect(1440, 24, 1440, 876)
+}
