@@ -197,6 +197,11 @@ pub fn Desktop.dock(edit self, id: Str, to: Dock, screen: Str? = none) -> Rect f
     @screens.find(name) is some(display) and docks.fills(result, to, display.work_area)
   }
 
+  // It then belongs to the screen that was named, unless it's still waiting for its own to return.
+  claim if succeeds and screen is some(name) {
+    @home_of(id) is some(home) and (home.display.id == name or not home.is_attached(@screens))
+  }
+
   claim if succeeds and screen is none {
     (old self).rect(id) is some(before)
       and docks.fills(result, to, @screens.showing(before).work_area)

@@ -6,7 +6,7 @@ import ./screens { Display, Screens }
 // Where a window was opened, or where the user last put it. Every rescue starts from here and not
 // from the previous rescue, so a small screen doesn't shrink a window for good.
 pub type Home {
-  display: Display,
+  pub readonly display: Display,
   pub readonly rect: Rect,
   pub readonly dock: Dock?,
   hidden_area: i128,
