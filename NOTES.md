@@ -39,7 +39,8 @@ Opening and moving
 - A window that's added or moved so that it fills a half, a corner or a whole work area is docked,
   on the earliest screen where it does. An odd length may be halved either way. A window that
   happens to open in that shape isn't docked.
-- Docking counts as a move, unless the window already has that dock and that very rectangle.
+- Docking counts as a move, unless the window already has that dock and that very rectangle. Naming
+  a mirror of its own screen does count, and the window then belongs to the mirror.
 
 On a set of screens where a window has no remembered place
 - It goes to the screen where the user last put it. If that's gone, it stays on its present screen,

@@ -208,7 +208,9 @@ pub fn Desktop.dock(edit self, id: Str, to: Dock, screen: Str? = none) -> Rect f
   }
 
   claim if succeeds {
-    if (old self).rect(id) == result and (old self).docked_to(id) == to {
+    if (old self).rect(id) == result
+        and (old self).docked_to(id) == to
+        and not (old self).belongs_elsewhere(id, screen) {
       identical(self, old self)
     } else {
       @is_at_home(id) and notices_children(id, old self, self)
@@ -227,8 +229,20 @@ pub fn Desktop.dock(edit self, id: Str, to: Dock, screen: Str? = none) -> Rect f
 
   home = Home.docked(display, to)
   rect = home.rect
-  if rect != window.rect or window.home.dock != to { @rehome(id, home) }
+  if rect != window.rect or window.home.dock != to or @belongs_elsewhere(id, screen) {
+    @rehome(id, home)
+  }
+
   rect
+}
+
+// The window's own screen is attached, and `screen` names another. If that's a mirror, the
+// rectangles alone can't tell the two apart.
+fn Desktop.belongs_elsewhere(self, id: Str, screen: Str?) -> Bool {
+  screen is some(name)
+    and @windows.get(id) is some(window)
+    and window.home.is_attached(@screens)
+    and window.home.display.id != name
 }
 
 // Records that the user has put a window somewhere else.

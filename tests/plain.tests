@@ -152,7 +152,9 @@ fn Plain.dock(edit self, id: Str, dock: Dock, named: Screen?) -> Rect {
   window = @windows[id]
   screen = named else @showing(window.rect)
   docked = dock_rect(dock, work_area(screen))
-  if docked == window.rect and window.origin.dock == dock { return docked }
+  own = @find(window.origin.screen.id)
+  is_handed_over = named is not none and own is not none and own != named
+  if docked == window.rect and window.origin.dock == dock and not is_handed_over { return docked }
   @put(id, Origin { rect: docked, screen, dock, hidden: 0 }, window.parent)
 }
 

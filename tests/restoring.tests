@@ -47,6 +47,7 @@ test "the window system's echo of a change isn't a move" {
   docked = desktop.add("docked", rect(1440, 0, 1280, 1400))
   for change in desktop.set_screens([laptop]) { _ = desktop.move(change.id, change.to) }
   _ = desktop.dock("docked", :left)
+  _ = desktop.dock("docked", :left, screen: "laptop")
   expect desktop.set_screens([laptop, monitor]).map(change => change.to) == [free, docked]
 }
 
