@@ -41,6 +41,13 @@ test "a half that's rounded the other way is left alone while its screen is" {
   expect desktop.set_screens([odd]).is_empty()
 }
 
+test "a half that's rounded the other way keeps its size when its screen is shifted" {
+  var desktop = Desktop([Screen { id: "odd", bounds: rect(0, 0, 1001, 800) }])
+  _ = desktop.add("mail", rect(0, 0, 501, 800))
+  _ = desktop.set_screens([Screen { id: "odd", bounds: rect(1440, 20, 1001, 800) }])
+  expect desktop.rect("mail") == rect(1440, 20, 501, 800)
+}
+
 test "a window that only happened to open in a dock's shape keeps its size" {
   var desktop = Desktop([laptop])
   expect desktop.open("mail", 720, 438) == rect(0, 24, 720, 438)
