@@ -46,9 +46,12 @@ pub fn Home.rect_on(self, screens: Screens, last_screen: Str) -> Rect {
 
   display = screens.find(@display.id) else screens.find(last_screen) else screens.displays[0]
   if @dock is some(dock) {
-    // The window's own rectangle may round a half the other way, so it's kept where it can be.
-    if display.work_area == @display.work_area { return @rect }
-    return docks.rect_of(dock, display.work_area)
+    from = @display.work_area
+    to = display.work_area
+    if from.width != to.width or from.height != to.height { return docks.rect_of(dock, to) }
+
+    // The window's own rectangle may round a half the other way, so it keeps its size.
+    return Rect { ..@rect, x: @rect.x - from.x + to.x, y: @rect.y - from.y + to.y }
   }
 
   if @carried_to(display) is some(rect)

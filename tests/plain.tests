@@ -206,7 +206,8 @@ fn Plain.rescued(self, window: Window, next: Plain) -> Rect {
   from = work_area(own)
   to = work_area(screen)
   if dock is some(part) {
-    return if from == to { put } else { dock_rect(part, to) }
+    if (from.width, from.height) != (to.width, to.height) { return dock_rect(part, to) }
+    return rect(to.x + put.x - from.x, to.y + put.y - from.y, put.width, put.height)
   }
 
   carried = carried_to(screen, put, own)
