@@ -39,6 +39,7 @@ pub data Change { id: Text, from: Rect, to: Rect }
 
 // `remembered` is this window's part of the arrangement for each set of screens: where it was when
 // that set was last replaced. Moving a window makes a new Window, which remembers nothing.
+// `perch` only counts while the window has a parent and isn't docked.
 type Window {
   rect: Rect,
   home: Home,
@@ -252,10 +253,8 @@ fn Desktop.rehome(edit self, id: Str, take home: Home) {
   proved require home.is_at(home.rect, @screens)
 
   claim @home_of(id) == (old home) and @rect(id) == (old home).rect
-  claim @is_at_home(id)
-  claim notices_children(id, old self, self)
-  claim changes_only(id, old self, self)
-  claim keeps_family(old self, self)
+  claim @is_at_home(id) and notices_children(id, old self, self)
+  claim changes_only(id, old self, self) and keeps_family(old self, self)
 
   rect = home.rect
   @windows[id] = @new_window(home, @windows[id].parent)
