@@ -10,6 +10,19 @@
   that's covered, so covering two windows is worse than covering one.
 - **Does a window's "relative place" include its size?** Only if it's docked. Any other window keeps
   its size, and shrinks only where it wouldn't fit.
+- **Is a late echo a move?** Taken as yes. If the screens change twice, and the first `Change` is
+  only then reported to `move`, the window loses its remembered places. The package can't tell that
+  from the user's own move, unless `move` is also told which screens it was made on.
+- **Should a dialog be restored without its parent?** Taken as yes, since it hasn't been moved. So
+  if only the parent was moved on the laptop, the dialog goes back to the monitor alone.
+- **Is docking a rescued window where it already is a move?** Taken as no, even if the call names a
+  screen, since it may be an echo. So the window leaves when its own screen returns.
+- **Must a child that goes with its parent still overlap it?** Taken as no. Its center keeps its
+  relative place, so one that hung mostly off a parent that grows may end up beside it.
+- **Where does a child belong once it no longer goes with its parent?** On the screen where it was
+  opened or last put. So if it followed a parent to another screen, and that parent is then closed
+  or moved away, it goes back at the next new set of screens.
+- **May old arrangements be forgotten?** Taken as no, so memory grows with each new set of screens.
 
 ## Rules that must always hold
 1. I can always reach every window's title bar on some screen.
@@ -50,6 +63,7 @@ On a set of screens where a window has no remembered place
   hidden or its title bar would be out of reach.
 - Otherwise it ends up inside the work area, with the free space on either side in the same
   proportions. If it had no free space along an axis, it's centered along that axis.
+- A docked window keeps its exact size on a work area of the same size.
 - Rescued windows may cover others, since keeping their relative places comes first.
 
 Parents
@@ -61,7 +75,6 @@ Parents
 - If a parent stays as it is on its screen, so does a child that goes with it, unless more of the
   child would be hidden or its title bar would be out of reach.
 - Otherwise that child goes inside its parent's screen, with its center at the same relative place.
-  So one that hung mostly off a parent that grows may end up beside it.
 - A child keeps its parent when it's moved or docked.
 - Moving or closing a parent doesn't move or close its children. Once it's closed, they have no
   parent.

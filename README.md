@@ -52,25 +52,29 @@ demo/main.stet is a longer program, which draws each step as text. Build it with
 
 - **Apply the rectangle** that `add`, `open`, `move` and `dock` return. It differs from the one that
   you gave if that would put the title bar out of reach.
-- **Only report the user's moves,** once the drag has ended. The echo of a `Change` is harmless. But
-  if the window system moves windows itself when a screen goes, don't report that, or they won't be
-  restored. Call `set_screens`, and then apply `rect(id)` to them.
+- **Only report the user's moves,** once the drag has ended. The echo of a `Change` is harmless
+  until the screens change again, and after that it counts as a move. If the window system moves
+  windows itself when a screen goes, don't report that, or they won't be restored. Call
+  `set_screens`, and then apply `rect(id)` to them.
 - **Give a screen the same id each time,** such as its serial number or its connector's name.
 - **Use one unit for all screens.** Rectangles include the title bar, and their numbers have to fit
-  in 32 signed bits.
+  in 32 signed bits. A width or a height has to be at least 1, so leave out an empty screen or
+  window, or your own code will panic as it builds the `Rect`.
 - A call fails with a `WindowError` for an id that's unknown or already in use, and with a
   `ScreenError` if two screens share an id, one ends beyond 32 bits, or none is usable. You can
   ignore `:no_usable_screen`, as when a laptop's lid is closed, and the windows wait where they are.
 
-Arrangements are kept in memory, for as long as the `Desktop` is. NOTES.md has the finer rules.
+Arrangements are kept in memory, for as long as the `Desktop` is. Each takes about 200 bytes a
+window with one screen, so if a virtual screen is being resized, wait for its final size. NOTES.md
+has the finer rules.
 
 On three crowded 4K screens, `open` takes about 0.2 ms with 100 windows and 10 ms with 1,000, and
 `set_screens` takes under 1 ms (bench/main.stet).
 
 ## What's proved
 
-- After every call, each window's title bar is reachable on one of the screens that you gave. `add`
-  and `move` keep the size, and return the nearest rectangle for which that's true.
+- After every call, each window's title bar is reachable on one of the screens that were last
+  accepted. `add` and `move` keep the size, and return the nearest rectangle for which that's true.
 - A new window lies inside one screen's work area. If it has no parent and some screen has room for
   it, it isn't shrunk, and no position on any screen covers less. If an empty spot is large enough,
   it covers nothing. If no screen has room, it keeps as much of its area as any screen allows.
@@ -82,9 +86,9 @@ On three crowded 4K screens, `open` takes about 0.2 ms with 100 windows and 10 m
   `move` count a window as docked just when they put it where it fills a dock on some screen.
 - A docked window stays docked when the screens change, and fills its half or corner of some screen.
 - A window with no remembered place goes to the screen that NOTES.md gives, and keeps its distance
-  from the corner or its share of the free space, as the user last left it. If it's an undocked child
-  that the user left overlapping its parent, it goes onto the parent's screen instead, or stays as the
-  user left it if both can.
+  from the corner or its share of the free space, as the user last left it.
+- A child that goes with its parent (NOTES.md says when) ends up on the parent's screen instead, or
+  stays as the user left it if both can.
 - A window keeps its parent until that parent is closed.
 - `set_screens` loses no window, each `Change` is true, and no window moves without one. Each window
   has at most one, oldest first. The other calls move no window but their own.
@@ -101,7 +105,10 @@ whether your program applies those rectangles. No rule relies on a check at run 
 - Just where on its parent's screen a child goes when it follows its parent.
 - That screens stay in the order that you listed them, so that the first is the primary one.
 - Which of two equally good spots wins, and which way an odd length is rounded.
-- Which screen a docked window belongs to, if it fills its dock on two that overlap.
+- That screens which come and go in between make no difference to where a window ends up, and that
+  every window shifts with screens that all shift together.
+- Which screen a docked window belongs to, if it fills its dock on two that overlap and you named
+  neither.
 - That a window which is too large for every screen still covers as little as it can.
 - That an unusable screen doesn't make a known set look new.
 - Which error a refused call gives, and its wording.
