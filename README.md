@@ -105,8 +105,9 @@ whether your program applies those rectangles. No rule relies on a check at run 
 - Just where on its parent's screen a child goes when it follows its parent.
 - That screens stay in the order that you listed them, so that the first is the primary one.
 - Which of two equally good spots wins, and which way an odd length is rounded.
-- That screens which come and go in between make no difference to where a window ends up, and that
-  every window shifts with screens that all shift together.
+- That an earlier rescue makes no difference to where a window goes, except to choose among several
+  screens when its own has gone.
+- That every window shifts with screens that all shift together.
 - Which screen a docked window belongs to, if it fills its dock on two that overlap and you named
   neither.
 - That a window which is too large for every screen still covers as little as it can.
