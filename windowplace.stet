@@ -185,6 +185,9 @@ pub fn Desktop.move(edit self, id: Str, rect: Rect) -> Rect fails WindowError {
   reachable
 }
 
+// Takes what the window system says of a window, when the program can't tell who moved it.
+pub fn Desktop.report(edit self, id: Str, rect: Rect) -> Rect fails WindowError { @move(id, rect) }
+
 // Docks a window to a half or a corner of a screen, or to all of it, and returns its new rectangle.
 // Unless `screen` names another, that's the screen that shows the most of the window. This
 // counts as a move, unless the window is docked there already.

@@ -19,3 +19,9 @@ pub const monitor = Screen {
 
 // It's to the left of the laptop.
 pub const projector = Screen { id: "projector", bounds: rect(-1024, 0, 1024, 768) }
+
+// Its work area is 1440x836 at (0, 24).
+pub const paneled_laptop = Screen { ..laptop, reserved: Edges { top: 24, bottom: 40 } }
+
+// The monitor, with nothing reserved.
+pub const bare_monitor = Screen { ..monitor, reserved: Edges {} }
