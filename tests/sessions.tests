@@ -19,12 +19,14 @@ const catalog: List<Screen> = [
 ]
 
 // What a user would have seen. `arrangements` has the windows that haven't been moved since each
-// set of screens was attached, and `docked` those that were docked and not moved since.
+// set of screens was attached, and `docked` those that were docked and not moved since. `echoes`
+// has what the window system has yet to say of each window, oldest first.
 data Model {
   screens: List<Screen>,
   rects: Map<Text, Rect> = Map(),
   docked: Map<Text, Dock> = Map(),
   arrangements: Map<List<Screen>, Map<Text, Rect>> = Map(),
+  echoes: Map<Text, List<Rect>> = Map(),
 }
 
 fn Model.is_on_a_screen(self, part: Rect) -> Bool {
@@ -68,6 +70,7 @@ fn Model.put(edit self, id: Str, window: Rect) {
 fn Model.forget(edit self, id: Str) {
   @rects.swap_remove(id)
   @docked.swap_remove(id)
+  @echoes.swap_remove(id)
   for _, edit arrangement in @arrangements { arrangement.swap_remove(id) }
 }
 
@@ -78,6 +81,7 @@ fn change_screens(edit desktop: Desktop, edit model: Model, screens: [Screen]) {
   for change in changes {
     expect model.rects.get(change.id) == change.from and change.from != change.to
     model.rects[change.id] = change.to
+    model.echoes.get_or_insert(change.id, []).push(change.to)
   }
 
   if model.arrangements.get(screens.sorted_by(screen => screen.id[..])) is some(arrangement) {
@@ -148,6 +152,32 @@ test "the rules hold throughout a session" (seed: u64) {
     for id, window in model.rects { expect desktop.rect(id) == window and model.can_grab(window) }
     for id, dock in model.docked {
       expect model.screens.any(screen => is_docked(model.rects[id], dock, work_area(screen)))
+    }
+  }
+}
+
+// Echoes come in order, but some never come, and a window's may be up to 16 Changes late.
+fn echo_some(edit desktop: Desktop, edit model: Model, edit rng: random.Rng) {
+  for id, edit echoes in model.echoes {
+    while echoes.size == 16 or (not echoes.is_empty() and rng.below(6) == 0) {
+      echo = echoes.remove(0)
+      if rng.below(4) > 0 { expect desktop.report(id, echo) == model.rects[id] }
+    }
+  }
+}
+
+test "echoes make no difference to any window, however late they are" (seed: u64) {
+  var rng = random.new(seed)
+  sets = List.filled_by(5, _ => any_screens(edit rng))
+  var echoed = Desktop(sets[0], title_bar), model = Model { screens: sets[0] }
+  var quiet = copy echoed, quiet_model = copy model
+  for _ in 0..60 {
+    var same_rng = copy rng
+    take_step(edit quiet, edit quiet_model, sets, edit same_rng)
+    take_step(edit echoed, edit model, sets, edit rng)
+    echo_some(edit echoed, edit model, edit rng)
+    for id in quiet.ids() {
+      expect echoed.rect(id) == quiet.rect(id) and echoed.docked_to(id) == quiet.docked_to(id)
     }
   }
 }
