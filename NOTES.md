@@ -10,9 +10,6 @@
   that's covered, so covering two windows is worse than covering one.
 - **Does a window's "relative place" include its size?** Only if it's docked. Any other window keeps
   its size, and shrinks only where it wouldn't fit.
-- **Is a late echo a move?** Taken as yes. If the screens change twice, and the first `Change` is
-  only then reported to `move`, the window loses its remembered places. The package can't tell that
-  from the user's own move, unless `move` is also told which screens it was made on.
 - **Should a dialog be restored without its parent?** Taken as yes, since it hasn't been moved. So
   if only the parent was moved on the laptop, the dialog goes back to the monitor alone.
 - **Is docking a rescued window where it already is a move?** Taken as no, even if the call names a
@@ -33,6 +30,8 @@
 4. A window that I docked to a half or a corner is still docked there when the screens change.
 5. No window is lost, and none moves without my program being told.
 6. A call that's refused changes nothing.
+7. An awaited echo, however late, never costs a window its place, its dock or anything that's
+   remembered for it.
 
 ## Other rules
 Screens
@@ -54,6 +53,13 @@ Opening and moving
   happens to open in that shape isn't docked.
 - Docking counts as a move, unless the window already has that dock and that very rectangle. Naming
   a mirror of its own screen does count, and the window then belongs to the mirror.
+
+Echoes
+- Each `Change` awaits one echo, but only a window's latest 16 do.
+- A report is an echo if it's exactly the `to` of one of the window's awaited Changes, even if that's
+  now out of reach. The oldest such Change, and the window's older ones, are then no longer awaited.
+- Once a window is closed, or is moved or docked in a way that counts as a move, none of its earlier
+  Changes is awaited. A `move` to where it already is doesn't count, and uses up no echo.
 
 On a set of screens where a window has no remembered place
 - It goes to the screen where the user last put it. If that's gone, it stays on its present screen,

@@ -45,17 +45,24 @@ demo/main.stet is a longer program, which draws each step as text. Build it with
 | `add(id, rect, parent)` | Takes charge of an existing window. The parent is optional. |
 | `open(id, width, height, parent)` | Places a new window where it covers least, or centered over its parent if it has one. |
 | `move(id, rect)` | Records that the user has moved or resized a window. |
+| `report(id, rect)` | Takes what the window system says, when you can't tell who moved the window. The echo of a `Change` leaves the window as it is, and anything else goes to `move`. |
 | `dock(id, to, screen)` | Docks a window to `:left`, `:right`, `:top`, `:bottom`, a corner such as `:top_left`, or `:full`. The screen is optional. |
 | `close(id)` | Forgets a window. |
 | `set_screens(screens)` | Returns a `Change { id, from, to }` for each window that has to move or be resized. |
 | `rect(id)`, `docked_to(id)`, `ids()` | Say where a window is, what it's docked to, and which windows there are. |
 
-- **Apply the rectangle** that `add`, `open`, `move` and `dock` return. It differs from the one that
-  you gave if that would put the title bar out of reach.
-- **Only report the user's moves,** once the drag has ended. The echo of a `Change` is harmless
-  until the screens change again, and after that it counts as a move. If the window system moves
-  windows itself when a screen goes, don't report that, or they won't be restored. Call
-  `set_screens`, and then apply `rect(id)` to them.
+- **Apply the rectangle** that `add`, `open`, `move`, `report` and `dock` return. It differs from
+  the one that you gave if that would put the title bar out of reach, or was a late echo.
+- **Call `move` if you know that the user did it, and `report` if you can't tell,** once any drag has
+  ended. The window system echoes each `Change` that you apply, perhaps after the screens have
+  changed again. `move` would take that for the user's doing, and forget the window's places.
+- **`report` has to guess.** It takes a rectangle for an echo if it's exactly the `to` of one of the
+  window's latest 16 Changes, and that Change is still awaited (NOTES.md). So if the user puts a
+  window on exactly such a rectangle, the move is missed. If the window system alters a rectangle
+  before echoing it, as for a minimum size, that counts as a move. So can an echo that comes twice,
+  out of order, or after the window was moved or docked.
+- **If the window system moves windows itself** when a screen goes, don't pass that to either call,
+  or they won't be restored. Call `set_screens`, and then apply `rect(id)` to them.
 - **Give a screen the same id each time,** such as its serial number or its connector's name.
 - **Use one unit for all screens.** Rectangles include the title bar, and their numbers have to fit
   in 32 signed bits. A width or a height has to be at least 1, so leave out an empty screen or
@@ -81,7 +88,9 @@ On three crowded 4K screens, `open` takes about 0.2 ms with 100 windows and 10 m
 - A new child overlaps its parent, and is as near to centered as the parent's screen allows.
 - Giving `set_screens` the same screens again, in any order, puts a window back exactly where it
   was, whatever happened in between, unless that window was moved, docked or closed (proved.stet).
-  A window that was moved has no old place to go back to.
+  An awaited echo isn't a move. A window that was moved has no old place to go back to.
+- Just the Changes that NOTES.md gives are awaited. The echo of one returns the window's present
+  rectangle, and changes nothing but what that window awaits. Any other report does what `move` does.
 - `dock` uses the screen that you name, or else the one that shows the most of the window. `add` and
   `move` count a window as docked just when they put it where it fills a dock on some screen.
 - A docked window stays docked when the screens change, and fills its half or corner of some screen.

@@ -6,6 +6,7 @@ pub type Event =
   | add(Text, Rect, Text?)
   | open(Text, Length, Length, Text?)
   | move(Text, Rect)
+  | report(Text, Rect)
   | dock(Text, Dock, Text?)
   | close(Text)
   | set_screens(List<Screen>)
@@ -53,9 +54,15 @@ pub fn returning_restores(
       ) catch _ {
         continue
       }
-      // A report that the window is where it already is doesn't count as moving it.
+      // Saying that the window is where it already is doesn't count as moving it.
       :move(other, rect) => if other != id or desktop.rect(id) == rect {
         _ = desktop.move(other, rect) catch _ { continue }
+      }
+      // Nor does an echo that it awaits, however late that is.
+      :report(other, rect) => if other != id
+          or desktop.rect(id) == rect
+          or desktop.awaits(id, rect) {
+        _ = desktop.report(other, rect) catch _ { continue }
       }
       :dock(other, to, screen) => if other != id {
         _ = desktop.dock(other, to, screen) catch _ { continue }

@@ -7,6 +7,7 @@ must not panic
 
 import ./layout/children { Perch }
 import ./layout/docks
+import ./layout/echoes { Awaited }
 import ./layout/geometry
 import ./layout/homes { Home }
 import ./layout/screens { ScreenSet, Screens }
@@ -38,14 +39,15 @@ pub WindowError is Shown {
 pub data Change { id: Text, from: Rect, to: Rect }
 
 // `remembered` is this window's part of the arrangement for each set of screens: where it was when
-// that set was last replaced. Moving a window makes a new Window, which remembers nothing.
-// `perch` only counts while the window has a parent and isn't docked.
+// that set was last replaced. Moving a window makes a new Window, which remembers nothing and
+// awaits no echo. `perch` only counts while the window has a parent and isn't docked.
 type Window {
   rect: Rect,
   home: Home,
   parent: Text?,
   perch: Perch?,
   remembered: Map<ScreenSet, Rect> = Map(),
+  awaited: Awaited = Awaited(),
 }
 
 // The attached screens and the windows on them. It only works out rectangles, and the caller
@@ -165,7 +167,7 @@ pub fn Desktop.open(edit self, id: Str, width: Length, height: Length, parent: S
 }
 
 // Records that the user has moved or resized a window. Returns where it has to be, as `add` does.
-// Reporting the rectangle that it already has does nothing, so the echo of a Change is harmless.
+// Giving the rectangle that it already has does nothing. If this may be an echo, call `report`.
 pub fn Desktop.move(edit self, id: Str, rect: Rect) -> Rect fails WindowError {
   claim fails == not (old @windows).has(id)
   claim if fails { identical(self, old self) } else { @rect(id) == result }
@@ -185,8 +187,31 @@ pub fn Desktop.move(edit self, id: Str, rect: Rect) -> Rect fails WindowError {
   reachable
 }
 
-// Takes what the window system says of a window, when the program can't tell who moved it.
-pub fn Desktop.report(edit self, id: Str, rect: Rect) -> Rect fails WindowError { @move(id, rect) }
+// Takes what the window system says of a window, when the program can't tell who moved it, and
+// returns where the window has to be. If `rect` is exactly the `to` of a Change that still awaits
+// its echo, the window stays as it is. Anything else goes to `move`.
+pub fn Desktop.report(edit self, id: Str, rect: Rect) -> Rect fails WindowError {
+  spec is_echo = (old self).awaited_by(id).has(rect)
+
+  claim fails == not (old @windows).has(id)
+  claim if fails { identical(self, old self) } else { @rect(id) == result }
+  claim changes_only(id, old self, self) and keeps_family(old self, self)
+  claim if is_echo { only_awaits_differently(id, old self, self) }
+  claim if is_echo {
+    echoes.is_left_by_echo(@awaited_by(id), (old self).awaited_by(id), rect)
+  }
+
+  claim if succeeds and not is_echo { identical(self, (old self).after_move(id, rect)) }
+
+  edit window = @windows.get(id) else fail :unknown_window(id)
+  if window.awaited.accept(rect) { return window.rect }
+  @move(id, rect)
+}
+
+// Lets proved.stet tell which reports are echoes.
+internal fn Desktop.awaits(self, id: Str, rect: Rect) -> Bool {
+  @windows.get(id) is some(window) and window.awaited.rects.has(rect)
+}
 
 // Docks a window to a half or a corner of a screen, or to all of it, and returns its new rectangle.
 // Unless `screen` names another, that's the screen that shows the most of the window. This
@@ -352,6 +377,11 @@ pub fn Desktop.set_screens(edit self, attached: [Screen]) -> List<Change> fails 
   claim every id: Text { @docked_to(id) == (old self).docked_to(id) }
   claim if succeeds { describes(result, old self, self) }
 
+  // Each Change awaits an echo.
+  claim every id, window in old @windows {
+    @rect(id) is some(rect) and awaits_change(window, rect, @awaited_by(id))
+  }
+
   // No window gets two changes, and the oldest comes first.
   claim if succeeds { is_in_order_of(result, @ids()) }
 
@@ -424,6 +454,7 @@ fn changes_to(targets: Map<Text, Rect>, windows: Map<Text, Window>) -> List<Chan
 }
 
 // Moves each window to its target, and remembers where it was on the screens that it's leaving.
+// One that moves awaits an echo.
 fn rearrange(edit windows: Map<Text, Window>, leaving: ScreenSet, targets: Map<Text, Rect>) {
   proved require every id, _ in windows { targets.has(id) }
   proved require parents_are_open(windows) and no_parent_is_younger(windows)
@@ -437,11 +468,14 @@ fn rearrange(edit windows: Map<Text, Window>, leaving: ScreenSet, targets: Map<T
       and after.parent == before.parent
       and after.perch == before.perch
       and has_left(leaving, before, after)
+      and awaits_change(before, after.rect, after.awaited.rects)
   }
 
   for id, edit window in windows {
     window.remembered[leaving] = window.rect
-    window.rect = targets[id]
+    target = targets[id]
+    if target != window.rect { window.awaited.add(target) }
+    window.rect = target
   }
 }
 
@@ -551,17 +585,19 @@ spec fn changes_only(id: Str, before: Desktop, after: Desktop) -> Bool {
       or (after.rect(other) == before.rect(other)
         and after.docked_to(other) == before.docked_to(other)
         and after.home_of(other) == before.home_of(other)
+        and after.awaited_by(other) == before.awaited_by(other)
         and (after.perch_of(other) == before.perch_of(other) or before.parent_of(other) == id)
         and every set: ScreenSet { after.place_on(set, other) == before.place_on(set, other) })
   }
 }
 
 // A rescue will start from where the window is now. No other set of screens has a place for it, so
-// none can undo what the user has just done.
+// none can undo what the user has just done, and no echo is awaited.
 spec fn Desktop.is_at_home(self, id: Str) -> Bool {
   @windows.get(id) is some(window)
     and window.home.is_at(window.rect, @screens)
     and window.perch == @perch_at(window.rect, window.parent)
+    and window.awaited.rects.is_empty()
     and every set: ScreenSet { set == @screens.set() or @place_on(set, id) is none }
 }
 
@@ -599,6 +635,33 @@ spec fn parent_in(rects: Map<Text, Rect>, window: Window) -> Rect? { rects.get(t
 spec fn Desktop.home_of(self, id: Str) -> Home? { @windows.get(id)?.home }
 
 spec fn Desktop.perch_of(self, id: Str) -> Perch? { (try @windows.get(id)).perch }
+
+spec fn Desktop.awaited_by(self, id: Str) -> [Rect] {
+  if @windows.get(id) is some(window) { window.awaited.rects } else { [] }
+}
+
+// `awaited` is what a window awaits once the screens have sent it to `to`.
+spec fn awaits_change(window: Window, to: Rect, awaited: [Rect]) -> Bool {
+  before = window.awaited.rects
+  awaited == if to == window.rect { before } else { echoes.with_change(before, to) }
+}
+
+// Every window is just as it was, apart from the echoes that this one awaits.
+spec fn only_awaits_differently(id: Str, before: Desktop, after: Desktop) -> Bool {
+  every other, window in before.windows {
+    after.windows.get(other) is some(later)
+      and identical(
+        later,
+        if other == id { Window { ..window, awaited: later.awaited } } else { window },
+      )
+  }
+}
+
+spec fn Desktop.after_move(self, id: Str, rect: Rect) -> Desktop {
+  var moved = copy self
+  _ = moved.move(id, rect) catch _ {}
+  moved
+}
 
 spec fn parents_are_open(windows: Map<Text, Window>) -> Bool {
   opaque

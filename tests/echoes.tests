@@ -1,5 +1,5 @@
 // What the window system reports, when the program can't tell an echo from a drag.
-import windowplace { Desktop, Rect }
+import windowplace { Desktop, Rect, Screen }
 import ./fixtures { bare_monitor, laptop, paneled_laptop, rect }
 
 fn editor_at(x: Int, y: Int) -> Rect { rect(x, y, 1000, 800) }
@@ -30,4 +30,82 @@ test "a late echo doesn't cost a window its dock" {
   expect desktop.docked_to("mail") == :left
   _ = desktop.set_screens([laptop, bare_monitor])
   expect desktop.rect("mail") == rect(1440, 0, 1280, 1440)
+}
+
+test "an echo ends the wait for the older ones" {
+  var desktop = unplugged_editor()
+  expect desktop.report("editor", editor_at(220, 41)) == editor_at(220, 41)
+  expect desktop.report("editor", editor_at(220, 60)) == editor_at(220, 60)
+  expect desktop.set_screens([laptop, bare_monitor]).is_empty()
+}
+
+test "`move` is the user's even on an awaited rectangle, and no echo is awaited after it" {
+  var desktop = unplugged_editor()
+  expect desktop.move("editor", editor_at(220, 60)) == editor_at(220, 60)
+  expect desktop.report("editor", editor_at(220, 41)) == editor_at(220, 41)
+  expect desktop.set_screens([laptop, bare_monitor]).is_empty()
+}
+
+test "a report for an unknown id fails, and changes nothing" {
+  var desktop = unplugged_editor()
+  expect desktop.report("chat", editor_at(220, 41)) fails :unknown_window("chat")
+  expect desktop.ids() == ["editor"]
+  expect desktop.report("editor", editor_at(220, 60)) == editor_at(220, 41)
+}
+
+test "a report that's no echo is pulled within reach and docked, as a move is" {
+  var desktop = unplugged_editor()
+  expect desktop.report("editor", rect(0, 0, 720, 836)) == rect(0, 24, 720, 836)
+  expect desktop.docked_to("editor") == :left
+}
+
+test "each Change awaits one echo, even if that's now out of reach" {
+  var desktop = Desktop([laptop, bare_monitor])
+  _ = desktop.add("editor", editor_at(2220, 300))
+  for _ in 0..2 {
+    _ = desktop.set_screens([laptop])
+    _ = desktop.set_screens([laptop, bare_monitor])
+  }
+
+  _ = desktop.set_screens([laptop])
+  for _ in 0..2 {
+    expect desktop.report("editor", editor_at(2220, 300)) == editor_at(220, 60)
+  }
+
+  expect desktop.report("editor", editor_at(2220, 300)) == editor_at(1340, 300)
+}
+
+test "only a window's latest 16 Changes are awaited" {
+  (later_changes, expected) = each((15, editor_at(235, 60)), (16, editor_at(220, 60)))
+  var desktop = Desktop([laptop, bare_monitor])
+  _ = desktop.add("editor", editor_at(2220, 300))
+  for shift in 0..=later_changes {
+    shifted = Screen { ..laptop, bounds: rect(shift, 0, 1440, 900) }
+    expect desktop.set_screens([shifted]).size == 1
+    expect desktop.set_screens([shifted]).is_empty()  // This takes none of the 16 places.
+  }
+
+  expect desktop.report("editor", editor_at(220, 60)) == expected
+}
+
+test "no echo is awaited once a window is docked or closed" {
+  var desktop = unplugged_editor()
+  if each(false, true) {
+    _ = desktop.dock("editor", :left)
+  } else {
+    desktop.close("editor")
+    _ = desktop.open("editor", 1000, 800)
+  }
+
+  expect desktop.report("editor", editor_at(220, 60)) == editor_at(220, 60)
+}
+
+test "echoes are still awaited after a `move` or a `dock` that isn't a move" {
+  var desktop = Desktop([laptop, bare_monitor])
+  _ = desktop.add("mail", rect(1440, 0, 1280, 1440))
+  _ = desktop.set_screens([laptop])
+  _ = desktop.set_screens([paneled_laptop])
+  _ = desktop.move("mail", rect(0, 24, 720, 836))
+  _ = desktop.dock("mail", :left)
+  expect desktop.report("mail", rect(0, 24, 720, 876)) == rect(0, 24, 720, 836)
 }

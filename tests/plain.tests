@@ -24,12 +24,15 @@ const catalog: List<Screen> = [
 data Origin { rect: Rect, screen: Screen, dock: Dock?, hidden: Int }
 
 // `pair` has a child and its parent as they were when the user last put either, if they overlapped.
+// `sent_to` has all its Changes since it was put, and the first `echoed` are no longer awaited.
 data Window {
   rect: Rect,
   origin: Origin,
   parent: Text?,
   pair: (Origin, Origin)? = none,
   places: Map<List<Screen>, Rect> = Map(),
+  sent_to: List<Rect> = [],
+  echoed: Int = 0,
 }
 
 data Plain { screens: List<Screen>, windows: Map<Text, Window> = Map() }
@@ -139,6 +142,18 @@ fn Plain.move(edit self, id: Str, asked: Rect) -> Rect {
   if origin.rect == window.rect { window.rect } else { @put(id, origin, window.parent) }
 }
 
+fn Plain.report(edit self, id: Str, reported: Rect) -> Rect {
+  window = @windows[id]
+  for index, to in window.sent_to {
+    if to == reported and index >= window.echoed and index >= window.sent_to.size - 16 {
+      @windows[id].echoed = index + 1
+      return window.rect
+    }
+  }
+
+  @move(id, reported)
+}
+
 // The second half gets the extra unit.
 fn dock_rect(dock: Dock, area: Rect) -> Rect {
   x = if dock.name.contains("right") { area.width / 2 } else { 0 }
@@ -225,11 +240,15 @@ fn Plain.rescued(self, window: Window, next: Plain) -> Rect {
 fn Plain.set_screens(edit self, screens: [Screen]) -> List<Change> {
   var next = Plain { screens }, changes = List<Change>()
   for id, window in @windows {
-    var places = window.places
+    var places = window.places, sent_to = window.sent_to
     places[@screens.sorted_by(screen => screen.id[..])] = window.rect
     to = places.get(screens.sorted_by(screen => screen.id[..])) else @rescued(window, next)
-    if to != window.rect { changes.push(Change { id, from: window.rect, to }) }
-    next.windows[id] = Window { ..window, rect: to, places }
+    if to != window.rect {
+      changes.push(Change { id, from: window.rect, to })
+      sent_to.push(to)
+    }
+
+    next.windows[id] = Window { ..window, rect: to, places, sent_to }
   }
 
   self = next
@@ -265,7 +284,7 @@ fn take_step(edit desktop: Desktop, edit plain: Plain, sets: [List<Screen>], edi
   ids = plain.windows.keys()
   parent = ids.get(rng.below(5))
   dock = Dock.all[rng.below(Dock.all.size)]
-  match (plain.windows.has(id), rng.below(12)) {
+  match (plain.windows.has(id), rng.below(15)) {
     (_, 0..=3) => {
       var screens = if rng.below(2) == 0 {
         any_screens(edit rng)
@@ -283,6 +302,11 @@ fn take_step(edit desktop: Desktop, edit plain: Plain, sets: [List<Screen>], edi
     (true, 4..=7) => expect desktop.move(id, asked) == plain.move(id, asked)
     (true, 8) => expect desktop.dock(id, dock) == plain.dock(id, dock, none)
     (true, 9) => expect desktop.dock(id, dock, screen.id) == plain.dock(id, dock, screen)
+    (true, 12..=14) => {
+      sent_to = plain.windows[id].sent_to
+      reported = sent_to.get(rng.below(sent_to.size + 1)) else asked
+      expect desktop.report(id, reported) == plain.report(id, reported)
+    }
     (true, _) => {
       desktop.close(id)
       plain.close(id)
@@ -294,7 +318,7 @@ fn compare_session(seed: u64) {
   var rng = random.new(seed)
   sets = List.filled_by(3, _ => any_screens(edit rng))
   var desktop = Desktop(sets[0], title_bar), plain = Plain { screens: sets[0] }
-  for _ in 0..60 {
+  for _ in 0..75 {
     take_step(edit desktop, edit plain, sets, edit rng)
     expect desktop.ids() == plain.windows.keys()
     for id, window in plain.windows {
