@@ -1,6 +1,6 @@
 // Windows that have a parent.
 import windowplace { Desktop, Screen }
-import ./fixtures { laptop, monitor, projector, rect }
+import ./fixtures { bare_monitor, laptop, monitor, paneled_laptop, projector, rect }
 
 test "a child opens centered over its parent, even if there's an empty spot" {
   var desktop = Desktop([laptop, monitor])
@@ -181,4 +181,43 @@ test "a child stays as it is on its screen when another screen becomes the origi
   ])
 
   expect desktop.rect("palette") == after
+}
+
+const far_projector = Screen { id: "projector", bounds: rect(4000, 0, 1280, 720) }
+
+// Find is opened on the laptop, and follows the editor to the monitor.
+fn find_at_the_desk() -> Desktop {
+  var desktop = Desktop([laptop, bare_monitor])
+  _ = desktop.add("editor", rect(2220, 300, 1000, 800))
+  _ = desktop.set_screens([laptop])
+  expect desktop.open("find", 400, 200, parent: "editor") == rect(520, 360, 400, 200)
+  _ = desktop.set_screens([laptop, bare_monitor])
+  expect desktop.rect("find") == rect(2520, 600, 400, 200)
+  desktop
+}
+
+test "a child stays on the screen that it followed its parent to, once that's closed" {
+  var desktop = find_at_the_desk()
+  desktop.close("editor")
+  expect desktop.set_screens([laptop, bare_monitor, far_projector]).is_empty()
+  _ = desktop.set_screens([laptop])
+  expect desktop.rect("find") == rect(520, 360, 400, 200)
+}
+
+test "a child stays on the screen that it followed its parent to, once that's moved off it" {
+  var desktop = find_at_the_desk()
+  _ = desktop.move("editor", rect(1440, 0, 1000, 500))
+  expect desktop.set_screens([paneled_laptop, bare_monitor]).is_empty()
+  _ = desktop.set_screens([paneled_laptop])
+  expect desktop.rect("find") == rect(520, 332, 400, 200)
+}
+
+test "a child whose parent is closed while its own screen is gone goes back to that screen" {
+  var desktop = Desktop([laptop, bare_monitor])
+  _ = desktop.add("editor", rect(2220, 300, 1000, 800))
+  expect desktop.open("find", 400, 200, parent: "editor") == rect(2520, 600, 400, 200)
+  _ = desktop.set_screens([laptop])
+  desktop.close("editor")
+  _ = desktop.set_screens([laptop, bare_monitor, far_projector])
+  expect desktop.rect("find") == rect(2520, 600, 400, 200)
 }
