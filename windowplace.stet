@@ -578,17 +578,35 @@ spec fn is_in_order_of(changes: [Change], ids: [Text]) -> Bool {
 }
 
 // The screens, and all windows but one, are as they were, in every arrangement. Only its children
-// may lie differently over their parent.
+// may lie differently over their parent, and one that it has left behind belongs where it is.
 spec fn changes_only(id: Str, before: Desktop, after: Desktop) -> Bool {
   after.screens == before.screens and every other: Text {
     other == id
       or (after.rect(other) == before.rect(other)
         and after.docked_to(other) == before.docked_to(other)
-        and after.home_of(other) == before.home_of(other)
+        and belongs_as_it_should(other, before, after)
         and after.awaited_by(other) == before.awaited_by(other)
         and (after.perch_of(other) == before.perch_of(other) or before.parent_of(other) == id)
         and every set: ScreenSet { after.place_on(set, other) == before.place_on(set, other) })
   }
+}
+
+// A child that has stopped going with its parent, on another screen than its own, belongs where it
+// is, unless its own has gone. Any other window belongs where it did.
+spec fn belongs_as_it_should(id: Str, before: Desktop, after: Desktop) -> Bool {
+  if before.windows.get(id) is some(window)
+      and before.goes_with_parent(id)
+      and not after.goes_with_parent(id)
+      and before.screens.displays.any(display => display.id == window.home.display.id)
+      and before.screens.showing(window.rect).id != window.home.display.id {
+    return after.home_of(id) is some(home) and home.is_at(window.rect, after.screens)
+  }
+
+  after.home_of(id) == before.home_of(id)
+}
+
+spec fn Desktop.goes_with_parent(self, id: Str) -> Bool {
+  @parent_of(id) is not none and @perch_of(id) is not none and @docked_to(id) is none
 }
 
 // A rescue will start from where the window is now. No other set of screens has a place for it, so

@@ -202,6 +202,42 @@ test "screens that come and go make no difference to where a window ends up" (se
   }
 }
 
+// Closes the window, or moves or docks it. Returns whether it's then off `other`.
+fn take_away(edit desktop: Desktop, id: Str, other: Rect, edit rng: random.Rng) -> Bool {
+  match rng.below(3) {
+    0 => desktop.close(id)
+    1 => _ = desktop.move(id, rect(rng.below(40) - 12, rng.below(30) - 16, 3, 2))
+    else => _ = desktop.dock(id, Dock.all[rng.below(Dock.all.size)])
+  }
+
+  desktop.rect(id) is none or desktop.rect(id) is some(window) and shared_cells(window, other) == 0
+}
+
+test "taking the others away never makes a window leave its screen when one more is added" (
+  seed: u64,
+) {
+  var rng = random.new(seed)
+  sets = List.filled_by(5, _ => any_screens(edit rng))
+  var desktop = Desktop(sets[0], title_bar), model = Model { screens: sets[0] }
+  for _ in 0..60 {
+    take_step(edit desktop, edit model, sets, edit rng)
+    more = model.screens + [Screen { id: "far", bounds: rect(100, 100, 12, 9) }]
+    var undisturbed = copy desktop
+    _ = undisturbed.set_screens(more)
+    for id, window in model.rects {
+      var alone = copy desktop
+      if undisturbed.rect(id) == window
+          and desktop.ids()
+            .all(other => other == id or take_away(edit alone, other, window, edit rng)) {
+        _ = alone.set_screens(more)
+        screen = model.screens.max_by(screen => shared_cells(window, work_area(screen)))
+          else panic("no screens")
+        expect alone.rect(id) is some(after) and shared_cells(after, screen.bounds) > 0
+      }
+    }
+  }
+}
+
 test "when all the screens shift together, every window shifts with them" (seed: u64) {
   var rng = random.new(seed)
   screens = any_screens(edit rng)
