@@ -16,9 +16,6 @@
   screen, since it may be an echo. So the window leaves when its own screen returns.
 - **Must a child that goes with its parent still overlap it?** Taken as no. Its center keeps its
   relative place, so one that hung mostly off a parent that grows may end up beside it.
-- **Where does a child belong once it no longer goes with its parent?** On the screen where it was
-  opened or last put. So if it followed a parent to another screen, and that parent is then closed
-  or moved away, it goes back at the next new set of screens.
 - **May old arrangements be forgotten?** Taken as no, so memory grows with each new set of screens.
 
 ## Rules that must always hold
@@ -62,9 +59,10 @@ Echoes
   Changes is awaited. A `move` to where it already is doesn't count, and uses up no echo.
 
 On a set of screens where a window has no remembered place
-- It goes to the screen where the user last put it. If that's gone, it stays on its present screen,
-  and if that's gone too, it goes to the primary one.
-- Its place and size are worked out from where the user last put it, and not from an earlier rescue.
+- It goes to its own screen, which is where it belongs: where it was opened or the user last put it,
+  or where its parent left it (below). If that's gone, it stays on its present screen, and if that's
+  gone too, it goes to the primary one.
+- Its place and size are worked out from where it belongs, and not from an earlier rescue.
 - On a screen of the same size it keeps its distance from the corner, unless more of it would be
   hidden or its title bar would be out of reach.
 - Otherwise it ends up inside the work area, with the free space on either side in the same
@@ -84,3 +82,9 @@ Parents
 - A child keeps its parent when it's moved or docked.
 - Moving or closing a parent doesn't move or close its children. Once it's closed, they have no
   parent.
+- A child stops going with its parent when that's closed, or is moved or docked off it. If the
+  child's own screen is attached then, and it's on another one, it belongs from then on where it is,
+  at its present size. That isn't a move: it keeps its remembered places and its awaited Changes,
+  and doesn't become docked.
+- If its own screen is gone then, or it's on its own screen, it still belongs where it did. So does
+  a child that's docked, or wasn't going with its parent.

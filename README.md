@@ -95,9 +95,12 @@ On three crowded 4K screens, `open` takes about 0.2 ms with 100 windows and 10 m
   `move` count a window as docked just when they put it where it fills a dock on some screen.
 - A docked window stays docked when the screens change, and fills its half or corner of some screen.
 - A window with no remembered place goes to the screen that NOTES.md gives, and keeps its distance
-  from the corner or its share of the free space, as the user last left it.
+  from the corner or its share of the free space, as it was where it belongs.
 - A child that goes with its parent (NOTES.md says when) ends up on the parent's screen instead, or
   stays as the user left it if both can.
+- A child that stops going with its parent belongs where it is, if that's on another screen than its
+  own and its own is attached. Nothing else changes where a window belongs, except moving or docking
+  that window.
 - A window keeps its parent until that parent is closed.
 - `set_screens` loses no window, each `Change` is true, and no window moves without one. Each window
   has at most one, oldest first. The other calls move no window but their own.
@@ -115,7 +118,7 @@ whether your program applies those rectangles. No rule relies on a check at run 
 - That screens stay in the order that you listed them, so that the first is the primary one.
 - Which of two equally good spots wins, and which way an odd length is rounded.
 - That an earlier rescue makes no difference to where a window goes, except to choose among several
-  screens when its own has gone.
+  screens when its own has gone, or where a child's parent then left it.
 - That every window shifts with screens that all shift together.
 - Which screen a docked window belongs to, if it fills its dock on two that overlap and you named
   neither.

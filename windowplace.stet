@@ -290,28 +290,57 @@ fn Desktop.rehome(edit self, id: Str, take home: Home) {
 }
 
 // Notes how a window's children lie over it, now that it's at `rect`. A child that's only nearby
-// because its own screen has gone doesn't start to follow it.
+// because its own screen has gone doesn't start to follow it, and one that it's off is left behind.
 fn perch_children(edit windows: Map<Text, Window>, parent: Str, rect: Rect, attached: Screens) {
   proved require parents_are_open(windows) and no_parent_is_younger(windows)
 
   claim parents_are_open(windows) and no_parent_is_younger(windows)
   claim windows.keys() == (old windows).keys()
   claim every id, after in windows {
-    (old windows).get(id) is some(before) and identical(after, Window {
-      ..before,
-      perch: if before.parent == parent and not before.is_stranded(attached) {
-        children.perch_of(before.rect, rect, attached)
+    (old windows).get(id) is some(before)
+      and if before.parent == parent {
+        is_perched_anew(before, after, rect, attached)
       } else {
-        before.perch
-      },
-    })
+        identical(after, before)
+      }
   }
 
   for _, edit window in windows {
-    if window.parent == parent and not window.is_stranded(attached) {
-      window.perch = children.perch_of(window.rect, rect, attached)
+    invariant every id, after in windows {
+      (old windows).get(id) is some(before)
+        and if before.parent == parent and not _rest.has(id) {
+          is_perched_anew(before, after, rect, attached)
+        } else {
+          identical(after, before)
+        }
     }
+
+    if window.parent == parent { window.perch_on(rect, attached) }
   }
+}
+
+fn Window.perch_on(edit self, parent: Rect, attached: Screens) {
+  claim is_perched_anew(old self, self, parent, attached)
+
+  if @is_stranded(attached) { return }
+  perch = children.perch_of(@rect, parent, attached)
+  if perch is none { @home = @home_alone(attached) }
+  @perch = perch
+}
+
+// Returns where a child belongs once its parent leaves it. If it has followed that parent to
+// another screen it stays there, unless it's waiting for its own to return.
+fn Window.home_alone(self, attached: Screens) -> Home {
+  claim is_home_alone(result, self, attached) and result.dock == @home.dock
+
+  if @perch is none
+      or @home.dock is not none
+      or not @home.is_attached(attached)
+      or attached.showing(@rect).id == @home.display.id {
+    return @home
+  }
+
+  Home.undocked(attached, @rect)
 }
 
 // Its own screen has gone, and it isn't following a parent.
@@ -340,10 +369,22 @@ pub fn Desktop.close(edit self, id: Str) fails WindowError {
   }
 
   prove no_parent_is_younger(@windows)
-  release_children(edit @windows, id)
+  prove every other: Text {
+    other == id or identical(@windows.get(other), (old @windows).get(other))
+  }
+
+  spec kept = @windows
+  release_children(edit @windows, id, @screens)
+  prove every other, window in @windows { remembers_well(window, @screens.title_bar) } by {
+    same_dock_keeps_memory_fit(kept[other], window, @screens.title_bar)
+  }
+
+  prove every other: Text { @windows.has(other) == kept.has(other) }
+  prove every other: Text { other == id or @rect(other) == (old self).rect(other) }
+  prove every other: Text { other == id or belongs_as_it_should(other, old self, self) }
 }
 
-fn release_children(edit windows: Map<Text, Window>, closed: Str) {
+fn release_children(edit windows: Map<Text, Window>, closed: Str, attached: Screens) {
   proved require no_parent_is_younger(windows)
   proved require every _, window in windows {
     if window.parent is some(name) { name == closed or windows.has(name) }
@@ -352,14 +393,29 @@ fn release_children(edit windows: Map<Text, Window>, closed: Str) {
   claim parents_are_open(windows) and no_parent_is_younger(windows)
   claim windows.keys() == (old windows).keys()
   claim every id, after in windows {
-    (old windows).get(id) is some(before) and identical(after, Window {
-      ..before,
-      parent: if before.parent == closed { none } else { before.parent },
-    })
+    (old windows).get(id) is some(before)
+      and if before.parent == closed {
+        is_released(before, after, attached)
+      } else {
+        identical(after, before)
+      }
   }
 
   for _, edit window in windows {
-    if window.parent == closed { window.parent = none }
+    // Without this, the proof takes a long search that may fail.
+    invariant every id, after in windows {
+      (old windows).get(id) is some(before)
+        and if before.parent == closed and not _rest.has(id) {
+          is_released(before, after, attached)
+        } else {
+          identical(after, before)
+        }
+    }
+
+    if window.parent == closed {
+      window.home = window.home_alone(attached)
+      window.parent = none
+    }
   }
 }
 
@@ -385,8 +441,8 @@ pub fn Desktop.set_screens(edit self, attached: [Screen]) -> List<Change> fails 
   // No window gets two changes, and the oldest comes first.
   claim if succeeds { is_in_order_of(result, @ids()) }
 
-  // A window with no remembered place goes with its parent, or else keeps its relative place as the
-  // user last left it.
+  // A window with no remembered place goes with its parent, or else keeps the relative place of
+  // its home.
   claim every id: Text { @home_of(id) == (old self).home_of(id) }
   claim every id: Text { @perch_of(id) == (old self).perch_of(id) }
   claim every id, window in old @windows {
@@ -591,22 +647,52 @@ spec fn changes_only(id: Str, before: Desktop, after: Desktop) -> Bool {
   }
 }
 
-// A child that has stopped going with its parent, on another screen than its own, belongs where it
-// is, unless its own has gone. Any other window belongs where it did.
+// A window belongs where it did, unless it has just lost its parent or is no longer over it.
 spec fn belongs_as_it_should(id: Str, before: Desktop, after: Desktop) -> Bool {
-  if before.windows.get(id) is some(window)
-      and before.goes_with_parent(id)
-      and not after.goes_with_parent(id)
-      and before.screens.displays.any(display => display.id == window.home.display.id)
-      and before.screens.showing(window.rect).id != window.home.display.id {
-    return after.home_of(id) is some(home) and home.is_at(window.rect, after.screens)
+  if before.windows.get(id) is some(child)
+      and child.parent is not none
+      and (after.parent_of(id) is none or after.perch_of(id) is none) {
+    return after.home_of(id) is some(home) and is_home_alone(home, child, before.screens)
   }
 
   after.home_of(id) == before.home_of(id)
 }
 
-spec fn Desktop.goes_with_parent(self, id: Str) -> Bool {
-  @parent_of(id) is not none and @perch_of(id) is not none and @docked_to(id) is none
+spec fn is_perched_anew(before: Window, after: Window, parent: Rect, attached: Screens) -> Bool {
+  identical(after, Window { ..before, home: after.home, perch: after.perch })
+    and after.perch
+      == (if before.is_stranded(attached) {
+        none
+      } else {
+        children.perch_of(before.rect, parent, attached)
+      })
+    and after.home.dock == before.home.dock
+    and if after.perch is none {
+      is_home_alone(after.home, before, attached)
+    } else {
+      after.home == before.home
+    }
+}
+
+spec fn is_released(before: Window, after: Window, attached: Screens) -> Bool {
+  identical(after, Window { ..before, home: after.home, parent: none })
+    and after.home.dock == before.home.dock
+    and is_home_alone(after.home, before, attached)
+}
+
+// A child that went with its parent, and is on another screen than its own, now belongs where it
+// is, unless its own has gone. Any other belongs where it did.
+spec fn is_home_alone(home: Home, child: Window, attached: Screens) -> Bool {
+  opaque
+  own = child.home.display.id
+  if child.perch is not none
+      and child.home.dock is none
+      and attached.displays.any(display => display.id == own)
+      and attached.showing(child.rect).id != own {
+    return home.is_at(child.rect, attached) and home.dock is none
+  }
+
+  home == child.home
 }
 
 // A rescue will start from where the window is now. No other set of screens has a place for it, so
@@ -736,6 +822,13 @@ proof fn leaving_keeps_memory_fit(
 ) {
   require remembers_well(before, title_bar), suits(before.home, before.rect, leaving, title_bar)
   require has_left(leaving, before, after), after.home == before.home
+
+  claim remembers_well(after, title_bar)
+}
+
+proof fn same_dock_keeps_memory_fit(before: Window, after: Window, title_bar: TitleBar) {
+  require remembers_well(before, title_bar), after.home.dock == before.home.dock
+  require identical(after.remembered, before.remembered)
 
   claim remembers_well(after, title_bar)
 }

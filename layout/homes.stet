@@ -3,8 +3,9 @@ import ./docks { Dock }
 import ./geometry { Area, Coordinate, Length, Rect, max_coordinate }
 import ./screens { Display, Screens }
 
-// Where a window was opened, or where the user last put it. Every rescue starts from here and not
-// from the previous rescue, so a small screen doesn't shrink a window for good.
+// Where a window was opened, where the user last put it, or where its parent left it on another
+// screen. Every rescue starts from here and not from the previous rescue, so a small screen doesn't
+// shrink a window for good.
 pub type Home {
   pub readonly display: Display,
   pub readonly rect: Rect,

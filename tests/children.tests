@@ -212,6 +212,12 @@ test "a child stays on the screen that it followed its parent to, once that's mo
   expect desktop.rect("find") == rect(520, 332, 400, 200)
 }
 
+test "a child stays on the screen that it followed its parent to, once that's docked off it" {
+  var desktop = find_at_the_desk()
+  _ = desktop.dock("editor", :left, screen: "laptop")
+  expect desktop.set_screens([laptop, bare_monitor, far_projector]).is_empty()
+}
+
 test "a child whose parent is closed while its own screen is gone goes back to that screen" {
   var desktop = Desktop([laptop, bare_monitor])
   _ = desktop.add("editor", rect(2220, 300, 1000, 800))
@@ -220,4 +226,49 @@ test "a child whose parent is closed while its own screen is gone goes back to t
   desktop.close("editor")
   _ = desktop.set_screens([laptop, bare_monitor, far_projector])
   expect desktop.rect("find") == rect(2520, 600, 400, 200)
+}
+
+test "a child that's left behind keeps its remembered places and its awaited Changes" {
+  var desktop = Desktop([laptop, bare_monitor])
+  _ = desktop.add("editor", rect(2220, 300, 1000, 800))
+  _ = desktop.set_screens([laptop])
+  find = desktop.add("find", rect(250, 100, 400, 200), parent: "editor")
+  _ = desktop.set_screens([laptop, bare_monitor])
+  _ = desktop.set_screens([laptop])
+  _ = desktop.set_screens([laptop, bare_monitor])
+  desktop.close("editor")
+  expect desktop.report("find", find) == rect(2250, 340, 400, 200)
+  _ = desktop.set_screens([laptop])
+  expect desktop.rect("find") == find
+}
+
+test "a child that's left behind keeps its present size, and isn't docked even in a dock's shape" {
+  var desktop = Desktop([bare_monitor, far_projector])
+  _ = desktop.add("editor", rect(4100, 100, 600, 400))
+  _ = desktop.set_screens([bare_monitor])
+  _ = desktop.open("preview", 2000, 1000, parent: "editor")
+  _ = desktop.set_screens([bare_monitor, far_projector])
+  expect desktop.rect("preview") == far_projector.bounds
+  desktop.close("editor")
+  expect desktop.docked_to("preview") is none
+  expect desktop.set_screens([paneled_laptop]).map(change => change.to) == [rect(80, 82, 1280, 720)]
+}
+
+test "a child that's left behind on its own screen still gets its size back" {
+  var desktop = Desktop([Screen { id: "tv", bounds: rect(0, 0, 2560, 1440) }])
+  _ = desktop.open("editor", 600, 400)
+  _ = desktop.open("preview", 2000, 1000, parent: "editor")
+  _ = desktop.set_screens([Screen { id: "tv", bounds: rect(0, 0, 1024, 768) }])
+  desktop.close("editor")
+  _ = desktop.set_screens([Screen { id: "tv", bounds: rect(0, 0, 3840, 2160) }])
+  expect desktop.rect("preview") == rect(0, 0, 2000, 1000)
+}
+
+test "a dialog over a child that's left behind stays with that child" {
+  var desktop = find_at_the_desk()
+  _ = desktop.set_screens([laptop])
+  _ = desktop.open("options", 200, 100, parent: "find")
+  _ = desktop.set_screens([laptop, bare_monitor])
+  desktop.close("editor")
+  expect desktop.set_screens([laptop, bare_monitor, far_projector]).is_empty()
 }

@@ -35,3 +35,13 @@ test "a window that's docked on a mirror by name goes with it, wherever it was d
   _ = desktop.set_screens([laptop, Screen { ..twin, bounds: rect(1440, 0, 1440, 900) }])
   expect desktop.rect("slides") == rect(1440, 24, 1440, 876)
 }
+
+test "a child that's docked on a mirror keeps its dock and its screen when its parent is closed" {
+  var desktop = Desktop([laptop, twin])
+  _ = desktop.open("editor", 600, 400)
+  _ = desktop.open("slides", 600, 400, parent: "editor")
+  _ = desktop.dock("slides", :full, screen: "twin")
+  desktop.close("editor")
+  _ = desktop.set_screens([laptop, Screen { ..twin, bounds: rect(1440, 0, 1440, 900) }])
+  expect desktop.rect("slides") == rect(1440, 24, 1440, 876)
+}

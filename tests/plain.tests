@@ -20,7 +20,7 @@ const catalog: List<Screen> = [
   Screen { id: "small", bounds: rect(0, 1, 5, 4) },
 ]
 
-// Where the user last put a window.
+// Where the user last put a window, or where its parent left it on another screen.
 data Origin { rect: Rect, screen: Screen, dock: Dock?, hidden: Int }
 
 // `pair` has a child and its parent as they were when the user last put either, if they overlapped.
@@ -95,6 +95,19 @@ fn Plain.reported(self, asked: Rect) -> Origin {
   @floating(window)
 }
 
+// The child's parent was closed, or was moved or docked off it.
+fn Plain.leave_behind(edit self, id: Str) {
+  child = @windows[id]
+  went_with_parent = child.pair is not none and child.origin.dock is none
+  if went_with_parent
+      and @find(child.origin.screen.id) is some(own)
+      and own != @showing(child.rect) {
+    @windows[id].origin = @floating(child.rect)
+  }
+
+  @windows[id].pair = none
+}
+
 fn Plain.put(edit self, id: Str, origin: Origin, parent: Str?) -> Rect {
   @windows[id] = Window { rect: origin.rect, origin, parent }
   for other in @windows.keys() {
@@ -103,10 +116,10 @@ fn Plain.put(edit self, id: Str, origin: Origin, parent: Str?) -> Rect {
     is_stranded = child.pair is none and @find(child.origin.screen.id) is none
     if (other != id and name != id) or is_stranded { continue }
     under = @windows[name].rect
-    @windows[other].pair = if shared_cells(child.rect, under) > 0 {
-      (@floating(child.rect), @floating(under))
+    if shared_cells(child.rect, under) > 0 {
+      @windows[other].pair = (@floating(child.rect), @floating(under))
     } else {
-      none
+      @leave_behind(other)
     }
   }
 
@@ -175,8 +188,11 @@ fn Plain.dock(edit self, id: Str, dock: Dock, named: Screen?) -> Rect {
 
 fn Plain.close(edit self, id: Str) {
   @windows.retain((other, _) => other != id)
-  for _, edit window in @windows {
-    if window.parent == id { window.parent = none }
+  for other in @windows.keys() {
+    if @windows[other].parent == id {
+      @leave_behind(other)
+      @windows[other].parent = none
+    }
   }
 }
 
