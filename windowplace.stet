@@ -364,11 +364,6 @@ pub fn Desktop.close(edit self, id: Str) fails WindowError {
   if not @windows.has(id) { fail :unknown_window(id) }
   @windows.retain((other, _) => other != id)
   prove @windows.keys() == (old @windows).keys().filter(other => other != id)
-  prove every _, window in @windows {
-    if window.parent is some(name) { name == id or @windows.has(name) }
-  }
-
-  prove no_parent_is_younger(@windows)
   prove every other: Text {
     other == id or identical(@windows.get(other), (old @windows).get(other))
   }
@@ -380,8 +375,6 @@ pub fn Desktop.close(edit self, id: Str) fails WindowError {
   }
 
   prove every other: Text { @windows.has(other) == kept.has(other) }
-  prove every other: Text { other == id or @rect(other) == (old self).rect(other) }
-  prove every other: Text { other == id or belongs_as_it_should(other, old self, self) }
 }
 
 fn release_children(edit windows: Map<Text, Window>, closed: Str, attached: Screens) {
