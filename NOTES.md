@@ -1,22 +1,7 @@
 # Notes
 
 ## Open questions about the spec
-- **When is a title bar "reachable"?** Taken to mean that its whole height, and 100 units of its
-  width, are inside one screen's work area. Other windows may lie over it, since the package isn't
-  told their stacking order.
-- **May an "empty spot" span two screens?** Taken as no. A new window always opens inside one
-  screen's work area.
-- **What is "least overlap" where windows are stacked?** The area is counted once for each window
-  that's covered, so covering two windows is worse than covering one.
-- **Does a window's "relative place" include its size?** Only if it's docked. Any other window keeps
-  its size, and shrinks only where it wouldn't fit.
-- **Should a dialog be restored without its parent?** Taken as yes, since it hasn't been moved. So
-  if only the parent was moved on the laptop, the dialog goes back to the monitor alone.
-- **Is docking a rescued window where it already is a move?** Taken as no, even if the call names a
-  screen, since it may be an echo. So the window leaves when its own screen returns.
-- **Must a child that goes with its parent still overlap it?** Taken as no. Its center keeps its
-  relative place, so one that hung mostly off a parent that grows may end up beside it.
-- **May old arrangements be forgotten?** Taken as no, so memory grows with each new set of screens.
+None.
 
 ## Rules that must always hold
 1. I can always reach every window's title bar on some screen.
@@ -33,12 +18,19 @@
 ## Other rules
 Screens
 - A set of screens is known if its ids, rectangles and reserved edges are all the same, in any order.
+- No arrangement is ever forgotten, so memory grows with each new set of screens.
+- A title bar is reachable if its whole height, and 100 units of its width, are inside one screen's
+  work area, unless the caller gives another `TitleBar`. Other windows may lie over it, since the
+  package isn't told their stacking order.
 - A screen whose work area is too small for a title bar is ignored.
 - Each screen is judged alone, so a panel on one mirrored screen doesn't reserve any of the other.
 - Where screens overlap, a part of a window is hidden only if none of them shows it.
 - A window is on the screen that shows the most of it, or the earlier one in a tie.
 
 Opening and moving
+- An empty spot never spans two screens. A new window always opens inside one screen's work area.
+- Overlap is counted once for each window that's covered, so covering a stack of two is worse than
+  covering one.
 - Among equally good spots, a new window takes the earliest screen, then the highest spot, and then
   the one furthest left.
 - A new window is only shrunk if no screen is large enough, and then goes on the one that keeps the
@@ -50,6 +42,8 @@ Opening and moving
   happens to open in that shape isn't docked.
 - Docking counts as a move, unless the window already has that dock and that very rectangle. Naming
   a mirror of its own screen does count, and the window then belongs to the mirror.
+- Docking a rescued window where it already is isn't a move, even if the call names a screen, since
+  it may be an echo. So the window leaves when its own screen returns.
 
 Echoes
 - Each `Change` awaits one echo, but only a window's latest 16 do.
@@ -63,6 +57,8 @@ On a set of screens where a window has no remembered place
   or where its parent left it (below). If that's gone, it stays on its present screen, and if that's
   gone too, it goes to the primary one.
 - Its place and size are worked out from where it belongs, and not from an earlier rescue.
+- Its relative place includes its size only if it's docked. Any other window keeps its size, and
+  shrinks only where it wouldn't fit.
 - On a screen of the same size it keeps its distance from the corner, unless more of it would be
   hidden or its title bar would be out of reach.
 - Otherwise it ends up inside the work area, with the free space on either side in the same
@@ -73,12 +69,14 @@ On a set of screens where a window has no remembered place
 Parents
 - A child opens inside its parent's screen, and is shrunk if that's too small.
 - When the screens change, a child goes with its parent if they overlapped when the user last put
-  either of them, unless the child is docked or has a remembered place. So a child that wasn't moved
-  is restored even if its parent was moved.
+  either of them, unless the child is docked or has a remembered place.
+- A child that wasn't moved is restored even if its parent was moved. So if only the parent was moved
+  on the laptop, its dialog goes back to the monitor alone.
 - A child whose own screen has gone doesn't start to go with a parent that's moved under it.
 - If a parent stays as it is on its screen, so does a child that goes with it, unless more of the
   child would be hidden or its title bar would be out of reach.
 - Otherwise that child goes inside its parent's screen, with its center at the same relative place.
+  The two needn't overlap, so one that hung mostly off a parent that grows may end up beside it.
 - A child keeps its parent when it's moved or docked.
 - Moving or closing a parent doesn't move or close its children. Once it's closed, they have no
   parent.
