@@ -47,8 +47,8 @@ Opening and moving
 
 Echoes
 - Each `Change` awaits one echo, but only a window's latest 16 do.
-- A report is an echo if it's exactly the `to` of one of the window's awaited Changes, even if that's
-  now out of reach. The oldest such Change, and the window's older ones, are then no longer awaited.
+- A report is an echo if it's exactly the `to` of one of the window's awaited Changes, even if
+  that's now out of reach. The oldest such Change, and all older ones, are then no longer awaited.
 - Once a window is closed, or is moved or docked in a way that counts as a move, none of its earlier
   Changes is awaited. A `move` to where it already is doesn't count, and uses up no echo.
 
@@ -70,8 +70,8 @@ Parents
 - A child opens inside its parent's screen, and is shrunk if that's too small.
 - When the screens change, a child goes with its parent if they overlapped when the user last put
   either of them, unless the child is docked or has a remembered place.
-- A child that wasn't moved is restored even if its parent was moved. So if only the parent was moved
-  on the laptop, its dialog goes back to the monitor alone.
+- A child that wasn't moved is restored even if its parent was moved. So if only the parent was
+  moved on the laptop, its dialog goes back to the monitor alone.
 - A child whose own screen has gone doesn't start to go with a parent that's moved under it.
 - If a parent stays as it is on its screen, so does a child that goes with it, unless more of the
   child would be hidden or its title bar would be out of reach.

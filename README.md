@@ -53,8 +53,8 @@ demo/main.stet is a longer program, which draws each step as text. Build it with
 
 - **Apply the rectangle** that `add`, `open`, `move`, `report` and `dock` return. It differs from
   the one that you gave if that would put the title bar out of reach, or was a late echo.
-- **Call `move` if you know that the user did it, and `report` if you can't tell,** once any drag has
-  ended. The window system echoes each `Change` that you apply, perhaps after the screens have
+- **Call `move` if you know that the user did it, and `report` if you can't tell,** once any drag
+  has ended. The window system echoes each `Change` that you apply, perhaps after the screens have
   changed again. `move` would take that for the user's doing, and forget the window's places.
 - **`report` has to guess.** It takes a rectangle for an echo if it's exactly the `to` of one of the
   window's latest 16 Changes, and that Change is still awaited (NOTES.md). So if the user puts a
@@ -90,12 +90,13 @@ On three crowded 4K screens, `open` takes about 0.2 ms with 100 windows and 10 m
   was, whatever happened in between, unless that window was moved, docked or closed (proved.stet).
   An awaited echo isn't a move. A window that was moved has no old place to go back to.
 - Just the Changes that NOTES.md gives are awaited. The echo of one returns the window's present
-  rectangle, and changes nothing but what that window awaits. Any other report does what `move` does.
+  rectangle, and changes nothing but what that window awaits. Any other report does just what `move`
+  does.
 - `dock` uses the screen that you name, or else the one that shows the most of the window. `add` and
   `move` count a window as docked just when they put it where it fills a dock on some screen.
 - A docked window stays docked when the screens change, and fills its half or corner of some screen.
 - A window with no remembered place goes to the screen that NOTES.md gives, and keeps its distance
-  from the corner or its share of the free space, as it was where it belongs.
+  from the corner or its share of the free space, as the user or its parent last left it.
 - A child that goes with its parent (NOTES.md says when) ends up on the parent's screen instead, or
   stays as the user left it if both can.
 - A child that stops going with its parent belongs where it is, if that's on another screen than its
@@ -119,6 +120,8 @@ whether your program applies those rectangles. No rule relies on a check at run 
 - Which of two equally good spots wins, and which way an odd length is rounded.
 - That an earlier rescue makes no difference to where a window goes, except to choose among several
   screens when its own has gone, or where a child's parent then left it.
+- That closing, moving or docking other windows off one never makes it leave its screen when one
+  more screen is plugged in, if it would have stayed where it was.
 - That every window shifts with screens that all shift together.
 - Which screen a docked window belongs to, if it fills its dock on two that overlap and you named
   neither.

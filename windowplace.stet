@@ -289,8 +289,7 @@ fn Desktop.rehome(edit self, id: Str, take home: Home) {
   perch_children(edit @windows, id, rect, @screens)
 }
 
-// Notes how a window's children lie over it, now that it's at `rect`. A child that's only nearby
-// because its own screen has gone doesn't start to follow it, and one that it's off is left behind.
+// Notes how a window's children lie over it, now that it's at `rect`.
 fn perch_children(edit windows: Map<Text, Window>, parent: Str, rect: Rect, attached: Screens) {
   proved require parents_are_open(windows) and no_parent_is_younger(windows)
 
@@ -319,6 +318,8 @@ fn perch_children(edit windows: Map<Text, Window>, parent: Str, rect: Rect, atta
   }
 }
 
+// A child that's only nearby because its own screen has gone doesn't start to follow its parent,
+// and one that no longer overlaps its parent is left behind.
 fn Window.perch_on(edit self, parent: Rect, attached: Screens) {
   claim is_perched_anew(old self, self, parent, attached)
 
