@@ -4,9 +4,9 @@
 None.
 
 ## Rules that must always hold
-1. I can always reach every window's title bar on some screen.
+1. I can always reach every window's title bar on some screen, whatever text was loaded.
 2. If there's an empty spot that's large enough, my new window covers nothing, unless it has a
-   parent. If there's none, it covers as little as it can.
+   parent. If there's none, it covers as little as it can. A window that was away isn't new.
 3. When I reconnect screens that I've used before, each window that I haven't moved since is back
    exactly where it was.
 4. A window that I docked to a half or a corner is still docked there when the screens change.
@@ -14,11 +14,13 @@ None.
 6. A call that's refused changes nothing.
 7. An awaited echo, however late, never costs a window its place, its dock or anything that's
    remembered for it.
+8. Putting a window away, or saving and loading, never costs it its dock or its place on any set of
+   screens.
 
 ## Other rules
 Screens
 - A set of screens is known if its ids, rectangles and reserved edges are all the same, in any order.
-- No arrangement is ever forgotten, so memory grows with each new set of screens.
+- No arrangement is ever forgotten, so memory and saves grow with each new set of screens.
 - A title bar is reachable if its whole height, and 100 units of its width, are inside one screen's
   work area, unless the caller gives another `TitleBar`. Other windows may lie over it, since the
   package isn't told their stacking order.
@@ -46,11 +48,12 @@ Opening and moving
   it may be an echo. So the window leaves when its own screen returns.
 
 Echoes
-- Each `Change` awaits one echo, but only a window's latest 16 do.
+- Each `Change` awaits one echo, but only a window's latest 16 do. The rectangle that a window
+  which was away reopens at counts as a Change.
 - A report is an echo if it's exactly the `to` of one of the window's awaited Changes, even if
   that's now out of reach. The oldest such Change, and all older ones, are then no longer awaited.
-- Once a window is closed, or is moved or docked in a way that counts as a move, none of its earlier
-  Changes is awaited. A `move` to where it already is doesn't count, and uses up no echo.
+- Once a window is closed or put away, or is moved or docked in a way that counts as a move, none of
+  its earlier Changes is awaited. A `move` to where it already is doesn't count, and uses up no echo.
 
 On a set of screens where a window has no remembered place
 - It goes to its own screen, which is where it belongs: where it was opened or the user last put it,
@@ -86,3 +89,30 @@ Parents
   and doesn't become docked.
 - If its own screen is gone then, or it's on its own screen, it still belongs where it did. So does
   a child that's docked, or wasn't going with its parent.
+
+Putting away and reopening
+- Putting a window away closes it, with the same effect on its children. Its dock, where it belongs
+  and its place on each set of screens, the present one included, are kept under its id.
+- While it's away it isn't among the windows, can't be covered and gets no Change. Calls treat its
+  id as unknown, even as a parent. But closing it forgets it, and so does adding or opening that id.
+- Reopening fails as opening does, and for an id that isn't away it's just opening.
+- Otherwise the size is ignored, and the window becomes the youngest, with the parent that's given.
+  It goes to its place on these screens, or else where a change of screens would send it, with the
+  screen that it was put away on as its present one. It keeps its dock, and may cover others.
+- Reopening isn't a move, so the window keeps all its places.
+- A window that was going with its parent when it was put away remembers that parent's id, and how
+  it lay over it, whatever then becomes of that parent. If it's reopened with that id as its parent,
+  and has no place on these screens, it follows it. In no other case does a parent affect where it
+  reopens.
+- Once placed, it's treated as if a former parent that isn't its parent now had just been closed,
+  and then as if its present parent had just been moved to where that parent is.
+
+Saving and loading
+- A save holds its format's version, the title bar's size and every window, open or away. Later
+  releases have to load it. Ids may hold any characters, or none.
+- No window is open after loading. First come those that were already away, and then the open ones,
+  oldest first, as if all had been put away at the same instant. So no child has lost its parent.
+- Text that's empty, cut short, of an unknown version or not a save is refused. Text that was
+  altered is either refused whole, or gives a desktop that keeps every rule.
+- If both the text and the screens are bad, the error is about the text.
+- 1,000 windows with 20 sets of screens each save and load within a second.
