@@ -5,6 +5,7 @@ pub module
 
 must not panic
 
+import ./layout/away { Away }
 import ./layout/children { Perch }
 import ./layout/docks
 import ./layout/echoes { Awaited }
@@ -50,9 +51,9 @@ type Window {
   awaited: Awaited = Awaited(),
 }
 
-// The attached screens and the windows on them. It only works out rectangles, and the caller
-// applies them to the real windows.
-pub type Desktop { screens: Screens, windows: Map<Text, Window> }
+// The attached screens, the windows on them, and those that are put away. It only works out
+// rectangles, and the caller applies them to the real windows.
+pub type Desktop { screens: Screens, windows: Map<Text, Window>, away: Map<Text, Away> }
   // Every window's title bar is reachable on some screen.
   claim every _, window in @windows { @screens.can_reach(window.rect) }
   // Every docked window fills its dock on some screen.
@@ -71,7 +72,7 @@ pub fn Desktop.new(attached: [Screen], title_bar: TitleBar = TitleBar {}) -> Des
     result.has_attached(attached) and result.title_bar() == title_bar and result.windows.is_empty()
   }
 
-  Desktop { screens: Screens(attached, title_bar), windows: Map() }
+  Desktop { screens: Screens(attached, title_bar), windows: Map(), away: Map() }
 }
 
 // Returns where a window is, or none if there is no such window.
@@ -82,6 +83,9 @@ pub fn Desktop.docked_to(self, id: Str) -> Dock? { (try @windows.get(id)).home.d
 
 // Returns the windows' ids, oldest first.
 pub fn Desktop.ids(self) -> List<Text> { @windows.keys() }
+
+// Returns the ids of the windows that are put away, earliest first.
+pub fn Desktop.away_ids(self) -> List<Text> { @away.keys() }
 
 fn Desktop.rects(self) -> List<Rect> {
   claim result.size == @windows.size and every _, window in @windows { result.has(window.rect) }
@@ -113,6 +117,7 @@ pub fn Desktop.add(edit self, id: Str, rect: Rect, parent: Str? = none) -> Rect 
   if @windows.has(id) { fail :duplicate_window(id) }
   if parent is some(name) and not @windows.has(name) { fail :unknown_window(name) }
   reachable = @screens.within_reach(rect)
+  forget(edit @away, id)
   @windows[id] = @new_window(Home(@screens, reachable), parent)
   reachable
 }
@@ -160,6 +165,8 @@ pub fn Desktop.open(edit self, id: Str, width: Length, height: Length, parent: S
   } else {
     search.best_spot(@screens, width, height, @rects())
   }
+
+  forget(edit @away, id)
 
   // A window that happens to open in the shape of a dock hasn't been docked.
   @windows[id] = @new_window(Home.undocked(@screens, rect), parent)
@@ -349,9 +356,9 @@ fn Window.is_stranded(self, attached: Screens) -> Bool {
   @perch is none and not @home.is_attached(attached)
 }
 
-// Forgets a window. Its children stay open, and no longer have a parent.
+// Forgets a window, whether it's open or away. Its children stay open, and no longer have a parent.
 pub fn Desktop.close(edit self, id: Str) fails WindowError {
-  claim fails == not (old @windows).has(id)
+  claim fails == not ((old @windows).has(id) or (old @away).has(id))
   claim if fails { identical(self, old self) } else { @rect(id) is none }
   claim changes_only(id, old self, self)
   claim @ids() == (old self).ids().filter(other => other != id)
@@ -362,6 +369,7 @@ pub fn Desktop.close(edit self, id: Str) fails WindowError {
     other == id or @parent_of(other) == if succeeds and before == id { none } else { before }
   }
 
+  if @away.has(id) { return forget(edit @away, id) }
   if not @windows.has(id) { fail :unknown_window(id) }
   @windows.retain((other, _) => other != id)
   prove @windows.keys() == (old @windows).keys().filter(other => other != id)
@@ -411,6 +419,25 @@ fn release_children(edit windows: Map<Text, Window>, closed: Str, attached: Scre
       window.parent = none
     }
   }
+}
+
+// Closes a window, but keeps its dock, where it belongs and its place on each set of screens.
+pub fn Desktop.put_away(edit self, id: Str) fails WindowError {
+  window = @windows.get(id) else fail :unknown_window(id)
+  kept = window.as_away(@screens)
+  @close(id)
+  @away[id] = kept
+}
+
+fn Window.as_away(self, attached: Screens) -> Away {
+  var places = @remembered
+  places[attached.set()] = @rect
+  Away { home: @home, places }
+}
+
+// Keeping the order takes a pass over all of them, which a new id shouldn't have to wait for.
+fn forget(edit away: Map<Text, Away>, id: Str) {
+  if away.has(id) { away.retain((other, _) => other != id) }
 }
 
 // Replaces the attached screens, and returns a Change for each window that has to move or be
