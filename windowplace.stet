@@ -5,7 +5,7 @@ pub module
 
 must not panic
 
-import ./layout/away { Away }
+import ./layout/away { Away, Followed }
 import ./layout/children { Perch }
 import ./layout/docks
 import ./layout/echoes { Awaited }
@@ -432,7 +432,52 @@ pub fn Desktop.put_away(edit self, id: Str) fails WindowError {
 fn Window.as_away(self, attached: Screens) -> Away {
   var places = @remembered
   places[attached.set()] = @rect
-  Away { home: @home, places }
+  followed = if @parent is some(parent) and @perch is some(perch) and @home.dock is none {
+    Followed { parent, perch }
+  } else {
+    none
+  }
+
+  Away { home: @home, last_screen: attached.showing(@rect).id, followed, places }
+}
+
+// Brings back a window that's away, and ignores the size. It goes to its place on these screens, or
+// else where a change of screens would send it, and may cover others. Any other id is just opened.
+pub fn Desktop.reopen(
+  edit self,
+  id: Str,
+  width: Length,
+  height: Length,
+  parent: Str? = none,
+) -> Rect fails WindowError {
+  kept = @away.get(id) else return @open(id, width, height, parent)
+  under = if parent is some(name) {
+    some(@rect(name) else fail :unknown_window(name))
+  } else {
+    none
+  }
+
+  rect = kept.rect_on(@screens, parent, under)
+  var window = Window {
+    rect,
+    home: kept.home,
+    parent,
+    perch: kept.followed?.perch,
+    remembered: kept.places,
+  }
+
+  // It's as if a former parent had just been closed, and the present one had just been moved.
+  if kept.followed?.parent != parent {
+    window.home = window.home_alone(@screens)
+    window.perch = none
+  }
+
+  if under is some(parent_rect) { window.perch_on(parent_rect, @screens) }
+  window.awaited.add(rect)
+
+  forget(edit @away, id)
+  @windows[id] = window
+  rect
 }
 
 // Keeping the order takes a pass over all of them, which a new id shouldn't have to wait for.

@@ -1,7 +1,21 @@
-// What's kept of a window while it's put away.
+// What's kept of a window while it's put away, and where it reopens.
+import ./children { Perch }
 import ./geometry { Rect }
 import ./homes { Home }
-import ./screens { ScreenSet }
+import ./screens { ScreenSet, Screens }
 
-// `places` includes the screens that it was put away on.
-pub data Away { home: Home, places: Map<ScreenSet, Rect> }
+// `last_screen` is the one that it was put away on, and `places` includes the set that had it.
+pub data Away { home: Home, last_screen: Text, followed: Followed?, places: Map<ScreenSet, Rect> }
+
+// The parent that a window was going with, and how it lay over it.
+pub data Followed { parent: Text, perch: Perch }
+
+// Returns where the window reopens. `parent` and `under` are its new parent's id and rectangle.
+pub fn Away.rect_on(self, screens: Screens, parent: Str?, under: Rect?) -> Rect {
+  if @places.get(screens.set()) is some(place) { return place }
+  if @followed is some(followed) and followed.parent == parent and under is some(rect) {
+    return followed.perch.rect_over(rect, @home.rect.width, @home.rect.height, screens)
+  }
+
+  @home.rect_on(screens, @last_screen)
+}

@@ -1,6 +1,6 @@
 // Putting windows away, and reopening them.
 import windowplace { Desktop }
-import ./fixtures { bare_monitor, laptop, paneled_laptop, rect }
+import ./fixtures { bare_monitor, far_projector, laptop, paneled_laptop, rect }
 
 const editor = rect(2220, 300, 1000, 800)
 
@@ -57,4 +57,113 @@ test "putting a parent away leaves its child where it is, as closing does" {
   desktop.put_away("editor")
   expect desktop.set_screens([paneled_laptop, bare_monitor]).is_empty()
   expect desktop.rect("find") == rect(2520, 600, 400, 200)
+}
+
+test "a window reopens on the screens that there are, and goes back when its own returns" {
+  var desktop = with_editor_away()
+  _ = desktop.set_screens([laptop])
+  expect desktop.reopen("editor", 600, 400) == rect(220, 60, 1000, 800)
+  expect desktop.ids() == ["editor"] and desktop.away_ids().is_empty()
+  expect desktop.set_screens([laptop, bare_monitor]).map(change => change.to) == [editor]
+}
+
+test "a window that's away can't be covered, and reopens over others" {
+  var desktop = Desktop([laptop, bare_monitor])
+  _ = desktop.add("notes", rect(0, 24, 700, 500))
+  desktop.put_away("notes")
+  expect desktop.open("chat", 600, 400) == rect(0, 24, 600, 400)
+  expect desktop.reopen("notes", 600, 400) == rect(0, 24, 700, 500)
+  expect desktop.reopen("todo", 600, 400) == rect(700, 24, 600, 400)
+  expect desktop.ids() == ["chat", "notes", "todo"]
+}
+
+test "reopening fails as opening does, and starts afresh once the id is forgotten" {
+  var desktop = with_editor_away()
+  expect desktop.reopen("editor", 600, 400, parent: "mail") fails :unknown_window("mail")
+  expect desktop.reopen("editor", 600, 400, parent: "editor") fails :unknown_window("editor")
+  expect desktop.away_ids() == ["editor"]
+  expect desktop.open("editor", 600, 400) == rect(0, 24, 600, 400)
+  expect desktop.away_ids().is_empty()
+  expect desktop.reopen("editor", 600, 400) fails :duplicate_window("editor")
+  desktop.put_away("editor")
+  desktop.close("editor")
+  expect desktop.reopen("editor", 300, 200) == rect(0, 24, 300, 200)
+}
+
+test "a window whose own screen has gone reopens on the one that it was put away on" {
+  var desktop = Desktop([laptop, bare_monitor])
+  _ = desktop.add("editor", editor)
+  expect desktop.set_screens([far_projector]).map(change => change.to) == [rect(4140, 0, 1000, 720)]
+  desktop.put_away("editor")
+  _ = desktop.set_screens([laptop, far_projector])
+  expect desktop.reopen("editor", 600, 400) == rect(4140, 0, 1000, 720)
+  _ = desktop.set_screens([laptop, bare_monitor, far_projector])
+  expect desktop.rect("editor") == editor
+}
+
+test "a window reopens docked" {
+  var desktop = Desktop([laptop, bare_monitor])
+  _ = desktop.add("mail", rect(1440, 0, 1280, 1440))
+  desktop.put_away("mail")
+  _ = desktop.set_screens([laptop])
+  expect desktop.docked_to("mail") is none
+  expect desktop.reopen("mail", 600, 400) == rect(0, 24, 720, 876)
+  expect desktop.docked_to("mail") == :left
+}
+
+test "a reopened window awaits one echo, and none from before it was put away" {
+  (echo, expected) =
+    each((rect(220, 60, 1000, 800), rect(220, 60, 1000, 800)), (rect(220, 41, 1000, 800), editor))
+
+  var desktop = Desktop([laptop, bare_monitor])
+  _ = desktop.add("editor", editor)
+  _ = desktop.set_screens([laptop])
+  _ = desktop.set_screens([paneled_laptop])
+  desktop.put_away("editor")
+  expect desktop.reopen("editor", 600, 400) == rect(220, 41, 1000, 800)
+  _ = desktop.set_screens([laptop, bare_monitor])
+  expect desktop.report("editor", echo) == expected
+  expect desktop.report("editor", echo) == echo
+}
+
+// The dialog belongs on the laptop, where it was opened over the rescued editor.
+fn with_dialog_away() -> Desktop {
+  var desktop = Desktop([laptop, bare_monitor])
+  _ = desktop.add("editor", editor)
+  _ = desktop.add("mail", rect(3000, 100, 800, 600))
+  _ = desktop.set_screens([laptop])
+  expect desktop.open("find", 400, 200, parent: "editor") == rect(520, 360, 400, 200)
+  desktop.put_away("find")
+  _ = desktop.set_screens([laptop, bare_monitor])
+  desktop
+}
+
+test "a child only follows the parent that it was going with" {
+  var desktop = with_dialog_away()
+  match each(0..3) {
+    0 => expect desktop.reopen("find", 600, 400, parent: "editor") == rect(2520, 600, 400, 200)
+    1 => expect desktop.reopen("find", 600, 400, parent: "mail") == rect(520, 360, 400, 200)
+    else => expect desktop.reopen("find", 600, 400) == rect(520, 360, 400, 200)
+  }
+}
+
+test "a child remembers its parent's id, even if that was closed meanwhile" {
+  var desktop = with_dialog_away()
+  desktop.close("editor")
+  _ = desktop.add("editor", rect(1440, 0, 1000, 800))
+  expect desktop.reopen("find", 600, 400, parent: "editor") == rect(1740, 300, 400, 200)
+}
+
+test "a child that reopens on another screen without its parent belongs there" {
+  var desktop = with_dialog_away()
+  _ = desktop.reopen("find", 600, 400, parent: "editor")
+  desktop.put_away("find")
+  if each(false, true) {
+    expect desktop.reopen("find", 600, 400) == rect(2520, 600, 400, 200)
+  } else {
+    _ = desktop.move("editor", rect(0, 24, 300, 200))
+    expect desktop.reopen("find", 600, 400, parent: "editor") == rect(2520, 600, 400, 200)
+  }
+
+  expect desktop.set_screens([laptop, bare_monitor, far_projector]).is_empty()
 }

@@ -25,3 +25,6 @@ pub const paneled_laptop = Screen { ..laptop, reserved: Edges { top: 24, bottom:
 
 // The monitor, with nothing reserved.
 pub const bare_monitor = Screen { ..monitor, reserved: Edges {} }
+
+// It's to the right of the monitor.
+pub const far_projector = Screen { id: "projector", bounds: rect(4000, 0, 1280, 720) }
