@@ -35,7 +35,12 @@ data Window {
   echoed: Int = 0,
 }
 
-data Plain { screens: List<Screen>, windows: Map<Text, Window> = Map() }
+// `away` has each window as it was when it was put away, and the screens that were attached then.
+data Plain {
+  screens: List<Screen>,
+  windows: Map<Text, Window> = Map(),
+  away: Map<Text, (Window, List<Screen>)> = Map(),
+}
 
 // Lists the positions of a size in an area, in reading order.
 fn spots_in(area: Rect, width: Int, height: Int) -> List<Rect> {
@@ -109,21 +114,26 @@ fn Plain.leave_behind(edit self, id: Str) {
 }
 
 fn Plain.put(edit self, id: Str, origin: Origin, parent: Str?) -> Rect {
+  @away.retain((other, _) => other != id)
   @windows[id] = Window { rect: origin.rect, origin, parent }
   for other in @windows.keys() {
-    child = @windows[other]
-    name = child.parent else continue
-    is_stranded = child.pair is none and @find(child.origin.screen.id) is none
-    if (other != id and name != id) or is_stranded { continue }
-    under = @windows[name].rect
-    if shared_cells(child.rect, under) > 0 {
-      @windows[other].pair = (@floating(child.rect), @floating(under))
-    } else {
-      @leave_behind(other)
-    }
+    if other == id or @windows[other].parent == id { @pair_up(other) }
   }
 
   origin.rect
+}
+
+// The window, or its parent if it has one, was just put where it is.
+fn Plain.pair_up(edit self, id: Str) {
+  child = @windows[id]
+  name = child.parent else return
+  if child.pair is none and @find(child.origin.screen.id) is none { return }
+  under = @windows[name].rect
+  if shared_cells(child.rect, under) > 0 {
+    @windows[id].pair = (@floating(child.rect), @floating(under))
+  } else {
+    @leave_behind(id)
+  }
 }
 
 // Returns the spot on the parent's screen whose center is nearest to a point that's given doubled.
@@ -187,6 +197,7 @@ fn Plain.dock(edit self, id: Str, dock: Dock, named: Screen?) -> Rect {
 }
 
 fn Plain.close(edit self, id: Str) {
+  @away.retain((other, _) => other != id)
   @windows.retain((other, _) => other != id)
   for other in @windows.keys() {
     if @windows[other].parent == id {
@@ -254,7 +265,7 @@ fn Plain.rescued(self, window: Window, next: Plain) -> Rect {
 }
 
 fn Plain.set_screens(edit self, screens: [Screen]) -> List<Change> {
-  var next = Plain { screens }, changes = List<Change>()
+  var next = Plain { screens, away: @away }, changes = List<Change>()
   for id, window in @windows {
     var places = window.places, sent_to = window.sent_to
     places[@screens.sorted_by(screen => screen.id[..])] = window.rect
@@ -269,6 +280,30 @@ fn Plain.set_screens(edit self, screens: [Screen]) -> List<Change> {
 
   self = next
   changes
+}
+
+fn Plain.put_away(edit self, id: Str) {
+  window = @windows[id]
+  @close(id)
+  @away[id] = (window, @screens)
+}
+
+fn Plain.reopen(edit self, id: Str, size: Rect, parent: Str?) -> Rect {
+  if not @away.has(id) { return @open(id, size, parent) }
+  (before, screens) = copy @away[id]
+  var places = before.places
+  places[screens.sorted_by(screen => screen.id[..])] = before.rect
+  is_same_parent = before.parent == parent
+  to = places.get(@screens.sorted_by(screen => screen.id[..])) else Plain { screens }.rescued(
+    if is_same_parent { before } else { Window { ..before, parent: none } },
+    self,
+  )
+
+  @away.retain((other, _) => other != id)
+  @windows[id] = Window { ..before, rect: to, parent, places, sent_to: [to], echoed: 0 }
+  if not is_same_parent { @leave_behind(id) }
+  @pair_up(id)
+  to
 }
 
 fn any_screens(edit rng: random.Rng) -> List<Screen> {
@@ -300,7 +335,7 @@ fn take_step(edit desktop: Desktop, edit plain: Plain, sets: [List<Screen>], edi
   ids = plain.windows.keys()
   parent = ids.get(rng.below(5))
   dock = Dock.all[rng.below(Dock.all.size)]
-  match (plain.windows.has(id), rng.below(15)) {
+  match (plain.windows.has(id), rng.below(19)) {
     (_, 0..=3) => {
       var screens = if rng.below(2) == 0 {
         any_screens(edit rng)
@@ -311,8 +346,20 @@ fn take_step(edit desktop: Desktop, edit plain: Plain, sets: [List<Screen>], edi
       rng.shuffle(edit screens)
       expect desktop.set_screens(screens) == plain.set_screens(screens)
     }
-    (false, 4..=7) =>
+    // A window that's away mostly comes back, and often to the parent that it had.
+    (false, 4..=18) if plain.away.has(id) and rng.below(4) > 0 => {
+      former = plain.away[id].0.parent
+      given = if rng.below(2) == 0 { ids.first_where(other => other == former) } else { parent }
+      expect desktop.reopen(id, asked.width, asked.height, given) == plain.reopen(id, asked, given)
+    }
+    (false, 4..=8) =>
       expect desktop.add(id, asked, parent) == plain.put(id, plain.reported(asked), parent)
+    (false, 9..=10) if plain.away.has(id) => {
+      desktop.close(id)
+      plain.close(id)
+    }
+    (false, 9..=10) => expect desktop.reopen(id, asked.width, asked.height, parent)
+      == plain.reopen(id, asked, parent)
     (false, _) =>
       expect desktop.open(id, asked.width, asked.height, parent) == plain.open(id, asked, parent)
     (true, 4..=7) => expect desktop.move(id, asked) == plain.move(id, asked)
@@ -322,6 +369,10 @@ fn take_step(edit desktop: Desktop, edit plain: Plain, sets: [List<Screen>], edi
       sent_to = plain.windows[id].sent_to
       reported = sent_to.get(rng.below(sent_to.size + 1)) else asked
       expect desktop.report(id, reported) == plain.report(id, reported)
+    }
+    (true, 15..=18) => {
+      desktop.put_away(id)
+      plain.put_away(id)
     }
     (true, _) => {
       desktop.close(id)
@@ -334,9 +385,9 @@ fn compare_session(seed: u64) {
   var rng = random.new(seed)
   sets = List.filled_by(3, _ => any_screens(edit rng))
   var desktop = Desktop(sets[0], title_bar), plain = Plain { screens: sets[0] }
-  for _ in 0..75 {
+  for _ in 0..120 {
     take_step(edit desktop, edit plain, sets, edit rng)
-    expect desktop.ids() == plain.windows.keys()
+    expect desktop.ids() == plain.windows.keys() and desktop.away_ids() == plain.away.keys()
     for id, window in plain.windows {
       expect desktop.rect(id) == window.rect and desktop.docked_to(id) == window.origin.dock
     }
