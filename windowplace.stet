@@ -10,7 +10,8 @@ import ./layout/children { Perch }
 import ./layout/docks
 import ./layout/echoes { Awaited }
 import ./layout/geometry
-import ./layout/homes { Home }
+import ./layout/homes { Home, suits }
+import ./layout/saves
 import ./layout/screens { ScreenSet, Screens }
 import ./layout/search
 
@@ -23,6 +24,7 @@ pub type Screen = screens.Screen
 pub type ScreenError = screens.ScreenError
 pub type TitleBar = screens.TitleBar
 pub type Dock = docks.Dock
+pub type SaveError = saves.SaveError
 
 pub type WindowError = duplicate_window(Text) | unknown_window(Text) | unknown_screen(Text)
 
@@ -60,6 +62,8 @@ pub type Desktop { screens: Screens, windows: Map<Text, Window>, away: Map<Text,
   claim every _, window in @windows { window.home.allows(window.rect, @screens.displays) }
   // Both hold in each remembered arrangement too, so it can be restored as it is.
   claim every _, window in @windows { remembers_well(window, @screens.title_bar) }
+  // So they do for a window that's away, which isn't open as well.
+  claim every id, kept in @away { kept.is_sound(@screens.title_bar) and not @windows.has(id) }
   // A window's parent is open and is older than it, so parents can be rescued before their
   // children.
   claim parents_are_open(@windows) and no_parent_is_younger(@windows)
@@ -73,6 +77,20 @@ pub fn Desktop.new(attached: [Screen], title_bar: TitleBar = TitleBar {}) -> Des
   }
 
   Desktop { screens: Screens(attached, title_bar), windows: Map(), away: Map() }
+}
+
+// Starts from what `save` returned, with its title bar and all its windows away.
+pub fn Desktop.load(text: Str, attached: [Screen]) -> Desktop fails SaveError | ScreenError {
+  saved = saves.decode(text)
+  Desktop { screens: Screens(attached, saved.title_bar), windows: Map(), away: saved.windows }
+}
+
+// Returns text for `load`. The open windows are in it as if they had all been put away at the same
+// instant, so no child has lost its parent.
+pub fn Desktop.save(self) -> Text {
+  var all = copy @away
+  for id, window in @windows { all[id] = window.as_away(@screens) }
+  saves.encode(@screens.title_bar, all)
 }
 
 // Returns where a window is, or none if there is no such window.
@@ -869,11 +887,6 @@ spec fn Desktop.notices_dock(self, id: Str, rect: Rect) -> Bool {
 
 spec fn Desktop.can_create(self, id: Str, parent: Str?) -> Bool {
   not @windows.has(id) and if parent is some(name) { @windows.has(name) }
-}
-
-spec fn suits(home: Home, rect: Rect, set: ScreenSet, title_bar: TitleBar) -> Bool {
-  opaque
-  screens.is_reachable_on(title_bar, rect, set) and home.allows(rect, set)
 }
 
 spec fn remembers_well(window: Window, title_bar: TitleBar) -> Bool {

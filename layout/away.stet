@@ -2,7 +2,7 @@
 import ./children { Perch }
 import ./geometry { Rect }
 import ./homes { Home }
-import ./screens { ScreenSet, Screens }
+import ./screens { ScreenSet, Screens, TitleBar }
 
 // `last_screen` is the one that it was put away on, and `places` includes the set that had it.
 pub data Away { home: Home, last_screen: Text, followed: Followed?, places: Map<ScreenSet, Rect> }
@@ -18,4 +18,11 @@ pub fn Away.rect_on(self, screens: Screens, parent: Str?, under: Rect?) -> Rect 
   }
 
   @home.rect_on(screens, @last_screen)
+}
+
+// Wherever the window reopens, its title bar will be reachable and it will fill any dock that it
+// has.
+pub spec fn Away.is_sound(self, title_bar: TitleBar) -> Bool {
+  (@followed is none or @home.dock is none)
+    and every set, rect in @places { homes.suits(@home, rect, set, title_bar) }
 }

@@ -1,4 +1,5 @@
 // Keeps a dialog, or any other window that has a parent, over that parent.
+import json { Json }
 import ./geometry { Area, Coordinate, Length, Rect, max_coordinate }
 import ./screens { Display, Screens }
 
@@ -18,6 +19,8 @@ pub fn centered_over(parent: Rect, width: Length, height: Length, screens: Scree
 // parent from here, since a rescue may push the two together or apart. `display` is the
 // parent's, and `hidden_area` is the child's.
 pub type Perch { child: Rect, parent: Rect, display: Display, hidden_area: i128 }
+
+pub Perch is Json
 
 // Returns none if the child doesn't overlap its parent.
 pub fn perch_of(child: Rect, parent: Rect, screens: Screens) -> Perch? {

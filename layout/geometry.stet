@@ -1,4 +1,5 @@
 // Rectangles on a desktop, where x grows to the right and y grows downward.
+import json { Json }
 
 // Window systems keep positions and sizes in 32 bits.
 pub const max_coordinate = (1 << 31) - 1
@@ -11,6 +12,8 @@ pub data Rect { x: Coordinate, y: Coordinate, width: Length, height: Length }
 
 // A rectangle that windows can be put in, since every point of it has a Coordinate.
 pub type Area = Rect where it.right() <= max_coordinate and it.bottom() <= max_coordinate
+
+pub Rect is Json
 
 pub Rect is Shown {
   fn text(self) -> Text { "{@width}x{@height} at ({@x}, {@y})" }

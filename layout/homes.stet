@@ -1,7 +1,8 @@
 // Works out where a window goes on screens that it hasn't been on before.
+import json { Json }
 import ./docks { Dock }
 import ./geometry { Area, Coordinate, Length, Rect, max_coordinate }
-import ./screens { Display, Screens }
+import ./screens { Display, ScreenSet, Screens, TitleBar }
 
 // Where a window was opened, where the user last put it, or where its parent left it on another
 // screen. Every rescue starts from here and not from the previous rescue, so a small screen doesn't
@@ -13,6 +14,8 @@ pub type Home {
   hidden_area: i128,
 }
   claim if @dock is some(dock) { docks.fills(@rect, dock, @display.work_area) }
+
+pub Home is Json
 
 // A rectangle that fills a dock counts as docked, since that's all that a window system reports.
 // Every screen is tried, because a mirror may show all of a window that's docked on another.
@@ -112,6 +115,12 @@ pub spec fn Home.allows(self, rect: Rect, displays: [Display]) -> Bool {
   if @dock is some(dock) {
     any display in displays { docks.fills(rect, dock, display.work_area) }
   }
+}
+
+// A window may be put at `rect` on this set of screens.
+pub spec fn suits(home: Home, rect: Rect, set: ScreenSet, title_bar: TitleBar) -> Bool {
+  opaque
+  screens.is_reachable_on(title_bar, rect, set) and home.allows(rect, set)
 }
 
 pub spec fn fills_a_dock(rect: Rect, displays: [Display]) -> Bool {

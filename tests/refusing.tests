@@ -1,5 +1,5 @@
 // What a caller is told when a call is refused.
-import windowplace { Desktop, Screen, ScreenError, WindowError }
+import windowplace { Desktop, SaveError, Screen, ScreenError, WindowError }
 import ./fixtures { laptop, rect }
 
 test "a missing parent is named, and not its child" {
@@ -23,4 +23,6 @@ test "each failure says what was wrong" {
   expect "{ScreenError.duplicate_screen("tv")}" == "two screens have the id tv"
   expect "{ScreenError.screen_out_of_range("tv")}"
     == "screen tv ends beyond the range of 32-bit coordinates"
+  expect "{SaveError.not_a_save}" == "the text isn't a save of windows, or is damaged"
+  expect "{SaveError.unknown_version(2)}" == "this release can't load a save of version 2"
 }

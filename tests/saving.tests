@@ -1,0 +1,108 @@
+// Saving at the end of one run, and loading at the start of the next.
+import windowplace { Desktop, SaveError, Screen, ScreenError, TitleBar }
+import ./fixtures { bare_monitor, laptop, paneled_laptop, rect }
+
+const editor = rect(2220, 300, 1000, 800)
+const mail = rect(1440, 0, 1280, 1440)
+
+fn with_editor(id: Str = "editor") -> Desktop {
+  var desktop = Desktop([laptop, bare_monitor])
+  _ = desktop.add(id, editor)
+  desktop
+}
+
+test "windows keep their places and docks through two runs, even one that isn't reopened" {
+  var first = Desktop([laptop, bare_monitor])
+  _ = first.add("mail", mail)
+  _ = first.add("editor", editor)
+
+  var second = Desktop.load(first.save(), [laptop])
+  expect second.ids().is_empty() and second.away_ids() == ["mail", "editor"]
+  expect second.reopen("mail", 600, 400) == rect(0, 24, 720, 876)
+  expect second.docked_to("mail") == :left
+
+  var third = Desktop.load(second.save(), [laptop, bare_monitor])
+  expect third.away_ids() == ["editor", "mail"]
+  expect third.reopen("editor", 600, 400) == editor and third.reopen("mail", 600, 400) == mail
+  expect third.docked_to("mail") == :left
+}
+
+test "no child has lost its parent after loading" {
+  var first = with_editor()
+  _ = first.set_screens([laptop])
+  expect first.open("find", 400, 200, parent: "editor") == rect(520, 360, 400, 200)
+
+  var second = Desktop.load(first.save(), [laptop, bare_monitor])
+  expect second.reopen("editor", 600, 400) == editor
+  if each(true, false) {
+    expect second.reopen("find", 600, 400, parent: "editor") == rect(2520, 600, 400, 200)
+  } else {
+    expect second.reopen("find", 600, 400) == rect(520, 360, 400, 200)
+  }
+}
+
+test "a late echo of reopening doesn't cost a window the place that was saved" {
+  var desktop = Desktop.load(with_editor().save(), [laptop])
+  expect desktop.reopen("editor", 600, 400) == rect(220, 60, 1000, 800)
+  expect desktop.set_screens([paneled_laptop]).map(change => change.to)
+    == [rect(220, 41, 1000, 800)]
+  expect desktop.report("editor", rect(220, 60, 1000, 800)) == rect(220, 41, 1000, 800)
+  expect desktop.set_screens([laptop, bare_monitor]).map(change => change.to) == [editor]
+}
+
+test "the title bar's size is saved, even with no windows" {
+  text = Desktop([laptop], TitleBar { height: 60, grip: 300 }).save()
+  var desktop = Desktop.load(text, [laptop])
+  expect desktop.add("mail", rect(5000, 5000, 600, 400)) == rect(1140, 840, 600, 400)
+  expect Desktop.load(text, [
+    Screen { id: "tiny", bounds: rect(0, 0, 200, 200) },
+  ]) fails ScreenError.no_usable_screen
+}
+
+const odd_id = "a \"b\" \\ \n é"
+
+test "bad text is told from bad screens" {
+  text = with_editor(odd_id).save()
+  for bad in ["", "hello", text.first_bytes(text.size / 2), "\{}", "[]", "null", text + text] {
+    expect Desktop.load(bad, [laptop, bare_monitor]) fails SaveError.not_a_save
+    expect Desktop.load(bad, []) fails SaveError.not_a_save
+  }
+
+  expect Desktop.load(text, []) fails ScreenError.no_usable_screen
+  expect Desktop.load(text, [laptop, laptop]) fails ScreenError.duplicate_screen("laptop")
+  var desktop = Desktop.load(text, [laptop, bare_monitor])
+  expect desktop.reopen(odd_id, 600, 400) == editor
+}
+
+test "a save is refused wherever it's cut short" {
+  text = with_editor(odd_id).save()
+  for size in 0..text.size {
+    expect Desktop.load(text.first_bytes(size), [laptop]) fails SaveError.not_a_save
+  }
+}
+
+test "an unknown version is named, whatever else its text holds" {
+  later = with_editor().save().replace(`"version":1`, `"version":2`)
+  for text in [later, `{"format":"windowplace","version":2,"windows":7}`] {
+    expect Desktop.load(text, [laptop]) fails SaveError.unknown_version(2)
+  }
+
+  expect Desktop.load(later.replace("windowplace", "other"), [laptop]) fails SaveError.not_a_save
+}
+
+fn keeps_ids(window: Str, screen: Str) -> Bool {
+  screens = [laptop, Screen { ..bare_monitor, id: screen }]
+  var first = Desktop(screens)
+  _ = first.add(window, editor)
+  var second = Desktop.load(first.save(), screens)
+  second.away_ids() == [window] and second.reopen(window, 600, 400) == editor
+}
+
+test "an id may be empty, or hold characters that a format could trip over" {
+  id = each("", odd_id, "\u{0}\r\t\u{7f}", "\u{feff}\u{2028}\u{10ffff}", "stet_version")
+  expect keeps_ids(id, id)
+}
+
+test "an id may hold any characters" (window: Text, screen: Text) {
+  expect keeps_ids(window, screen + ".")  // The dot keeps it from being the laptop's id.
+}
