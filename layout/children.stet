@@ -19,6 +19,7 @@ pub fn centered_over(parent: Rect, width: Length, height: Length, screens: Scree
 // parent from here, since a rescue may push the two together or apart. `display` is the
 // parent's, and `hidden_area` is the child's.
 pub type Perch { child: Rect, parent: Rect, display: Display, hidden_area: i128 }
+  claim @child.overlap(@parent) > 0 and @display.may_hide(@hidden_area, @child)
 
 pub Perch is Json
 

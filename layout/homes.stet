@@ -14,6 +14,7 @@ pub type Home {
   hidden_area: i128,
 }
   claim if @dock is some(dock) { docks.fills(@rect, dock, @display.work_area) }
+  claim @display.may_hide(@hidden_area, @rect)
 
 pub Home is Json
 

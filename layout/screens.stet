@@ -142,6 +142,8 @@ pub fn Screens.showing(self, window: Rect) -> read Display {
 // Returns how much of a window is outside every work area. Mirrored screens overlap, so this can't
 // be worked out by adding up what each screen shows.
 pub fn Screens.hidden_area(self, window: Rect) -> i128 {
+  claim every display in @displays { display.may_hide(result, window) }
+
   if @displays.any(display => display.work_area.contains(window)) { return 0 }
   var hidden: List<Rect> = [window]
   for display in @displays {
@@ -149,6 +151,11 @@ pub fn Screens.hidden_area(self, window: Rect) -> i128 {
   }
 
   hidden.sum(part => i128(part.width * part.height))
+}
+
+// What one display tells of a window's hidden area, when the others aren't known, as in a save.
+pub spec fn Display.may_hide(self, hidden_area: i128, window: Rect) -> Bool {
+  if @work_area.contains(window) { hidden_area == 0 } else { hidden_area >= 0 }
 }
 
 // Moves a window the shortest way that makes its title bar reachable.
