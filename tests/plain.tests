@@ -306,6 +306,13 @@ fn Plain.reopen(edit self, id: Str, size: Rect, parent: Str?) -> Rect {
   to
 }
 
+// The program quits, and starts again on these screens.
+fn Plain.restarted(self, screens: [Screen]) -> Plain {
+  var next = Plain { screens, away: @away }
+  for id, window in @windows { next.away[id] = (window, @screens) }
+  next
+}
+
 fn any_screens(edit rng: random.Rng) -> List<Screen> {
   var screens = copy catalog
   rng.shuffle(edit screens)
@@ -344,7 +351,12 @@ fn take_step(edit desktop: Desktop, edit plain: Plain, sets: [List<Screen>], edi
       }
 
       rng.shuffle(edit screens)
-      expect desktop.set_screens(screens) == plain.set_screens(screens)
+      if rng.below(8) == 0 {
+        desktop = Desktop.load(desktop.save(), screens)
+        plain = plain.restarted(screens)
+      } else {
+        expect desktop.set_screens(screens) == plain.set_screens(screens)
+      }
     }
     // A window that's away mostly comes back, and often to the parent that it had.
     (false, 4..=18) if plain.away.has(id) and rng.below(4) > 0 => {

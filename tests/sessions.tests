@@ -25,6 +25,7 @@ data Model {
   screens: List<Screen>,
   rects: Map<Text, Rect> = Map(),
   docked: Map<Text, Dock> = Map(),
+  parents: Map<Text, Text> = Map(),
   arrangements: Map<List<Screen>, Map<Text, Rect>> = Map(),
   echoes: Map<Text, List<Rect>> = Map(),
 }
@@ -115,7 +116,8 @@ fn take_step(edit desktop: Desktop, edit model: Model, sets: [List<Screen>], edi
   anywhere = rect(rng.below(40) - 12, rng.below(30) - 16, 1 + rng.below(14), 1 + rng.below(10))
   ids = model.rects.keys()
   parent = if rng.below(3) == 0 { ids.get(rng.below(6)) } else { none }
-  match (model.rects.has(id), rng.below(10)) {
+  was_open = model.rects.has(id)
+  match (was_open, rng.below(10)) {
     (_, 0..=3) => {
       var screens = sets[rng.below(sets.size)]
       rng.shuffle(edit screens)
@@ -138,8 +140,11 @@ fn take_step(edit desktop: Desktop, edit model: Model, sets: [List<Screen>], edi
     (true, _) => {
       desktop.close(id)
       model.forget(id)
+      model.parents.retain((child, name) => child != id and name != id)
     }
   }
+
+  if not was_open and model.rects.has(id) and parent is some(name) { model.parents[id] = name }
 }
 
 test "the rules hold throughout a session" (seed: u64) {
@@ -179,6 +184,34 @@ test "echoes make no difference to any window, however late they are" (seed: u64
     for id in quiet.ids() {
       expect echoed.rect(id) == quiet.rect(id) and echoed.docked_to(id) == quiet.docked_to(id)
     }
+  }
+}
+
+// Reopens the windows in their order, each with the parent that it had.
+fn restarted(desktop: Desktop, model: Model, screens: [Screen]) -> Desktop {
+  var next = Desktop.load(desktop.save(), screens)
+  for id in next.away_ids() { _ = next.reopen(id, 1, 1, model.parents.get(id)) }
+  next
+}
+
+test "quitting and starting on other screens puts each window where changing to them would" (
+  seed: u64,
+) {
+  var rng = random.new(seed)
+  sets = List.filled_by(5, _ => any_screens(edit rng))
+  var desktop = Desktop(sets[0], title_bar), model = Model { screens: sets[0] }
+  for _ in 0..60 {
+    take_step(edit desktop, edit model, sets, edit rng)
+    screens = if rng.below(2) == 0 { any_screens(edit rng) } else { sets[rng.below(sets.size)] }
+    var next = restarted(desktop, model, screens), running = copy desktop
+    _ = running.set_screens(screens)
+    expect next.ids() == running.ids()
+    for id in running.ids() {
+      expect next.rect(id) == running.rect(id) and next.docked_to(id) == running.docked_to(id)
+    }
+
+    _ = next.set_screens(model.screens)
+    for id, window in model.rects { expect next.rect(id) == window }
   }
 }
 
