@@ -1,6 +1,6 @@
 // Laws about several calls. This file is only here for its proofs, and users can't import it.
-import ./layout/screens { any_order_is_the_same_set }
-import ./windowplace { Desktop, Dock, Length, Rect, Screen }
+import ./layout/screens { any_order_is_the_same_set, are_acceptable }
+import ./windowplace { Desktop, Dock, Length, Rect, Screen, keeps_places }
 
 pub type Event =
   | add(Text, Rect, Text?)
@@ -10,9 +10,28 @@ pub type Event =
   | dock(Text, Dock, Text?)
   | close(Text)
   | set_screens(List<Screen>)
+  | put_away(Text)
+  | reopen(Text, Length, Length, Text?)
+  | restart(List<Screen>)
 
-// Attaches some screens, lets anything happen that doesn't move, dock or close the window `id`, and
-// attaches those screens again, in any order. The window is then exactly where it was.
+// A save always loads, unless the screens are refused, and no window loses its dock or a place.
+pub fn restarting_loses_nothing(desktop: Desktop, screens: [Screen]) -> ProofOnly<Bool> {
+  claim result
+
+  next = Desktop.load(desktop.save(), screens) catch _ {
+    return proof_only(not are_acceptable(screens, desktop.title_bar()))
+  }
+
+  proof_only(
+    next.title_bar() == desktop.title_bar()
+      and next.ids().is_empty()
+      and next.away_ids() == desktop.away_ids() + desktop.ids()
+      and every id: Text { keeps_places(id, desktop, next) }
+  )
+}
+
+// Attaches some screens, lets anything happen that doesn't move, dock or forget the window `id`,
+// and attaches those screens again, in any order. Reopened if it's away, it's exactly where it was.
 pub fn reconnecting_restores(
   edit desktop: Desktop,
   screens: [Screen],
@@ -48,11 +67,12 @@ pub fn returning_restores(
       and desktop.title_bar() == (old desktop).title_bar()
 
     match event {
-      :add(other, rect, parent) => _ = desktop.add(other, rect, parent) catch _ { continue }
-      :open(other, width, height, parent) => _ = desktop.open(
-        other, width, height, parent,
-      ) catch _ {
-        continue
+      // Adding or opening its id while it's away would start afresh.
+      :add(other, rect, parent) => if other != id or desktop.rect(id) is not none {
+        _ = desktop.add(other, rect, parent) catch _ { continue }
+      }
+      :open(other, width, height, parent) => if other != id or desktop.rect(id) is not none {
+        _ = desktop.open(other, width, height, parent) catch _ { continue }
       }
       // Saying that the window is where it already is doesn't count as moving it.
       :move(other, rect) => if other != id or desktop.rect(id) == rect {
@@ -71,10 +91,18 @@ pub fn returning_restores(
         desktop.close(other) catch _ { continue }
       }
       :set_screens(others) => _ = desktop.set_screens(others) catch _ { continue }
+      :put_away(other) => desktop.put_away(other) catch _ { continue }
+      :reopen(other, width, height, parent) => _ = desktop.reopen(
+        other, width, height, parent,
+      ) catch _ {
+        continue
+      }
+      :restart(others) => desktop = Desktop.load(desktop.save(), others) catch _ { continue }
     }
   }
 
   proof any_order_is_the_same_set(screens, reordered, desktop.title_bar())
   _ = desktop.set_screens(reordered)
+  if desktop.rect(id) is none { _ = desktop.reopen(id, 1, 1) }
   desktop.rect(id) == before
 }

@@ -10,7 +10,7 @@ import ./layout/children { Perch }
 import ./layout/docks
 import ./layout/echoes { Awaited }
 import ./layout/geometry
-import ./layout/homes { Home, suits }
+import ./layout/homes { Home, order_is_ignored, suits }
 import ./layout/saves
 import ./layout/screens { ScreenSet, Screens }
 import ./layout/search
@@ -76,11 +76,24 @@ pub fn Desktop.new(attached: [Screen], title_bar: TitleBar = TitleBar {}) -> Des
     result.has_attached(attached) and result.title_bar() == title_bar and result.windows.is_empty()
   }
 
+  claim if succeeds { result.away.is_empty() }
+
   Desktop { screens: Screens(attached, title_bar), windows: Map(), away: Map() }
 }
 
 // Starts from what `save` returned, with its title bar and all its windows away.
 pub fn Desktop.load(text: Str, attached: [Screen]) -> Desktop fails SaveError | ScreenError {
+  claim if saves.decode(text) returns saved {
+    succeeds == screens.are_acceptable(attached, saved.title_bar)
+      and if succeeds {
+        result.title_bar() == saved.title_bar and identical(result.away, saved.windows)
+      }
+  } else {
+    fails
+  }
+
+  claim if succeeds { result.has_attached(attached) and result.windows.is_empty() }
+
   saved = saves.decode(text)
   Desktop { screens: Screens(attached, saved.title_bar), windows: Map(), away: saved.windows }
 }
@@ -88,9 +101,26 @@ pub fn Desktop.load(text: Str, attached: [Screen]) -> Desktop fails SaveError | 
 // Returns text for `load`. The open windows are in it as if they had all been put away at the same
 // instant, so no child has lost its parent.
 pub fn Desktop.save(self) -> Text {
+  claim saves.decode(result).title_bar == @screens.title_bar
+  claim @is_put_away_as(saves.decode(result).windows)
+
+  all = @all_put_away()
+  prove every loaded: Map<Text, Away> {
+    if loaded == all and loaded.keys() == all.keys() { @is_put_away_as(loaded) }
+  } by {
+    equal_maps_hold_the_same(self, all, loaded)
+  }
+
+  saves.encode(@screens.title_bar, all)
+}
+
+fn Desktop.all_put_away(self) -> Map<Text, Away> {
+  claim @is_put_away_as(result)
+  claim every _, kept in result { kept.is_sound(@screens.title_bar) }
+
   var all = copy @away
   for id, window in @windows { all[id] = window.as_away(@screens) }
-  saves.encode(@screens.title_bar, all)
+  all
 }
 
 // Returns where a window is, or none if there is no such window.
@@ -129,7 +159,10 @@ pub fn Desktop.add(edit self, id: Str, rect: Rect, parent: Str? = none) -> Rect 
   claim if succeeds and @screens.can_reach(rect) { result == rect }
   claim if succeeds { @screens.is_nearest_in_reach(result, rect) }
   claim if succeeds { @is_at_home(id) and @notices_dock(id, result) }
-  claim if succeeds { adds_window(id, parent, old self, self) }
+  claim if succeeds {
+    adds_window(id, parent, old self, self) and forgets(id, old @away, @away)
+  }
+
   claim changes_only(id, old self, self)
 
   if @windows.has(id) { fail :duplicate_window(id) }
@@ -148,7 +181,10 @@ pub fn Desktop.open(edit self, id: Str, width: Length, height: Length, parent: S
   claim fails == not (old self).can_create(id, parent)
   claim if fails { identical(self, old self) } else { @rect(id) == result }
   claim if succeeds { @is_at_home(id) and @docked_to(id) is none }
-  claim if succeeds { adds_window(id, parent, old self, self) }
+  claim if succeeds {
+    adds_window(id, parent, old self, self) and forgets(id, old @away, @away)
+  }
+
   claim changes_only(id, old self, self)
   claim if succeeds {
     @screens.displays.any(display => display.work_area.contains(result))
@@ -203,6 +239,7 @@ pub fn Desktop.move(edit self, id: Str, rect: Rect) -> Rect fails WindowError {
   }
 
   claim changes_only(id, old self, self) and keeps_family(old self, self)
+  claim identical(@away, old @away)
   claim if (old self).rect(id) == rect { identical(self, old self) }
   claim if succeeds and (old self).rect(id) == result { identical(self, old self) }
 
@@ -221,6 +258,7 @@ pub fn Desktop.report(edit self, id: Str, rect: Rect) -> Rect fails WindowError 
   claim fails == not (old @windows).has(id)
   claim if fails { identical(self, old self) } else { @rect(id) == result }
   claim changes_only(id, old self, self) and keeps_family(old self, self)
+  claim identical(@away, old @away)
   claim if is_echo { only_awaits_differently(id, old self, self) }
   claim if is_echo {
     echoes.is_left_by_echo(@awaited_by(id), (old self).awaited_by(id), rect)
@@ -273,6 +311,7 @@ pub fn Desktop.dock(edit self, id: Str, to: Dock, screen: Str? = none) -> Rect f
 
   claim if fails { identical(self, old self) } else { @rect(id) == result }
   claim changes_only(id, old self, self) and keeps_family(old self, self)
+  claim identical(@away, old @away)
 
   window = @windows.get(id) else fail :unknown_window(id)
   display = if screen is some(name) {
@@ -308,6 +347,7 @@ fn Desktop.rehome(edit self, id: Str, take home: Home) {
   claim @home_of(id) == (old home) and @rect(id) == (old home).rect
   claim @is_at_home(id) and notices_children(id, old self, self)
   claim changes_only(id, old self, self) and keeps_family(old self, self)
+  claim identical(@away, old @away)
 
   rect = home.rect
   @windows[id] = @new_window(home, @windows[id].parent)
@@ -380,6 +420,8 @@ pub fn Desktop.close(edit self, id: Str) fails WindowError {
   claim if fails { identical(self, old self) } else { @rect(id) is none }
   claim changes_only(id, old self, self)
   claim @ids() == (old self).ids().filter(other => other != id)
+  claim forgets(id, old @away, @away)
+  claim if (old @away).has(id) { identical(@windows, old @windows) }
 
   // Only its own children lose their parent.
   claim every other: Text {
@@ -441,6 +483,19 @@ fn release_children(edit windows: Map<Text, Window>, closed: Str, attached: Scre
 
 // Closes a window, but keeps its dock, where it belongs and its place on each set of screens.
 pub fn Desktop.put_away(edit self, id: Str) fails WindowError {
+  claim fails == not (old @windows).has(id)
+  claim if fails { identical(self, old self) }
+  claim changes_only(id, old self, self) and keeps_places(id, old self, self)
+  claim if succeeds { identical(@windows, (old self).after_close(id).windows) }
+  claim if succeeds {
+    @rect(id) is none and @away_ids() == (old self).away_ids() + [id]
+  }
+
+  claim if succeeds { is_kept_as((old @windows)[id], @away[id], @screens) }
+  claim every other: Text {
+    other == id or identical(@away.get(other), (old @away).get(other))
+  }
+
   window = @windows.get(id) else fail :unknown_window(id)
   kept = window.as_away(@screens)
   @close(id)
@@ -448,6 +503,12 @@ pub fn Desktop.put_away(edit self, id: Str) fails WindowError {
 }
 
 fn Window.as_away(self, attached: Screens) -> Away {
+  proved require remembers_well(self, attached.title_bar)
+  proved require attached.can_reach(@rect) and @home.allows(@rect, attached.displays)
+
+  claim is_kept_as(self, result, attached) and result.is_sound(attached.title_bar)
+
+  proof order_is_ignored(@home, @rect, attached)
   var places = @remembered
   places[attached.set()] = @rect
   followed = if @parent is some(parent) and @perch is some(perch) and @home.dock is none {
@@ -468,16 +529,46 @@ pub fn Desktop.reopen(
   height: Length,
   parent: Str? = none,
 ) -> Rect fails WindowError {
-  kept = @away.get(id) else return @open(id, width, height, parent)
-  under = if parent is some(name) {
-    some(@rect(name) else fail :unknown_window(name))
-  } else {
-    none
+  claim fails == not (old self).can_create(id, parent)
+  claim if fails { identical(self, old self) } else { @rect(id) == result }
+  claim if succeeds {
+    adds_window(id, parent, old self, self) and forgets(id, old @away, @away)
   }
 
-  rect = kept.rect_on(@screens, parent, under)
+  claim changes_only(id, old self, self)
+  claim if (old @away).has(id) {
+    keeps_places(id, old self, self)
+  } else {
+    identical(self, (old self).after_open(id, width, height, parent))
+  }
+
+  claim if succeeds and (old @away).get(id) is some(kept) {
+    is_back_as(kept, @windows[id], (old self).rect_of_parent(parent), @screens)
+  }
+
+  kept = @away.get(id) else return @open(id, width, height, parent)
+  if parent is some(name) and not @windows.has(name) { fail :unknown_window(name) }
+  window = brought_back(kept, parent, @rect_of_parent(parent), @screens)
+  rect = window.rect
+  forget(edit @away, id)
+  @windows[id] = window
+  rect
+}
+
+fn Desktop.rect_of_parent(self, parent: Str?) -> Rect? { @rect(try parent) }
+
+// `under` is where the parent is.
+fn brought_back(kept: Away, parent: Str?, under: Rect?, attached: Screens) -> Window {
+  proved require kept.is_sound(attached.title_bar) and (parent is none) == (under is none)
+
+  claim result.parent == parent and is_back_as(kept, result, under, attached)
+  claim result.home.dock == kept.home.dock and identical(result.remembered, kept.places)
+  claim if kept.places.get(attached.set()) is some(place) { result.rect == place }
+  claim attached.can_reach(result.rect) and result.home.allows(result.rect, attached.displays)
+  claim remembers_well(result, attached.title_bar)
+
   var window = Window {
-    rect,
+    rect: kept.rect_on(attached, parent, under),
     home: kept.home,
     parent,
     perch: kept.followed?.perch,
@@ -486,20 +577,19 @@ pub fn Desktop.reopen(
 
   // It's as if a former parent had just been closed, and the present one had just been moved.
   if kept.followed?.parent != parent {
-    window.home = window.home_alone(@screens)
+    window.home = window.home_alone(attached)
     window.perch = none
   }
 
-  if under is some(parent_rect) { window.perch_on(parent_rect, @screens) }
-  window.awaited.add(rect)
-
-  forget(edit @away, id)
-  @windows[id] = window
-  rect
+  if under is some(rect) { window.perch_on(rect, attached) }
+  window.awaited.add(window.rect)
+  window
 }
 
 // Keeping the order takes a pass over all of them, which a new id shouldn't have to wait for.
 fn forget(edit away: Map<Text, Away>, id: Str) {
+  claim forgets(id, old away, away)
+
   if away.has(id) { away.retain((other, _) => other != id) }
 }
 
@@ -513,7 +603,7 @@ pub fn Desktop.set_screens(edit self, attached: [Screen]) -> List<Change> fails 
   claim if fails { identical(self, old self) }
   claim @screens.title_bar == old @screens.title_bar
   claim if succeeds { @has_attached(attached) }
-  claim keeps_family(old self, self)
+  claim keeps_family(old self, self) and identical(@away, old @away)
   claim every id: Text { @docked_to(id) == (old self).docked_to(id) }
   claim if succeeds { describes(result, old self, self) }
 
@@ -688,10 +778,81 @@ fn Desktop.rescued(self, window: Window, placed: Map<Text, Rect>, next: Screens)
 
 // The claims above are written in terms of these definitions, which are never compiled.
 
-// Where a window is in the arrangement for a set of screens, if it's in that arrangement.
+// Where a window, open or away, is in the arrangement for a set of screens, if it's in it.
 internal spec fn Desktop.place_on(self, set: ScreenSet, id: Str) -> Rect? {
-  window = try @windows.get(id)
+  window = @windows.get(id) else return (try @away.get(id)).places.get(set)
   if set == @screens.set() { window.rect } else { window.remembered.get(set) }
+}
+
+// What a window, open or away, is docked to.
+internal spec fn Desktop.dock_of(self, id: Str) -> Dock? {
+  if @away.get(id) is some(kept) { kept.home.dock } else { @docked_to(id) }
+}
+
+// A window has lost neither its dock nor its place on any set of screens.
+internal spec fn keeps_places(id: Str, before: Desktop, after: Desktop) -> Bool {
+  after.dock_of(id) == before.dock_of(id) and every set: ScreenSet {
+    if before.place_on(set, id) is some(rect) { after.place_on(set, id) == rect }
+  }
+}
+
+// The id isn't away any more, and the others are as they were, in the same order.
+spec fn forgets(id: Str, before: Map<Text, Away>, after: Map<Text, Away>) -> Bool {
+  after.keys() == before.keys().filter(other => other != id)
+    and not after.has(id)
+    and every other: Text {
+      other == id or identical(after.get(other), before.get(other))
+    }
+}
+
+// What's kept of a window that's put away on these screens.
+spec fn is_kept_as(window: Window, kept: Away, attached: Screens) -> Bool {
+  is_going = window.parent is not none and window.perch is not none and window.home.dock is none
+  kept.home == window.home
+    and kept.last_screen == attached.showing(window.rect).id
+    and kept.followed?.parent == (if is_going { window.parent } else { none })
+    and kept.followed?.perch == (if is_going { window.perch } else { none })
+    and every set: ScreenSet {
+      kept.places.get(set)
+        == if set == attached.set() { some(window.rect) } else { window.remembered.get(set) }
+    }
+}
+
+// `all` has the windows that were away, and then the open ones, none of which has lost its parent.
+spec fn Desktop.is_put_away_as(self, all: Map<Text, Away>) -> Bool {
+  all.keys() == @away_ids() + @ids()
+    and (every id, kept in @away { all.get(id) is some(other) and are_alike(other, kept) })
+    and every id, window in @windows {
+      all.get(id) is some(kept) and is_kept_as(window, kept, @screens)
+    }
+}
+
+spec fn are_alike(a: Away, b: Away) -> Bool {
+  a.home == b.home
+    and a.last_screen == b.last_screen
+    and a.followed == b.followed
+    and every set: ScreenSet { a.places.get(set) == b.places.get(set) }
+}
+
+// A reopened window awaits just one echo. It belongs where it did, unless it has stopped going with
+// the parent that it had. It goes with the parent at `under` if they overlap, unless it's stranded.
+spec fn is_back_as(kept: Away, window: Window, under: Rect?, attached: Screens) -> Bool {
+  opaque
+  has_same_parent = kept.followed is some(followed) and followed.parent == window.parent
+  placed = Window { ..window, home: kept.home, perch: kept.followed?.perch }
+  kept.reopens_at(window.rect, attached, window.parent, under)
+    and window.awaited.rects == [window.rect]
+    and window.perch
+      == (if under is some(rect) and (has_same_parent or kept.home.is_attached(attached)) {
+        children.perch_of(window.rect, rect, attached)
+      } else {
+        none
+      })
+    and if has_same_parent and window.perch is not none {
+      window.home == kept.home
+    } else {
+      is_home_alone(window.home, placed, attached)
+    }
 }
 
 // The changes are true, and no window has moved without one.
@@ -851,6 +1012,18 @@ spec fn Desktop.after_move(self, id: Str, rect: Rect) -> Desktop {
   moved
 }
 
+spec fn Desktop.after_open(self, id: Str, width: Length, height: Length, parent: Str?) -> Desktop {
+  var opened = copy self
+  _ = opened.open(id, width, height, parent) catch _ {}
+  opened
+}
+
+spec fn Desktop.after_close(self, id: Str) -> Desktop {
+  var closed = copy self
+  closed.close(id) catch _ {}
+  closed
+}
+
 spec fn parents_are_open(windows: Map<Text, Window>) -> Bool {
   opaque
   every _, window in windows {
@@ -905,16 +1078,24 @@ proof fn leaving_keeps_memory_fit(
   claim remembers_well(after, title_bar)
 }
 
+// A Map that was read back is equal to the one that was written, but not identical.
+proof fn equal_maps_hold_the_same(
+  desktop: Desktop,
+  written: Map<Text, Away>,
+  loaded: Map<Text, Away>,
+) {
+  require desktop.is_put_away_as(written), loaded == written, loaded.keys() == written.keys()
+
+  claim desktop.is_put_away_as(loaded)
+
+  prove every id, kept in written { loaded.get(id) is some(other) and are_alike(other, kept) }
+}
+
 proof fn same_dock_keeps_memory_fit(before: Window, after: Window, title_bar: TitleBar) {
   require remembers_well(before, title_bar), after.home.dock == before.home.dock
   require identical(after.remembered, before.remembered)
 
   claim remembers_well(after, title_bar)
-}
-
-proof fn order_is_ignored(home: Home, rect: Rect, attached: Screens) {
-  claim suits(home, rect, attached.set(), attached.title_bar)
-    == (attached.can_reach(rect) and home.allows(rect, attached.displays))
 }
 
 spec fn has_left(leaving: ScreenSet, before: Window, after: Window) -> Bool {

@@ -12,6 +12,12 @@ pub data Followed { parent: Text, perch: Perch }
 
 // Returns where the window reopens. `parent` and `under` are its new parent's id and rectangle.
 pub fn Away.rect_on(self, screens: Screens, parent: Str?, under: Rect?) -> Rect {
+  proved require @is_sound(screens.title_bar)
+
+  claim screens.can_reach(result) and @home.allows(result, screens.displays)
+  claim @reopens_at(result, screens, parent, under)
+
+  proof homes.order_is_ignored(@home, @places.get(screens.set()) else @home.rect, screens)
   if @places.get(screens.set()) is some(place) { return place }
   if @followed is some(followed) and followed.parent == parent and under is some(rect) {
     return followed.perch.rect_over(rect, @home.rect.width, @home.rect.height, screens)
@@ -25,4 +31,21 @@ pub fn Away.rect_on(self, screens: Screens, parent: Str?, under: Rect?) -> Rect 
 pub spec fn Away.is_sound(self, title_bar: TitleBar) -> Bool {
   (@followed is none or @home.dock is none)
     and every set, rect in @places { homes.suits(@home, rect, set, title_bar) }
+}
+
+// It has its place, or else follows the parent that it had, or else keeps its relative place.
+pub spec fn Away.reopens_at(
+  self,
+  rect: Rect,
+  screens: Screens,
+  parent: Str?,
+  under: Rect?,
+) -> Bool {
+  opaque
+  if @places.get(screens.set()) is some(place) { return rect == place }
+  if @followed is some(followed) and followed.parent == parent and under is some(now) {
+    return followed.perch.is_followed(rect, now, @home.rect.width, @home.rect.height, screens)
+  }
+
+  @home.keeps_its_place(rect, screens, @last_screen)
 }

@@ -124,6 +124,11 @@ pub spec fn suits(home: Home, rect: Rect, set: ScreenSet, title_bar: TitleBar) -
   screens.is_reachable_on(title_bar, rect, set) and home.allows(rect, set)
 }
 
+pub proof fn order_is_ignored(home: Home, rect: Rect, attached: Screens) {
+  claim suits(home, rect, attached.set(), attached.title_bar)
+    == (attached.can_reach(rect) and home.allows(rect, attached.displays))
+}
+
 pub spec fn fills_a_dock(rect: Rect, displays: [Display]) -> Bool {
   any display in displays {
     any dock: Dock { docks.fills(rect, dock, display.work_area) }

@@ -35,12 +35,21 @@ data Header is Json { format: Text, version: Int }
 pub fn encode(title_bar: TitleBar, take windows: Map<Text, Away>) -> Text {
   proved require every _, away in windows { away.is_sound(title_bar) }
 
+  claim decode(result).title_bar == title_bar
+  claim decode(result).windows == old windows
+    and decode(result).windows.keys() == (old windows).keys()
+
   json.encode(Save { format: format_name, version: format_version, title_bar, windows })
 }
 
 pub fn decode(text: Str) -> Save fails SaveError {
+  if json.try_decode<Save>(text) is some(save)
+      and save.format == format_name
+      and save.version == format_version {
+    return save
+  }
+
   header = json.try_decode<Header>(text) else fail :not_a_save
-  if header.format != format_name { fail :not_a_save }
-  if header.version != format_version { fail :unknown_version(header.version) }
-  json.try_decode<Save>(text) else fail :not_a_save
+  if header.format != format_name or header.version == format_version { fail :not_a_save }
+  fail :unknown_version(header.version)
 }
