@@ -508,7 +508,6 @@ fn Window.as_away(self, attached: Screens) -> Away {
 
   claim is_kept_as(self, result, attached) and result.is_sound(attached.title_bar)
 
-  proof order_is_ignored(@home, @rect, attached)
   var places = @remembered
   places[attached.set()] = @rect
   followed = if @parent is some(parent) and @perch is some(perch) and @home.dock is none {

@@ -8,8 +8,8 @@ pub proof fn any_order_is_the_same_set(a: [Screen], b: [Screen], title_bar: Titl
   claim are_acceptable(b, title_bar)
   claim set_of(displays_of(a, title_bar)) == set_of(displays_of(b, title_bar))
 
-  permutation_distinct(a, b, screen => screen.id)
-  permutation_has_same_items(a, b)
+  permutation_distinct(a, b, screen => screen.id)  // `b` repeats no id either.
+  permutation_has_same_items(a, b)  // It has the same screens, and so the same displays.
   ids_stay_distinct(a, title_bar)
   ids_stay_distinct(b, title_bar)  // Neither list of displays repeats an id.
   sorted_sets_agree(displays_of(a, title_bar), displays_of(b, title_bar))
