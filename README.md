@@ -1,8 +1,8 @@
 # windowplace
 
 A Stet package that finds the least covered spot for a new window, rescues windows when a screen
-disappears, and puts them back when it returns. It only works out rectangles, and your program
-applies them, so it suits any window system.
+disappears, and puts them back when it returns, even in a later run. It only works out rectangles,
+and your program applies them, so it suits any window system.
 
 Add it to a program with `stet add PATH/TO/THIS/FOLDER desktop/windowplace`.
 
@@ -37,6 +37,67 @@ fn main() {
 demo/main.stet is a longer program, which draws each step as text. Build it with
 `stet build demo/main.stet -o tmp/demo`, and run `tmp/demo`.
 
+## Starting and quitting
+
+Load at the start, `reopen` each window, and save as you quit. This program is run at a desk, then
+on the laptop alone, and then at the desk again.
+
+```stet
+import io
+import desktop/windowplace { Desktop, Edges, Rect, SaveError, Screen }
+
+fn start(screens: [Screen]) -> Desktop {
+  text = io.read_text("windows.json") catch e {
+    if e.reason is :missing { return Desktop(screens) }
+    fail e
+  }
+
+  // A ScreenError passes on, since the text is still good for when there are screens.
+  Desktop.load(text, screens) catch SaveError(e) {
+    Log.line("starting afresh: {e}")
+    io.rename("windows.json", "windows.json.refused")  // A later release may be able to load it.
+    Desktop(screens)
+  }
+}
+
+fn run(screens: [Screen]) {
+  var desktop = start(screens)
+  is_first_run = not desktop.away_ids().has("editor")
+  Console.print("editor is {desktop.reopen("editor", 600, 400)}")
+  if is_first_run {
+    // The user drags it to the monitor.
+    _ = desktop.move("editor", Rect { x: 2220, y: 300, width: 1000, height: 800 })
+  }
+
+  io.save("windows.json", desktop.save())  // Quit, with the windows still open.
+}
+
+fn main() {
+  laptop = Screen {
+    id: "laptop",
+    bounds: Rect { x: 0, y: 0, width: 1440, height: 900 },
+    reserved: Edges { top: 24 },
+  }
+
+  monitor = Screen { id: "monitor", bounds: Rect { x: 1440, y: 0, width: 2560, height: 1440 } }
+  run([laptop, monitor])
+  run([laptop])
+  run([laptop, monitor])
+}
+```
+
+    editor is 600x400 at (0, 24)
+    editor is 1000x800 at (220, 60)
+    editor is 1000x800 at (2220, 300)
+
+- **Put a window away if it may come back under the same id,** as a main window, a palette or a
+  document may. **Close it if it's gone for good,** as an alert is, or its document was deleted. A
+  window that's away takes up memory, and room in every save, until you close it.
+- **Bring a window back with `reopen`,** which also opens one that was never seen. `add` and `open`
+  start afresh, and forget what was kept. Reopen a parent before its children, and name it again.
+- **Save before you take your windows down.** Closing them forgets them, and putting a parent away
+  first costs its children their parent.
+
 ## Calls
 
 | Call | What it does |
@@ -47,12 +108,18 @@ demo/main.stet is a longer program, which draws each step as text. Build it with
 | `move(id, rect)` | Records that the user has moved or resized a window. |
 | `report(id, rect)` | Takes what the window system says, when you can't tell who moved the window. The echo of a `Change` leaves the window as it is, and anything else goes to `move`. |
 | `dock(id, to, screen)` | Docks a window to `:left`, `:right`, `:top`, `:bottom`, a corner such as `:top_left`, or `:full`. The screen is optional. |
-| `close(id)` | Forgets a window. |
+| `close(id)` | Forgets a window, whether it's open or away. |
+| `put_away(id)` | Closes a window, but keeps its dock and its place on each set of screens. |
+| `reopen(id, width, height, parent)` | Brings back a window that's away, at its place on these screens or else where a change of screens would send it. The size is only for an id that isn't away, which is just opened. |
+| `save()` | Returns text that holds the title bar's size and every window, open or away. |
+| `Desktop.load(text, screens)` | Starts from that text, with all its windows away. |
 | `set_screens(screens)` | Returns a `Change { id, from, to }` for each window that has to move or be resized. |
-| `rect(id)`, `docked_to(id)`, `ids()` | Say where a window is, what it's docked to, and which windows there are. |
+| `rect(id)`, `docked_to(id)`, `ids()` | Say where an open window is, what it's docked to, and which windows are open. |
+| `away_ids()` | Lists the windows that are away, earliest first. |
 
-- **Apply the rectangle** that `add`, `open`, `move`, `report` and `dock` return. It differs from
-  the one that you gave if that would put the title bar out of reach, or was a late echo.
+- **Apply the rectangle** that `add`, `open`, `reopen`, `move`, `report` and `dock` return. It
+  differs from the one that you gave if that would put the title bar out of reach, or was a late
+  echo.
 - **Call `move` if you know that the user did it, and `report` if you can't tell,** once any drag
   has ended. The window system echoes each `Change` that you apply, perhaps after the screens have
   changed again. `move` would take that for the user's doing, and forget the window's places.
@@ -60,7 +127,8 @@ demo/main.stet is a longer program, which draws each step as text. Build it with
   window's latest 16 Changes, and that Change is still awaited (NOTES.md). So if the user puts a
   window on exactly such a rectangle, the move is missed. If the window system alters a rectangle
   before echoing it, as for a minimum size, that counts as a move. So can an echo that comes twice,
-  out of order, or after the window was moved or docked.
+  out of order, or after the window was moved, docked or put away. The rectangle that a window which
+  was away reopens at counts as a Change.
 - **If the window system moves windows itself** when a screen goes, don't pass that to either call,
   or they won't be restored. Call `set_screens`, and then apply `rect(id)` to them.
 - **Give a screen the same id each time,** such as its serial number or its connector's name.
@@ -70,25 +138,39 @@ demo/main.stet is a longer program, which draws each step as text. Build it with
 - A call fails with a `WindowError` for an id that's unknown or already in use, and with a
   `ScreenError` if two screens share an id, one ends beyond 32 bits, or none is usable. You can
   ignore `:no_usable_screen`, as when a laptop's lid is closed, and the windows wait where they are.
+- `load` fails with a `SaveError` for the text, which is `:unknown_version` or else `:not_a_save`,
+  and with a `ScreenError` for the screens.
 
-Arrangements are kept in memory, for as long as the `Desktop` is. Each takes about 200 bytes a
-window with one screen, so if a virtual screen is being resized, wait for its final size. NOTES.md
-has the finer rules.
+Arrangements are kept in memory and in each save, until their window is moved or forgotten. Each
+takes about 200 bytes a window with one screen, so if a virtual screen is being resized, wait for
+its final size. NOTES.md has the finer rules.
 
 On three crowded 4K screens, `open` takes about 0.2 ms with 100 windows and 10 ms with 1,000, and
-`set_screens` takes under 1 ms (bench/main.stet).
+`set_screens` takes under 1 ms (bench/main.stet). With 1,000 windows that each have a place on 20
+sets of three screens, a save is 9 MB, and takes about 20 ms to write and 30 ms to load
+(bench/saving.stet).
 
 ## What's proved
 
 - After every call, each window's title bar is reachable on one of the screens that were last
-  accepted. `add` and `move` keep the size, and return the nearest rectangle for which that's true.
+  accepted, whatever text was loaded. `add` and `move` keep the size, and return the nearest
+  rectangle for which that's true.
 - A new window lies inside one screen's work area. If it has no parent and some screen has room for
   it, it isn't shrunk, and no position on any screen covers less. If an empty spot is large enough,
   it covers nothing. If no screen has room, it keeps as much of its area as any screen allows.
 - A new child overlaps its parent, and is as near to centered as the parent's screen allows.
 - Giving `set_screens` the same screens again, in any order, puts a window back exactly where it
-  was, whatever happened in between, unless that window was moved, docked or closed (proved.stet).
-  An awaited echo isn't a move. A window that was moved has no old place to go back to.
+  was, whatever happened in between, unless that window was moved, docked or forgotten
+  (proved.stet). An awaited echo isn't a move, and nor is putting it away, saving, loading or
+  reopening it. A window that was moved has no old place to go back to.
+- Putting a window away does to the open ones just what closing it does. It keeps its dock, where it
+  belongs and all its places, and nothing alters those until it's reopened or forgotten.
+- A window that was away reopens as the youngest, with its dock and all its places. It's at its
+  place, or else follows the parent that it had, or else keeps its relative place, and it awaits
+  just that one echo. For any other id, `reopen` does just what `open` does.
+- What `save` returns always loads, unless the screens are refused. It gives the same title bar, and
+  every window away, in the order that NOTES.md gives, with its dock, its places and the parent that
+  it was going with.
 - Just the Changes that NOTES.md gives are awaited. The echo of one returns the window's present
   rectangle, and changes nothing but what that window awaits. Any other report does just what `move`
   does.
@@ -100,16 +182,18 @@ On three crowded 4K screens, `open` takes about 0.2 ms with 100 windows and 10 m
 - A child that goes with its parent (NOTES.md says when) ends up on the parent's screen instead, or
   stays as the user left it if both can.
 - A child that stops going with its parent belongs where it is, if that's on another screen than its
-  own and its own is attached. Nothing else changes where a window belongs, except moving or docking
-  that window.
-- A window keeps its parent until that parent is closed.
+  own and its own is attached. That includes one that reopens without that parent, or off it.
+  Nothing else changes where a window belongs, except moving or docking that window.
+- An open window keeps its parent until that parent is closed or put away.
 - `set_screens` loses no window, each `Change` is true, and no window moves without one. Each window
   has at most one, oldest first. The other calls move no window but their own.
 - A call fails only for the reasons above, and then changes nothing.
-- No call panics, so no sum overflows and no index is out of range.
+- No call panics, whatever text is loaded, so no sum overflows and no index is out of range.
 
 The proofs stop at the rectangles that are returned. They say nothing about time or memory, or about
-whether your program applies those rectangles. No rule relies on a check at run time.
+whether your program applies those rectangles. Only loading relies on a check at run time: it
+refuses a text that breaks what the proofs assume. There's no checksum, so an altered text that
+passes loads as it reads, and may put a window somewhere else.
 
 ## What's only tested
 
@@ -127,7 +211,10 @@ whether your program applies those rectangles. No rule relies on a check at run 
   neither.
 - That a window which is too large for every screen still covers as little as it can.
 - That an unusable screen doesn't make a known set look new.
+- That text which is empty, cut short, of an unknown version or not a save is refused, and that a
+  save of version 1 still loads (tests/texts.tests). saved/ records the types that it's made of.
 - Which error a refused call gives, and its wording.
 
 Random sessions on tiny screens check the rules after every step (tests/sessions.tests), and compare
-every answer with a plain version that tries every position (tests/plain.tests).
+every answer with a plain version that tries every position (tests/plain.tests). Randomly altered
+saves have to be refused or keep the rules (tests/texts.tests).
