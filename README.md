@@ -148,7 +148,7 @@ its final size. NOTES.md has the finer rules.
 On three crowded 4K screens, `open` takes about 0.2 ms with 100 windows and 10 ms with 1,000, and
 `set_screens` takes under 1 ms (bench/main.stet). With 1,000 windows that each have a place on 20
 sets of three screens, a save is 9 MB, and takes about 20 ms to write and 30 ms to load
-(bench/saving.stet).
+(test/saving.stet).
 
 ## What's proved
 
