@@ -1,7 +1,12 @@
 # Notes
 
 ## Open questions about the spec
-None.
+The ticket on stepping clashes with rules that must always hold in three cases. The rules win, so
+two windows share a corner in each. Is that what you want?
+- A window that has a remembered place on these screens goes back to it, and doesn't step (3 and 8).
+- A docked window doesn't step, since it would no longer fill its dock (4).
+- If the steps would end with the title bar out of reach, the window stops at the last one that
+  leaves it in reach (1). It could instead stay where it started, or slide along the screen's edge.
 
 ## Rules that must always hold
 1. I can always reach every window's title bar on some screen, whatever text was loaded.
@@ -16,6 +21,8 @@ None.
    remembered for it.
 8. Putting a window away, or saving and loading, never costs it its dock or its place on any set of
    screens.
+9. Stepping never changes a window's size, or where it belongs.
+10. A window whose own screen is attached never steps.
 
 ## Other rules
 Screens
@@ -67,7 +74,24 @@ On a set of screens where a window has no remembered place
 - Otherwise it ends up inside the work area, with the free space on either side in the same
   proportions. If it had no free space along an axis, it's centered along that axis.
 - A docked window keeps its exact size on a work area of the same size.
-- Rescued windows may cover others, since keeping their relative places comes first.
+- Rescued windows may cover others, since keeping their relative places comes first. They only step
+  off a corner (below).
+
+Stepping
+- When the screens change, windows are placed oldest first. One whose own screen is gone steps right
+  and down, each by the title bar's height, until its top left corner is on no older window's.
+- An older window counts where it ends up. Younger windows and those that are away don't count, and
+  nor does a corner that's only near.
+- A window that was away steps in the same way as it reopens, and every open window is older than
+  it. Adding, opening and moving step nothing.
+- A window doesn't step if it's docked, has a remembered place on these screens, or is a child that
+  goes with its parent. Such a child follows its parent to where that ends up.
+- A window that steps may hang over its screen's edge. If another screen then shows more of it,
+  that's its present screen, and the one that its children follow it to.
+- If its title bar would be out of reach where the steps end, it stops at the last step that leaves
+  it in reach, or takes none.
+- A step isn't a move. The window gets one Change at most, to where it ends up, which is the echo
+  that's awaited and the place that's remembered.
 
 Parents
 - A child opens inside its parent's screen, and is shrunk if that's too small.
