@@ -14,6 +14,7 @@ import ./layout/homes { Home, order_is_ignored, suits }
 import ./layout/saves
 import ./layout/screens { ScreenSet, Screens }
 import ./layout/search
+import ./layout/steps { Corner, corner_of }
 
 pub type Coordinate = geometry.Coordinate
 pub type Length = geometry.Length
@@ -520,7 +521,8 @@ fn Window.as_away(self, attached: Screens) -> Away {
 }
 
 // Brings back a window that's away, and ignores the size. It goes to its place on these screens, or
-// else where a change of screens would send it, and may cover others. Any other id is just opened.
+// else where a change of screens would send it as the youngest window, and may cover others. Any
+// other id is just opened.
 pub fn Desktop.reopen(
   edit self,
   id: Str,
@@ -547,17 +549,21 @@ pub fn Desktop.reopen(
 
   kept = @away.get(id) else return @open(id, width, height, parent)
   if parent is some(name) and not @windows.has(name) { fail :unknown_window(name) }
-  window = brought_back(kept, parent, @rect_of_parent(parent), @screens)
-  rect = window.rect
+  under = @rect_of_parent(parent)
+  var rect = kept.rect_on(@screens, parent, under)
+  if kept.may_step(@screens, parent) { rect = steps.stepped_off(@corners(), rect, @screens) }
+  window = brought_back(kept, rect, parent, under, @screens)
   forget(edit @away, id)
   @windows[id] = window
   rect
 }
 
+fn Desktop.corners(self) -> Set<Corner> { Set.of(@rects().map(corner_of)) }
+
 fn Desktop.rect_of_parent(self, parent: Str?) -> Rect? { @rect(try parent) }
 
 // `under` is where the parent is.
-fn brought_back(kept: Away, parent: Str?, under: Rect?, attached: Screens) -> Window {
+fn brought_back(kept: Away, rect: Rect, parent: Str?, under: Rect?, attached: Screens) -> Window {
   proved require kept.is_sound(attached.title_bar) and (parent is none) == (under is none)
 
   claim result.parent == parent and is_back_as(kept, result, under, attached)
@@ -567,7 +573,7 @@ fn brought_back(kept: Away, parent: Str?, under: Rect?, attached: Screens) -> Wi
   claim remembers_well(result, attached.title_bar)
 
   var window = Window {
-    rect: kept.rect_on(attached, parent, under),
+    rect,
     home: kept.home,
     parent,
     perch: kept.followed?.perch,
@@ -580,8 +586,8 @@ fn brought_back(kept: Away, parent: Str?, under: Rect?, attached: Screens) -> Wi
     window.perch = none
   }
 
-  if under is some(rect) { window.perch_on(rect, attached) }
-  window.awaited.add(window.rect)
+  if under is some(now) { window.perch_on(now, attached) }
+  window.awaited.add(rect)
   window
 }
 
@@ -596,7 +602,8 @@ fn forget(edit away: Map<Text, Away>, id: Str) {
 // resized, oldest first. List the primary screen first.
 //
 // If these screens have been attached before, each window that hasn't been moved since goes back to
-// exactly where it was. The others keep their relative places.
+// exactly where it was. The others keep their relative places, except that one whose own screen has
+// gone steps off the top left corners of older windows.
 pub fn Desktop.set_screens(edit self, attached: [Screen]) -> List<Change> fails ScreenError {
   claim succeeds == screens.are_acceptable(attached, @screens.title_bar)
   claim if fails { identical(self, old self) }
@@ -726,7 +733,7 @@ fn Desktop.rects_on(self, next: Screens) -> Map<Text, Rect> {
 
   arriving = next.set()
   is_same_set = arriving == @screens.set()
-  var rects = Map<Text, Rect>()
+  var rects = Map<Text, Rect>(), corners = Set<Corner>()
   for id, window in @windows {
     invariant every other, _ in @windows { rects.has(other) == not _rest.has(other) }
     invariant every done, rect in rects {
@@ -748,7 +755,9 @@ fn Desktop.rects_on(self, next: Screens) -> Map<Text, Rect> {
     proof order_is_ignored(window.home, known else window.rect, next)
     prove not rects.has(id)
     spec earlier = rects
-    rects[id] = known else @rescued(window, rects, next)
+    target = known else @rescued(window, rects, corners, next)
+    rects[id] = target
+    corners.add(corner_of(target))
     prove every _, other in @windows {
       if other.parent is some(name) and earlier.has(name) {
         parent_in(rects, other) == parent_in(earlier, other)
@@ -760,8 +769,14 @@ fn Desktop.rects_on(self, next: Screens) -> Map<Text, Rect> {
 }
 
 // Returns where a window goes on screens that it has no remembered place on. `placed` has the new
-// rectangles of the windows that are older than this one.
-fn Desktop.rescued(self, window: Window, placed: Map<Text, Rect>, next: Screens) -> Rect {
+// rectangles of the windows that are older than this one, and `corners` has their corners.
+fn Desktop.rescued(
+  self,
+  window: Window,
+  placed: Map<Text, Rect>,
+  corners: Set<Corner>,
+  next: Screens,
+) -> Rect {
   proved require if window.parent is some(name) { placed.has(name) }
 
   claim next.can_reach(result) and window.home.allows(result, next.displays)
@@ -772,7 +787,8 @@ fn Desktop.rescued(self, window: Window, placed: Map<Text, Rect>, next: Screens)
     return perch.rect_over(placed[name], home.rect.width, home.rect.height, next)
   }
 
-  home.rect_on(next, @screens.showing(window.rect).id)
+  rect = home.rect_on(next, @screens.showing(window.rect).id)
+  if home.may_step(next) { steps.stepped_off(corners, rect, next) } else { rect }
 }
 
 // The claims above are written in terms of these definitions, which are never compiled.

@@ -10,7 +10,8 @@ pub data Away { home: Home, last_screen: Text, followed: Followed?, places: Map<
 // The parent that a window was going with, and how it lay over it.
 pub data Followed { parent: Text, perch: Perch }
 
-// Returns where the window reopens. `parent` and `under` are its new parent's id and rectangle.
+// Returns where the window reopens, before any steps. `parent` and `under` are its new parent's id
+// and rectangle.
 pub fn Away.rect_on(self, screens: Screens, parent: Str?, under: Rect?) -> Rect {
   proved require @is_sound(screens.title_bar)
 
@@ -24,6 +25,13 @@ pub fn Away.rect_on(self, screens: Screens, parent: Str?, under: Rect?) -> Rect 
   }
 
   @home.rect_on(screens, @last_screen)
+}
+
+// A window doesn't step from its place on these screens, or while it follows its parent.
+pub fn Away.may_step(self, screens: Screens, parent: Str?) -> Bool {
+  @home.may_step(screens)
+    and not @places.has(screens.set())
+    and not (@followed is some(followed) and followed.parent == parent)
 }
 
 // Wherever the window reopens, its title bar will be reachable and it will fill any dock that it

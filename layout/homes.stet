@@ -43,6 +43,10 @@ pub fn Home.docked(display: Display, dock: Dock) -> Home {
 
 pub fn Home.is_attached(self, screens: Screens) -> Bool { screens.find(@display.id) is not none }
 
+// Only a window whose own screen has gone steps off another's corner, and a docked one mustn't
+// leave its dock.
+pub fn Home.may_step(self, screens: Screens) -> Bool { @dock is none and not @is_attached(screens) }
+
 // Returns the window's rectangle on its own screen if that's attached, or else on the screen that
 // it was last on, or else on the primary one.
 pub fn Home.rect_on(self, screens: Screens, last_screen: Str) -> Rect {

@@ -224,6 +224,18 @@ fn carried_to(screen: Screen, window: Rect, from: Screen) -> Rect {
   }
 }
 
+// Lists each place that a window passes through until its corner is on no other's, and takes the
+// last that's in reach.
+fn Plain.stepped(self, start: Rect) -> Rect {
+  var path: List<Rect> = [start], last = start
+  while @windows.any((_, older) => (older.rect.x, older.rect.y) == (last.x, last.y)) {
+    last = Rect { ..last, x: last.x + title_bar.height, y: last.y + title_bar.height }
+    path.push(last)
+  }
+
+  path.last_where(place => @within_reach(place) == place) else panic("it starts in reach")
+}
+
 // `next` has the new screens, and the older windows.
 fn Plain.rescued(self, window: Window, next: Plain) -> Rect {
   Origin { rect: put, screen: own, dock, hidden } = window.origin
@@ -255,13 +267,17 @@ fn Plain.rescued(self, window: Window, next: Plain) -> Rect {
   carried = carried_to(screen, put, own)
   is_same_size =
     (own.bounds.width, own.bounds.height) == (screen.bounds.width, screen.bounds.height)
-  if is_same_size and next.suits(carried, hidden) { return carried }
-
   width = min(put.width, to.width)
   height = min(put.height, to.height)
   x = to.x + same_share(put.x - from.x, from.width - put.width, to.width - width)
   y = to.y + same_share(put.y - from.y, from.height - put.height, to.height - height)
-  rect(x, y, width, height)
+  start = if is_same_size and next.suits(carried, hidden) {
+    carried
+  } else {
+    rect(x, y, width, height)
+  }
+
+  if next.find(own.id) is none { next.stepped(start) } else { start }
 }
 
 fn Plain.set_screens(edit self, screens: [Screen]) -> List<Change> {
