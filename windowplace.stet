@@ -14,7 +14,7 @@ import ./layout/homes { Home, order_is_ignored, suits }
 import ./layout/saves
 import ./layout/screens { ScreenSet, Screens }
 import ./layout/search
-import ./layout/steps { Corner, corner_of }
+import ./layout/steps { Corners }
 
 pub type Coordinate = geometry.Coordinate
 pub type Length = geometry.Length
@@ -544,21 +544,33 @@ pub fn Desktop.reopen(
   }
 
   claim if succeeds and (old @away).get(id) is some(kept) {
-    is_back_as(kept, @windows[id], (old self).rect_of_parent(parent), @screens)
+    under = (old self).rect_of_parent(parent)
+    kept.reopens_at(result, @screens, parent, under, (old self).rects())
+      and is_back_as(kept, @windows[id], under, @screens)
   }
 
   kept = @away.get(id) else return @open(id, width, height, parent)
   if parent is some(name) and not @windows.has(name) { fail :unknown_window(name) }
-  under = @rect_of_parent(parent)
-  var rect = kept.rect_on(@screens, parent, under)
-  if kept.may_step(@screens, parent) { rect = steps.stepped_off(@corners(), rect, @screens) }
-  window = brought_back(kept, rect, parent, under, @screens)
+  rect = @rect_to_reopen(kept, parent)
+  window = brought_back(kept, rect, parent, @rect_of_parent(parent), @screens)
   forget(edit @away, id)
   @windows[id] = window
   rect
 }
 
-fn Desktop.corners(self) -> Set<Corner> { Set.of(@rects().map(corner_of)) }
+// Gathering the corners takes a pass over the open windows, so it's only done for one that may
+// step.
+fn Desktop.rect_to_reopen(self, kept: Away, parent: Str?) -> Rect {
+  proved require kept.is_sound(@screens.title_bar)
+  proved require if parent is some(name) { @windows.has(name) }
+
+  claim @screens.can_reach(result) and kept.home.allows(result, @screens.displays)
+  claim if kept.places.get(@screens.set()) is some(place) { result == place }
+  claim kept.reopens_at(result, @screens, parent, @rect_of_parent(parent), @rects())
+
+  rect = kept.rect_on(@screens, parent, @rect_of_parent(parent))
+  if kept.may_step(@screens, parent) { Corners(@rects()).step_off(rect, @screens) } else { rect }
+}
 
 fn Desktop.rect_of_parent(self, parent: Str?) -> Rect? { @rect(try parent) }
 
@@ -566,10 +578,10 @@ fn Desktop.rect_of_parent(self, parent: Str?) -> Rect? { @rect(try parent) }
 fn brought_back(kept: Away, rect: Rect, parent: Str?, under: Rect?, attached: Screens) -> Window {
   proved require kept.is_sound(attached.title_bar) and (parent is none) == (under is none)
 
-  claim result.parent == parent and is_back_as(kept, result, under, attached)
+  claim result.rect == rect
+    and result.parent == parent
+    and is_back_as(kept, result, under, attached)
   claim result.home.dock == kept.home.dock and identical(result.remembered, kept.places)
-  claim if kept.places.get(attached.set()) is some(place) { result.rect == place }
-  claim attached.can_reach(result.rect) and result.home.allows(result.rect, attached.displays)
   claim remembers_well(result, attached.title_bar)
 
   var window = Window {
@@ -622,15 +634,10 @@ pub fn Desktop.set_screens(edit self, attached: [Screen]) -> List<Change> fails 
   claim if succeeds { is_in_order_of(result, @ids()) }
 
   // A window with no remembered place goes with its parent, or else keeps the relative place of
-  // its home.
+  // its home and steps as it should. Older windows count where they end up.
   claim every id: Text { @home_of(id) == (old self).home_of(id) }
   claim every id: Text { @perch_of(id) == (old self).perch_of(id) }
-  claim every id, window in old @windows {
-    if succeeds and (old self).place_on(@screens.set(), id) is none {
-      parent_after = if window.parent is some(name) { @rect(name) } else { none }
-      @rect(id) is some(rect) and (old self).is_rescued_to(window, rect, parent_after, @screens)
-    }
-  }
+  claim if succeeds { rescues_all(old self, self) }
 
   // No arrangement is forgotten or altered, and that includes the one that's on screen.
   claim every id: Text {
@@ -661,6 +668,7 @@ pub fn Desktop.set_screens(edit self, attached: [Screen]) -> List<Change> fails 
   }
 
   @screens = next
+  proof targets_are_rescues(old self, self, targets)
   changes
 }
 
@@ -725,15 +733,11 @@ fn Desktop.rects_on(self, next: Screens) -> Map<Text, Rect> {
     if @place_on(next.set(), id) is some(rect) { result.get(id) == rect }
   }
 
-  claim every id, window in @windows {
-    if @place_on(next.set(), id) is none {
-      @is_rescued_to(window, result[id], parent_in(result, window), next)
-    }
-  }
+  claim result.keys() == @ids() and @rescues_to(result, next)
 
   arriving = next.set()
   is_same_set = arriving == @screens.set()
-  var rects = Map<Text, Rect>(), corners = Set<Corner>()
+  var rects = Map<Text, Rect>(), corners = Corners([])
   for id, window in @windows {
     invariant every other, _ in @windows { rects.has(other) == not _rest.has(other) }
     invariant every done, rect in rects {
@@ -742,13 +746,8 @@ fn Desktop.rects_on(self, next: Screens) -> Map<Text, Rect> {
         and other.home.allows(rect, next.displays)
     }
 
-    invariant every done, rect in rects {
-      if @place_on(arriving, done) is none {
-        other = @windows[done]
-        (if other.parent is some(name) { rects.has(name) })
-          and @is_rescued_to(other, rect, parent_in(rects, other), next)
-      }
-    }
+    invariant rects.keys() + _rest.keys() == @ids()
+    invariant corners.windows == rects.values() and @rescues_to(rects, next)
 
     known = if is_same_set { window.rect } else { window.remembered.get(arriving) }
     proof order_is_ignored(window.home, window.rect, @screens)
@@ -757,12 +756,8 @@ fn Desktop.rects_on(self, next: Screens) -> Map<Text, Rect> {
     spec earlier = rects
     target = known else @rescued(window, rects, corners, next)
     rects[id] = target
-    corners.add(corner_of(target))
-    prove every _, other in @windows {
-      if other.parent is some(name) and earlier.has(name) {
-        parent_in(rects, other) == parent_in(earlier, other)
-      }
-    }
+    corners.add(target)
+    proof younger_windows_change_no_rescue(self, earlier, id, target, rects, next)
   }
 
   rects
@@ -774,13 +769,13 @@ fn Desktop.rescued(
   self,
   window: Window,
   placed: Map<Text, Rect>,
-  corners: Set<Corner>,
+  corners: Corners,
   next: Screens,
 ) -> Rect {
   proved require if window.parent is some(name) { placed.has(name) }
 
   claim next.can_reach(result) and window.home.allows(result, next.displays)
-  claim @is_rescued_to(window, result, parent_in(placed, window), next)
+  claim @is_rescued_to(window, result, parent_in(placed, window), corners.windows, next)
 
   home = window.home
   if window.parent is some(name) and window.perch is some(perch) and home.dock is none {
@@ -788,7 +783,7 @@ fn Desktop.rescued(
   }
 
   rect = home.rect_on(next, @screens.showing(window.rect).id)
-  if home.may_step(next) { steps.stepped_off(corners, rect, next) } else { rect }
+  if home.may_step(next) { corners.step_off(rect, next) } else { rect }
 }
 
 // The claims above are written in terms of these definitions, which are never compiled.
@@ -855,8 +850,7 @@ spec fn is_back_as(kept: Away, window: Window, under: Rect?, attached: Screens) 
   opaque
   has_same_parent = kept.followed is some(followed) and followed.parent == window.parent
   placed = Window { ..window, home: kept.home, perch: kept.followed?.perch }
-  kept.reopens_at(window.rect, attached, window.parent, under)
-    and window.awaited.rects == [window.rect]
+  window.awaited.rects == [window.rect]
     and window.perch
       == (if under is some(rect) and (has_same_parent or kept.home.is_attached(attached)) {
         children.perch_of(window.rect, rect, attached)
@@ -976,13 +970,28 @@ spec fn notices_children(id: Str, before: Desktop, after: Desktop) -> Bool {
   }
 }
 
+// Each window that had no place on the new screens is rescued, given where the older ones end up.
+spec fn rescues_all(before: Desktop, after: Desktop) -> Bool {
+  opaque
+  every index, id in before.ids() {
+    if before.place_on(after.screens.set(), id) is none {
+      window = before.windows[id]
+      parent_after = if window.parent is some(name) { after.rect(name) } else { none }
+      older = after.rects().first_items(index)
+      after.rect(id) is some(rect)
+        and before.is_rescued_to(window, rect, parent_after, older, after.screens)
+    }
+  }
+}
+
 // `rect` is the right place for a window on screens that it has no remembered place on.
-// `parent_after` is where its parent goes, if it has one.
+// `parent_after` is where its parent goes, if it has one, and `older` is where the older ones go.
 spec fn Desktop.is_rescued_to(
   self,
   window: Window,
   rect: Rect,
   parent_after: Rect?,
+  older: [Rect],
   next: Screens,
 ) -> Bool {
   opaque
@@ -991,7 +1000,60 @@ spec fn Desktop.is_rescued_to(
       and perch.is_followed(rect, after, window.home.rect.width, window.home.rect.height, next)
   }
 
-  window.home.keeps_its_place(rect, next, @screens.showing(window.rect).id)
+  window.home.is_rescued_to(rect, next, @screens.showing(window.rect).id, older)
+}
+
+// Each of these windows that has no remembered place is rescued, given where those before it go.
+spec fn Desktop.rescues_to(self, rects: Map<Text, Rect>, next: Screens) -> Bool {
+  opaque
+  every index, id in rects.keys() {
+    @windows.get(id) is some(window)
+      and if @place_on(next.set(), id) is none {
+        (if window.parent is some(name) { rects.has(name) })
+          and @is_rescued_to(
+            window,
+            rects[id],
+            parent_in(rects, window),
+            rects.values()[..index],
+            next,
+          )
+      }
+  }
+}
+
+proof fn targets_are_rescues(before: Desktop, after: Desktop, targets: Map<Text, Rect>) {
+  require before.rescues_to(targets, after.screens)
+  require targets.keys() == before.ids(), after.ids() == before.ids()
+  require every id, window in after.windows { targets.get(id) == window.rect }
+
+  claim rescues_all(before, after)
+
+  prove after.rects() == targets.values()
+}
+
+proof fn younger_windows_change_no_rescue(
+  desktop: Desktop,
+  earlier: Map<Text, Rect>,
+  id: Text,
+  rect: Rect,
+  rects: Map<Text, Rect>,
+  next: Screens,
+) {
+  require desktop.rescues_to(earlier, next), desktop.windows.has(id), not earlier.has(id)
+  require rects.keys() == earlier.keys() + [id], rects.values() == earlier.values() + [rect]
+  require every other: Text {
+    rects.get(other) == if other == id { some(rect) } else { earlier.get(other) }
+  }
+
+  require if desktop.place_on(next.set(), id) is none {
+    window = desktop.windows[id]
+    (if window.parent is some(name) { earlier.has(name) })
+      and desktop.is_rescued_to(window, rect, parent_in(earlier, window), earlier.values(), next)
+  }
+
+  claim desktop.rescues_to(rects, next)
+
+  prove every index in 0..=earlier.size { rects.values()[..index] == earlier.values()[..index] }
 }
 
 spec fn parent_in(rects: Map<Text, Rect>, window: Window) -> Rect? { rects.get(try window.parent) }

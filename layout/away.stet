@@ -13,10 +13,14 @@ pub data Followed { parent: Text, perch: Perch }
 // Returns where the window reopens, before any steps. `parent` and `under` are its new parent's id
 // and rectangle.
 pub fn Away.rect_on(self, screens: Screens, parent: Str?, under: Rect?) -> Rect {
-  proved require @is_sound(screens.title_bar)
+  proved require @is_sound(screens.title_bar) and (parent is none) == (under is none)
 
   claim screens.can_reach(result) and @home.allows(result, screens.displays)
-  claim @reopens_at(result, screens, parent, under)
+  claim if @may_step(screens, parent) {
+    @home.keeps_its_place(result, screens, @last_screen)
+  } else {
+    every older: List<Rect> { @reopens_at(result, screens, parent, under, older) }
+  }
 
   proof homes.order_is_ignored(@home, @places.get(screens.set()) else @home.rect, screens)
   if @places.get(screens.set()) is some(place) { return place }
@@ -41,13 +45,14 @@ pub spec fn Away.is_sound(self, title_bar: TitleBar) -> Bool {
     and every set, rect in @places { homes.suits(@home, rect, set, title_bar) }
 }
 
-// It has its place, or else follows the parent that it had, or else keeps its relative place.
+// It has its place, or else follows the parent that it had, or else is rescued.
 pub spec fn Away.reopens_at(
   self,
   rect: Rect,
   screens: Screens,
   parent: Str?,
   under: Rect?,
+  older: [Rect],
 ) -> Bool {
   opaque
   if @places.get(screens.set()) is some(place) { return rect == place }
@@ -55,5 +60,5 @@ pub spec fn Away.reopens_at(
     return followed.perch.is_followed(rect, now, @home.rect.width, @home.rect.height, screens)
   }
 
-  @home.keeps_its_place(rect, screens, @last_screen)
+  @home.is_rescued_to(rect, screens, @last_screen, older)
 }

@@ -3,6 +3,7 @@ import json { Json }
 import ./docks { Dock }
 import ./geometry { Area, Coordinate, Length, Rect, max_coordinate }
 import ./screens { Display, ScreenSet, Screens, TitleBar }
+import ./steps
 
 // Where a window was opened, where the user last put it, or where its parent left it on another
 // screen. Every rescue starts from here and not from the previous rescue, so a small screen doesn't
@@ -136,6 +137,24 @@ pub proof fn order_is_ignored(home: Home, rect: Rect, attached: Screens) {
 pub spec fn fills_a_dock(rect: Rect, displays: [Display]) -> Bool {
   any display in displays {
     any dock: Dock { docks.fills(rect, dock, display.work_area) }
+  }
+}
+
+// A window keeps its relative place. If its own screen has gone and it isn't docked, it then steps
+// off the corners of the older windows. No other window steps.
+pub spec fn Home.is_rescued_to(
+  self,
+  rect: Rect,
+  screens: Screens,
+  last_screen: Str,
+  older: [Rect],
+) -> Bool {
+  if @dock is not none or screens.displays.any(display => display.id == @display.id) {
+    return @keeps_its_place(rect, screens, last_screen)
+  }
+
+  any start: Rect {
+    @keeps_its_place(start, screens, last_screen) and steps.is_stepped(start, rect, older, screens)
   }
 }
 

@@ -7,8 +7,8 @@ fn screen_at(x: Int, y: Int) -> Screen {
   Screen { id: "{x}, {y}", bounds: Rect { x, y, width: 1000, height: 800 } }
 }
 
-fn stepped(start: Rect, taken: [Corner], attached: [Screen] = [screen_at(0, 0)]) -> Rect {
-  stepped_off(Set.of(taken), start, Screens(attached, TitleBar {}))
+fn stepped(start: Rect, taken: [(Int, Int)], attached: [Screen] = [screen_at(0, 0)]) -> Rect {
+  Corners(taken.map(((x, y)) => at(x, y))).step_off(start, Screens(attached, TitleBar {}))
 }
 
 test "a window steps to the first corner that's free" {
