@@ -87,7 +87,7 @@ Stepping
 - A window doesn't step if it's docked, has a remembered place on these screens, or is a child that
   goes with its parent. Such a child follows its parent to where that ends up.
 - A window that steps may hang over its screen's edge. If another screen then shows more of it,
-  that's its present screen, and the one that its children follow it to.
+  that's its present screen. Its children follow it there, and are shrunk if that's too small.
 - If its title bar would be out of reach where the steps end, it stops at the last step that leaves
   it in reach, or takes none.
 - A step isn't a move. The window gets one Change at most, to where it ends up, which is the echo

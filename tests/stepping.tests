@@ -114,3 +114,23 @@ test "a pile of windows fans out only as far as their title bars stay in reach" 
   expect desktop.set_screens([laptop]).map(change => change.to)
     == [0, 32, 64, 96, 128, 160, 160, 160].map(offset => small(1140 + offset, 700 + offset))
 }
+
+test "a child that isn't going with its parent steps like any other window" {
+  var desktop = with_mail_and_slides()
+  _ = desktop.add("find", slides, parent: "mail")
+  _ = desktop.set_screens([laptop])
+  expect desktop.rect("find") == large(384, 226)
+}
+
+test "a window that steps mostly onto the next screen takes its child there" {
+  beside = Screen { id: "beside", bounds: rect(1440, 0, 200, 900) }
+  var desktop = Desktop(all_three, TitleBar { height: 128 })
+  for id in ["clock", "timer"] { _ = desktop.add(id, rect(3800, 0, 200, 200)) }
+  _ = desktop.open("alarm", 300, 100, parent: "timer")
+  _ = desktop.set_screens([laptop, beside])
+  expect desktop.rect("timer") == rect(1368, 152, 200, 200)
+  expect desktop.rect("alarm") == rect(1440, 202, 200, 100)
+
+  _ = desktop.set_screens(all_three)
+  expect desktop.rect("alarm") == rect(3700, 50, 300, 100)
+}
