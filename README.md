@@ -98,6 +98,23 @@ fn main() {
 - **Save before you take your windows down.** Closing them forgets them, and putting a parent away
   first costs its children their parent.
 
+## Windows that land on one corner
+
+Windows of one size that were centered on two screens would be rescued to the same spot, and one
+would hide the other. So if a window's own screen is gone, and its top left corner would be exactly
+on an older window's, it steps right and down by the title bar's height until it's on none. That
+happens in `set_screens`, and in `reopen`, where every open window is older. It keeps its size, even
+if it then hangs over the screen's edge, and still goes back when its own screen returns.
+
+Two windows can still share a corner. Adding, opening and moving step nothing, and the younger one
+doesn't step if:
+
+- its own screen is attached
+- it's docked
+- it's a child that goes with its parent
+- it has a remembered place on these screens
+- another step would put its title bar out of reach
+
 ## Calls
 
 | Call | What it does |
@@ -146,9 +163,9 @@ takes about 200 bytes a window with one screen, so if a virtual screen is being 
 its final size. NOTES.md has the finer rules.
 
 On three crowded 4K screens, `open` takes about 0.2 ms with 100 windows and 10 ms with 1,000, and
-`set_screens` takes under 1 ms (bench/main.stet). With 1,000 windows that each have a place on 20
-sets of three screens, a save is 9 MB, and takes about 20 ms to write and 30 ms to load
-(test/saving.stet).
+`set_screens` takes under 1 ms (bench/main.stet), even if all 1,000 land on one corner. With 1,000
+windows that each have a place on 20 sets of three screens, a save is 9 MB, and takes about 20 ms to
+write and 30 ms to load (test/saving.stet).
 
 ## What's proved
 
@@ -166,8 +183,8 @@ sets of three screens, a save is 9 MB, and takes about 20 ms to write and 30 ms 
 - Putting a window away does to the open ones just what closing it does. It keeps its dock, where it
   belongs and all its places, and nothing alters those until it's reopened or forgotten.
 - A window that was away reopens as the youngest, with its dock and all its places. It's at its
-  place, or else follows the parent that it had, or else keeps its relative place, and it awaits
-  just that one echo. For any other id, `reopen` does just what `open` does.
+  place, or else follows the parent that it had, or else keeps its relative place but for any steps,
+  and it awaits just that one echo. For any other id, `reopen` does just what `open` does.
 - What `save` returns always loads, unless the screens are refused. It gives the same title bar, and
   every window away, in the order that NOTES.md gives, with its dock, its places and the parent that
   it was going with.
@@ -179,8 +196,11 @@ sets of three screens, a save is 9 MB, and takes about 20 ms to write and 30 ms 
 - A docked window stays docked when the screens change, and fills its half or corner of some screen.
 - A window with no remembered place goes to the screen that NOTES.md gives, and keeps its distance
   from the corner or its share of the free space, as the user or its parent last left it.
-- A child that goes with its parent (NOTES.md says when) ends up on the parent's screen instead, or
-  stays as the user left it if both can.
+- If its own screen is gone and it isn't docked, it then steps to the first corner that no older
+  window ends up on, or else as far toward that as leaves its title bar in reach. It keeps its size
+  and where it belongs. No other window steps.
+- A child that goes with its parent (NOTES.md says when) doesn't step. It ends up on the screen that
+  the parent ends up on, or stays as the user left it if both can.
 - A child that stops going with its parent belongs where it is, if that's on another screen than its
   own and its own is attached. That includes one that reopens without that parent, or off it.
   Nothing else changes where a window belongs, except moving or docking that window.
