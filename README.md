@@ -169,51 +169,74 @@ write and 30 ms to load (test/saving.stet).
 
 ## What's proved
 
-- After every call, each window's title bar is reachable on one of the screens that were last
-  accepted, whatever text was loaded. `add` and `move` keep the size, and return the nearest
-  rectangle for which that's true.
-- A new window lies inside one screen's work area. If it has no parent and some screen has room for
-  it, it isn't shrunk, and no position on any screen covers less. If an empty spot is large enough,
-  it covers nothing. If no screen has room, it keeps as much of its area as any screen allows.
+A window *belongs* where it was opened or the user last put it, and that screen is its *own*. Its
+*place* on a set of screens is where it last was on them. A child *goes with* its parent if it isn't
+docked, and they overlapped when either was last put somewhere or reopened. NOTES.md has the
+details.
+
+Opening, moving and docking
+- After every call, each open window's title bar is reachable on one of the screens that were last
+  accepted. `add` and `move` keep the size, and return the nearest rectangle that's in reach.
+- A new window lies inside one screen's work area.
+- A new window without a parent covers as little as it could inside any one work area, and so covers
+  nothing if one has an empty spot that's large enough. It's only shrunk if it's too large for
+  them all, and then what's proved is just that it keeps as much of its area as any allows.
 - A new child overlaps its parent, and is as near to centered as the parent's screen allows.
-- Giving `set_screens` the same screens again, in any order, puts a window back exactly where it
-  was, whatever happened in between, unless that window was moved, docked or forgotten
-  (proved.stet). An awaited echo isn't a move, and nor is putting it away, saving, loading or
-  reopening it. A window that was moved has no old place to go back to.
+- `dock` uses the screen that you name, or else the one that shows the most of the window. `add` and
+  `move` count a window as docked just when they put it where it fills a dock on some screen.
+
+When the screens change
+- No window is lost, each `Change` is true, and no window moves without one. Each window has at most
+  one, oldest first. Calls other than `set_screens` move no window but their own.
+- A docked window stays docked, and fills its half or corner of some screen.
+- When the same screens return, in any order, a window is back exactly where it was, unless it was
+  moved, docked or forgotten in between (proved.stet). Their ids, rectangles and reserved edges all
+  have to match. An awaited echo isn't a move, and nor is putting away, saving, loading or
+  reopening. A window that was moved has no old place to go back to.
+- A child that has no place on the new screens, and goes with its parent, ends up on that parent's
+  screen. But if the parent is unchanged on its screen, the child lies over it as before where it
+  can. After a `reopen`, "as before" means as it reopened, which may not be as the user left it.
+- Any other window with no place there goes to its own screen, or else stays on its present one, or
+  else goes to the primary one. Unless it's docked, it keeps the distance from the corner, or the
+  share of the free space, that it has where it belongs.
+- Such a window then steps if its own screen is gone and it isn't docked. It goes to the first
+  corner that no older window ends up on, or as far toward that as leaves its title bar in reach. It
+  keeps its size and where it belongs. No other window steps.
+
+Echoes
+- A window's latest 16 Changes are awaited, until they or later ones are echoed, or it's moved,
+  docked, closed or put away. The rectangles that `add`, `open`, `move` and `dock` return aren't.
+- Reporting an awaited echo returns the window's present rectangle, and changes nothing but what
+  that window awaits. Any other report does just what `move` does.
+
+Parents
+- An open window keeps its parent until that parent is closed or put away.
+- If a child stops going with its parent while it's on another screen than its own, and its own is
+  attached, it then belongs where it is. That includes one that reopens without that parent, or off
+  it. Nothing else changes where a window belongs, except moving or docking that window.
+
+Putting away and saving
 - Putting a window away does to the open ones just what closing it does. It keeps its dock, where it
   belongs and all its places, and nothing alters those until it's reopened or forgotten.
-- A window that was away reopens as the youngest, with its dock and all its places. It's at its
-  place, or else follows the parent that it had, or else keeps its relative place but for any steps,
-  and it awaits just that one echo. For any other id, `reopen` does just what `open` does.
+- A window that was away reopens as the youngest, with its dock and all its places, and awaits one
+  echo. It goes to its place on these screens. If it has none, it follows the parent that it was
+  going with, if you name that one again, or else is placed as when the screens change. For an id
+  that isn't away, `reopen` does just what `open` does.
 - What `save` returns always loads, unless the screens are refused. It gives the same title bar, and
   every window away, in the order that NOTES.md gives, with its dock, its places and the parent that
   it was going with.
-- Just the Changes that NOTES.md gives are awaited. The echo of one returns the window's present
-  rectangle, and changes nothing but what that window awaits. Any other report does just what `move`
-  does.
-- `dock` uses the screen that you name, or else the one that shows the most of the window. `add` and
-  `move` count a window as docked just when they put it where it fills a dock on some screen.
-- A docked window stays docked when the screens change, and fills its half or corner of some screen.
-- A window with no remembered place goes to the screen that NOTES.md gives, and keeps its distance
-  from the corner or its share of the free space, as the user or its parent last left it.
-- If its own screen is gone and it isn't docked, it then steps to the first corner that no older
-  window ends up on, or else as far toward that as leaves its title bar in reach. It keeps its size
-  and where it belongs. No other window steps.
-- A child that goes with its parent (NOTES.md says when) doesn't step. It ends up on the screen that
-  the parent ends up on, or stays as the user left it if both can.
-- A child that stops going with its parent belongs where it is, if that's on another screen than its
-  own and its own is attached. That includes one that reopens without that parent, or off it.
-  Nothing else changes where a window belongs, except moving or docking that window.
-- An open window keeps its parent until that parent is closed or put away.
-- `set_screens` loses no window, each `Change` is true, and no window moves without one. Each window
-  has at most one, oldest first. The other calls move no window but their own.
-- A call fails only for the reasons above, and then changes nothing.
-- No call panics, whatever text is loaded, so no sum overflows and no index is out of range.
+
+Failures
+- A call fails only for the reasons under "Calls", and then changes nothing.
+- No call panics, so no sum overflows and no index is out of range.
+
+These rules hold whatever text was loaded, because `load` checks at run time that it has what the
+proofs assume. No other call relies on such a check. But there's no checksum, so an altered text
+that passes loads as it reads. It may put a window somewhere else, or change the title bar's size,
+and "reachable" then means by that size, even if it's a single unit.
 
 The proofs stop at the rectangles that are returned. They say nothing about time or memory, or about
-whether your program applies those rectangles. Only loading relies on a check at run time: it
-refuses a text that breaks what the proofs assume. There's no checksum, so an altered text that
-passes loads as it reads, and may put a window somewhere else.
+whether your program applies those rectangles.
 
 ## What's only tested
 
