@@ -62,3 +62,69 @@ is 400x200, opened over it.
    (1439, 899) loads on the laptop, and the window reopens with one pixel showing. With a height of
    3200, `load` blames the screens (`:no_usable_screen`), so README.md's `start` keeps the file and
    fails on every run. A program can't give `load` the title bar that it really has.
+
+## 2027-01-07, at 9c87d16
+A second look, where the review above didn't go. I found one bug in the package, and one in
+README.md's advice. Neither breaks a rule that must always hold. The bug above is still open.
+
+### What I tried
+All of it went through a separate program that imports the package, and which `stet release` passes.
+- `report`, in 12,000 random sessions against a simulated window system that echoes each real change
+  once, in order and late. Echoes of Changes alone never cost a window its place.
+- 30,000 random sessions with parents, putting away and restarts. After each step I plugged in a
+  distant screen, sorted what moved into 18 kinds, and read the shortest example of each.
+- About 2,800 desktops at the ends of 32 bits, with title bars 1 to 2^30 high, through a restart on
+  other screens and back. Each agreed with a change of screens, and was restored exactly.
+- A chain of 10,000 children, 10,000 windows stepping by 1, and windows across 256 screens, each in
+  0.1 s. Reopening, closing or putting away 1,000 windows takes 0.02 s, and 10,000 about 3 s.
+- Full-screen and minimized windows, a drag that's reported late, and echoes that are merged.
+
+### Bugs
+The laptop and the monitor are those in TICKET.md, and each case starts on both. The editor is added
+as 1000x800 at (2220, 300).
+
+**1. Applying what `report` returns, as README.md says to, can make a window jump forever.**
+- Input: a window system that echoes a rectangle once, and only if it changed the window. Dock the
+  editor left and then right, and apply both before the first echo arrives. Then pass each echo to
+  `report`, and apply what it returns.
+- Right answer: the window comes to rest, docked right, since the user does nothing more.
+- What it did: each `report` returned the rectangle that it was given, which was the half that the
+  window had just left, so applying it caused another echo. The window was still changing halves
+  after 10,000 reports. An `open` and then a `dock`, as in README.md's first program, does the same.
+- Each call follows NOTES.md. A caller that applies the result only when it differs from what it
+  gave came to rest in every session, but README.md doesn't tell it to.
+
+**2. A child that a rescue shrank leaves its screen, though its parent stays as it is.**
+- Input: add a palette as 300x1000 at (3100, 200), with the editor as its parent. Go to the laptop
+  and a 1280x720 projector at (1440, 0), where the palette is 300x876 at (1100, 24). Move the editor
+  to (1100, 60), which is mostly on the projector and still under the palette. Then also plug in a
+  1920x1080 screen at (2720, 0).
+- Right answer: no Change. NOTES.md says "If a parent stays as it is on its screen, so does a child
+  that goes with it", unless more of it would be hidden or out of reach, and all of it shows. A
+  300x800 palette, which isn't shrunk, does stay.
+- What it did: the editor stayed, and the palette jumped to the projector and shrank further, to
+  300x720 at (1440, 0). It isn't getting its size back, which tests/children.tests allows.
+- README.md calls this proved ("the child lies over it as before where it can"), but the claim
+  leaves out a child that a rescue had shrunk when its parent was moved.
+
+### For the owner to decide
+These follow the rules as they're written, but could hurt a user. They continue the list above.
+
+8. **A restart can tie a palette to a parent that it only met in a rescue.** Put the editor at
+   (220, 60), and its 200x400 palette at (2600, 500). Restart on the monitor alone, and reopen both,
+   which now overlap. On both screens they're restored, but adding TICKET.md's projector then sends
+   the palette to the laptop, at (600, 257). Without the restart it stays on the monitor.
+9. **A full-screen or minimized window is taken for one that's out of reach.** README.md doesn't say
+   to keep those from `report`. Full screen on the laptop, 1440x900 at (0, 0), returns (0, 24), and
+   so hangs off the bottom. A rescued editor that goes full screen and back no longer returns to
+   the monitor. One that's minimized to 160x28 at (-32000, -32000), as on Windows, is sent to
+   (-60, 24).
+10. **A drag that's reported just after its screen goes strands the window.** Add the editor at
+    (2000, 300), go to the laptop alone, and then report the drag to (2220, 300). It goes to
+    (1340, 300), with 100 units of its width showing, and stays there when the monitor returns.
+11. **Merged echoes can undo the user's next move.** Dock mail left on the monitor, unplug and
+    replug that twice, and report only the last echo. If the user later snaps mail to the laptop's
+    left half, `report` takes that for an echo, and returns the monitor's left half.
+12. **A dialog that's put away can reopen on another screen than its parent.** Open find over the
+    editor, put it away, and move the editor to the laptop. Reopened with the editor as its parent,
+    find is still on the monitor, at (2520, 600).
