@@ -1,12 +1,7 @@
 # Notes
 
 ## Open questions about the spec
-The ticket on stepping clashes with rules that must always hold in three cases. The rules win, so
-two windows share a corner in each. Is that what you want?
-- A window that has a remembered place on these screens goes back to it, and doesn't step (3 and 8).
-- A docked window doesn't step, since it would no longer fill its dock (4).
-- If the steps would end with the title bar out of reach, the window stops at the last one that
-  leaves it in reach (1). It could instead stay where it started, or slide along the screen's edge.
+None.
 
 ## Rules that must always hold
 1. I can always reach every window's title bar on some screen, whatever text was loaded.
@@ -84,12 +79,14 @@ Stepping
   nor does a corner that's only near.
 - A window that was away steps in the same way as it reopens, and every open window is older than
   it. Adding, opening and moving step nothing.
-- A window doesn't step if it's docked, has a remembered place on these screens, or is a child that
-  goes with its parent. Such a child follows its parent to where that ends up.
+- A window that has a remembered place on these screens goes back to it, and doesn't step, even if
+  it then shares a corner.
+- A docked window doesn't step, since it would no longer fill its dock. So it may share a corner.
+- A child that goes with its parent doesn't step, but follows that parent to where it ends up.
 - A window that steps may hang over its screen's edge. If another screen then shows more of it,
   that's its present screen. Its children follow it there, and are shrunk if that's too small.
 - If its title bar would be out of reach where the steps end, it stops at the last step that leaves
-  it in reach, or takes none.
+  it in reach, or takes none. It then shares a corner.
 - A step isn't a move. The window gets one Change at most, to where it ends up, which is the echo
   that's awaited and the place that's remembered.
 
