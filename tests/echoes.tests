@@ -109,3 +109,64 @@ test "echoes are still awaited after a `move` or a `dock` that isn't a move" {
   _ = desktop.dock("mail", :left)
   expect desktop.report("mail", rect(0, 24, 720, 876)) == rect(0, 24, 720, 836)
 }
+
+fn editor_at_the_desk() -> Desktop {
+  var desktop = Desktop([laptop, bare_monitor])
+  _ = desktop.add("editor", editor_at(2220, 300))
+  desktop
+}
+
+const monitor_left = rect(1440, 0, 1280, 1440)
+const monitor_right = rect(2720, 0, 1280, 1440)
+const laptop_left = rect(0, 24, 720, 876)
+
+test "a window that's docked twice before an echo comes stays where it was docked last" {
+  var desktop = editor_at_the_desk()
+  _ = desktop.dock("editor", :left)
+  _ = desktop.dock("editor", :right)
+  for echo in [monitor_left, monitor_right] {
+    expect desktop.report("editor", echo) == monitor_right and desktop.docked_to("editor") == :right
+  }
+
+  expect desktop.report("editor", monitor_left) == monitor_left
+  expect desktop.docked_to("editor") == :left
+}
+
+test "the echo of a dock doesn't cost a window that dock, even once its screen has gone" {
+  var desktop = editor_at_the_desk()
+  _ = desktop.dock("editor", :left)
+  expect desktop.set_screens([laptop]).map(change => change.to) == [laptop_left]
+  expect desktop.report("editor", monitor_left) == laptop_left
+  expect desktop.docked_to("editor") == :left
+  expect desktop.set_screens([laptop, bare_monitor]).map(change => change.to) == [monitor_left]
+}
+
+test "the echoes of a rescue and of opening are still awaited after docking" {
+  var desktop = editor_at_the_desk()
+  expect desktop.set_screens([laptop]).map(change => change.to) == [editor_at(220, 60)]
+  expect desktop.open("chat", 400, 200) == rect(0, 700, 400, 200)
+  _ = desktop.dock("editor", :left)
+  _ = desktop.dock("chat", :right)
+  expect desktop.report("editor", editor_at(220, 60)) == laptop_left
+  expect desktop.report("chat", rect(0, 700, 400, 200)) == rect(720, 24, 720, 876)
+  expect desktop.docked_to("editor") == :left and desktop.docked_to("chat") == :right
+  expect desktop.set_screens([laptop, bare_monitor]).is_empty()
+}
+
+test "a rectangle that was pulled into reach awaits its echo" {
+  var desktop = editor_at_the_desk()
+  too_high = editor_at(2220, -50)
+  match each(0..3) {
+    0 => expect desktop.move("editor", too_high) == editor_at(2220, 0)
+    1 => expect desktop.report("editor", too_high) == editor_at(2220, 0)
+    else => {
+      desktop.close("editor")
+      expect desktop.add("editor", too_high) == editor_at(2220, 0)
+    }
+  }
+
+  expect desktop.set_screens([laptop]).map(change => change.to) == [editor_at(220, 24)]
+  expect desktop.report("editor", editor_at(2220, 0)) == editor_at(220, 24)
+  expect desktop.set_screens([laptop, bare_monitor]).map(change => change.to)
+    == [editor_at(2220, 0)]
+}
