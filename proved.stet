@@ -106,3 +106,60 @@ pub fn returning_restores(
   if desktop.rect(id) is none { _ = desktop.reopen(id, 1, 1) }
   desktop.rect(id) == before
 }
+
+// Plays the window system, which echoes every rectangle that the program has to give the window
+// `id`, once and in order. Anything may happen meanwhile, except a drag that overtakes an echo. As
+// long as they're at most 16 behind, no echo moves the window, or costs it its dock or a place.
+pub fn echoes_do_no_harm(edit desktop: Desktop, events: [Event], id: Str) -> ProofOnly<Bool> {
+  proved require desktop.rect(id) is none
+
+  claim result
+
+  var unechoed = List<Rect>()
+  spec var is_unharmed = true
+  for event in events {
+    invariant is_unharmed and unechoed.size <= 16 and desktop.awaited_by(id) == unechoed
+
+    spec before = desktop
+    var shown = desktop.rect(id)  // Where the window system has the window.
+    match event {
+      :report(other, rect) if other == id and unechoed.first() == rect => {
+        unechoed.remove(0)
+        answer = desktop.report(id, rect) catch _ { return proof_only(false) }
+        spec is_unharmed = answer == shown and desktop.rect(id) == shown and keeps_places(id, before, desktop)
+      }
+      :move(other, _) | :report(other, _) if other == id and not unechoed.is_empty() => continue
+      :move(other, rect) => {
+        _ = desktop.move(other, rect) catch _ { continue }
+        if other == id { shown = rect }
+      }
+      :report(other, rect) => {
+        _ = desktop.report(other, rect) catch _ { continue }
+        if other == id { shown = rect }
+      }
+      :add(other, rect, parent) => {
+        _ = desktop.add(other, rect, parent) catch _ { continue }
+        if other == id { shown = rect }
+      }
+      :open(other, width, height, parent) =>
+        _ = desktop.open(other, width, height, parent) catch _ { continue }
+      :reopen(other, width, height, parent) =>
+        _ = desktop.reopen(other, width, height, parent) catch _ { continue }
+      :dock(other, to, screen) => _ = desktop.dock(other, to, screen) catch _ { continue }
+      :set_screens(screens) => _ = desktop.set_screens(screens) catch _ { continue }
+      :close(other) => desktop.close(other) catch _ { continue }
+      :put_away(other) => desktop.put_away(other) catch _ { continue }
+      :restart(screens) => desktop = Desktop.load(desktop.save(), screens) catch _ { continue }
+    }
+
+    if desktop.rect(id) is some(rect) {
+      if rect != shown { unechoed.push(rect) }
+    } else {
+      unechoed.clear()
+    }
+
+    if unechoed.size > 16 { break }
+  }
+
+  proof_only(is_unharmed)
+}

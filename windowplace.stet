@@ -1062,7 +1062,7 @@ spec fn Desktop.home_of(self, id: Str) -> Home? { @windows.get(id)?.home }
 
 spec fn Desktop.perch_of(self, id: Str) -> Perch? { (try @windows.get(id)).perch }
 
-spec fn Desktop.awaited_by(self, id: Str) -> [Rect] {
+internal spec fn Desktop.awaited_by(self, id: Str) -> [Rect] {
   if @windows.get(id) is some(window) { window.awaited.rects } else { [] }
 }
 

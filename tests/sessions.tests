@@ -63,15 +63,26 @@ fn Model.least_covered(self, width: Int, height: Int) -> Int? {
   totals.min()
 }
 
-fn Model.put(edit self, id: Str, window: Rect) {
+// The user left the window at `asked`, unless it's new, and the package answered with `window`.
+fn Model.put(edit self, id: Str, asked: Rect?, window: Rect) {
   if @rects.get(id) != window { @forget(id) }
-  @rects[id] = window
+  @apply(id, asked, window)
+}
+
+// The program applies a rectangle, and the window system will echo it if that moves the window.
+fn Model.apply(edit self, id: Str, from: Rect?, to: Rect) {
+  if to != from { @echoes.get_or_insert(id, []).push(to) }
+  @rects[id] = to
 }
 
 fn Model.forget(edit self, id: Str) {
   @rects.swap_remove(id)
-  @docked.swap_remove(id)
   @echoes.swap_remove(id)
+  @forget_places(id)
+}
+
+fn Model.forget_places(edit self, id: Str) {
+  @docked.swap_remove(id)
   for _, edit arrangement in @arrangements { arrangement.swap_remove(id) }
 }
 
@@ -81,8 +92,7 @@ fn change_screens(edit desktop: Desktop, edit model: Model, screens: [Screen]) {
   model.screens = screens
   for change in changes {
     expect model.rects.get(change.id) == change.from and change.from != change.to
-    model.rects[change.id] = change.to
-    model.echoes.get_or_insert(change.id, []).push(change.to)
+    model.apply(change.id, change.from, change.to)
   }
 
   if model.arrangements.get(screens.sorted_by(screen => screen.id[..])) is some(arrangement) {
@@ -100,7 +110,7 @@ fn open_window(edit desktop: Desktop, edit model: Model, id: Str, size: Rect, pa
     expect model.covered(opened) == least
   }
 
-  model.put(id, opened)
+  model.put(id, none, opened)
 }
 
 fn any_screens(edit rng: random.Rng) -> List<Screen> {
@@ -123,18 +133,20 @@ fn take_step(edit desktop: Desktop, edit model: Model, sets: [List<Screen>], edi
       rng.shuffle(edit screens)
       change_screens(edit desktop, edit model, screens)
     }
-    (false, 4..=5) => model.put(id, desktop.add(id, anywhere, parent))
+    (false, 4..=5) => model.put(id, anywhere, desktop.add(id, anywhere, parent))
     (false, _) => open_window(edit desktop, edit model, id, anywhere, parent)
     (true, 4..=5) => {
       moved = desktop.move(id, anywhere)
       expect (moved == anywhere) == model.can_grab(anywhere)
-      model.put(id, moved)
+      model.put(id, anywhere, moved)
     }
     (true, 6) => expect desktop.move(id, model.rects[id]) == model.rects[id]
     (true, 7) => {
       dock = Dock.all[rng.below(Dock.all.size)]
-      if model.docked.get(id) != dock { model.forget(id) }
-      model.put(id, desktop.dock(id, dock))
+      before = model.rects[id]
+      docked = desktop.dock(id, dock)
+      if docked != before or model.docked.get(id) != dock { model.forget_places(id) }
+      model.apply(id, before, docked)
       model.docked[id] = dock
     }
     (true, _) => {
@@ -161,7 +173,7 @@ test "the rules hold throughout a session" (seed: u64) {
   }
 }
 
-// Echoes come in order, but some never come, and a window's may be up to 16 Changes late.
+// Echoes come in order, but some never come, and a window's may be up to 16 behind.
 fn echo_some(edit desktop: Desktop, edit model: Model, edit rng: random.Rng) {
   for id, edit echoes in model.echoes {
     while echoes.size == 16 or (not echoes.is_empty() and rng.below(6) == 0) {
