@@ -18,6 +18,8 @@ None.
    screens.
 9. Stepping never changes a window's size, or where it belongs.
 10. A window whose own screen is attached never steps.
+11. While a window stays open and I don't drag it, echoes that come once each, in order and at most
+    16 behind never move it, or cost it its dock or a place.
 
 ## Other rules
 Screens
@@ -50,12 +52,17 @@ Opening and moving
   it may be an echo. So the window leaves when its own screen returns.
 
 Echoes
-- Each `Change` awaits one echo, but only a window's latest 16 do. The rectangle that a window
-  which was away reopens at counts as a Change.
-- A report is an echo if it's exactly the `to` of one of the window's awaited Changes, even if
-  that's now out of reach. The oldest such Change, and all older ones, are then no longer awaited.
-- Once a window is closed or put away, or is moved or docked in a way that counts as a move, none of
-  its earlier Changes is awaited. A `move` to where it already is doesn't count, and uses up no echo.
+- These rectangles each await one echo, but only a window's latest 16 do: the `to` of a `Change`,
+  the one that a window opens or reopens at, the one that docking returns if the window wasn't
+  already there, and the one that adding, moving or reporting returns when it pulls a title bar into
+  reach.
+- A report is an echo if it's exactly one of the window's awaited rectangles, even if that's now out
+  of reach. The oldest that matches, and all older ones, are then no longer awaited.
+- Once a window is moved, closed or put away, none of its earlier rectangles is awaited. One that
+  the move itself pulls into reach is awaited afterwards. Docking doesn't end the wait, though in
+  every other way it's a move.
+- A `move` to where the window already is doesn't count, and uses up no echo. Nor does one that's
+  pulled back to there, but that rectangle then awaits one more.
 
 On a set of screens where a window has no remembered place
 - It goes to its own screen, which is where it belongs: where it was opened or the user last put it,
@@ -106,7 +113,7 @@ Parents
   parent.
 - A child stops going with its parent when that's closed, or is moved or docked off it. If the
   child's own screen is attached then, and it's on another one, it belongs from then on where it is,
-  at its present size. That isn't a move: it keeps its remembered places and its awaited Changes,
+  at its present size. That isn't a move: it keeps its remembered places and its awaited echoes,
   and doesn't become docked.
 - If its own screen is gone then, or it's on its own screen, it still belongs where it did. So does
   a child that's docked, or wasn't going with its parent.

@@ -123,7 +123,7 @@ doesn't step if:
 | `add(id, rect, parent)` | Takes charge of an existing window. The parent is optional. |
 | `open(id, width, height, parent)` | Places a new window where it covers least, or centered over its parent if it has one. |
 | `move(id, rect)` | Records that the user has moved or resized a window. |
-| `report(id, rect)` | Takes what the window system says, when you can't tell who moved the window. The echo of a `Change` leaves the window as it is, and anything else goes to `move`. |
+| `report(id, rect)` | Takes what the window system says, when you can't tell who moved the window. An echo leaves the window as it is, and anything else goes to `move`. |
 | `dock(id, to, screen)` | Docks a window to `:left`, `:right`, `:top`, `:bottom`, a corner such as `:top_left`, or `:full`. The screen is optional. |
 | `close(id)` | Forgets a window, whether it's open or away. |
 | `put_away(id)` | Closes a window, but keeps its dock and its place on each set of screens. |
@@ -134,18 +134,25 @@ doesn't step if:
 | `rect(id)`, `docked_to(id)`, `ids()` | Say where an open window is, what it's docked to, and which windows are open. |
 | `away_ids()` | Lists the windows that are away, earliest first. |
 
-- **Apply the rectangle** that `add`, `open`, `reopen`, `move`, `report` and `dock` return. It
-  differs from the one that you gave if that would put the title bar out of reach, or was a late
-  echo.
+- **Apply the rectangle** that `open`, `reopen` and `dock` return.
+- **Apply what `report` returns only if it differs from what you reported,** and likewise for `add`
+  and `move`. It differs if yours would put the title bar out of reach, or was a late echo. The
+  window may have gone on since the report, so applying the same rectangle could send it back, and
+  set off echoes that never end.
 - **Call `move` if you know that the user did it, and `report` if you can't tell,** once any drag
-  has ended. The window system echoes each `Change` that you apply, perhaps after the screens have
+  has ended. The window system echoes each rectangle that you apply, perhaps after the screens have
   changed again. `move` would take that for the user's doing, and forget the window's places.
-- **`report` has to guess.** It takes a rectangle for an echo if it's exactly the `to` of one of the
-  window's latest 16 Changes, and that Change is still awaited (NOTES.md). So if the user puts a
-  window on exactly such a rectangle, the move is missed. If the window system alters a rectangle
-  before echoing it, as for a minimum size, that counts as a move. So can an echo that comes twice,
-  out of order, or after the window was moved, docked or put away. The rectangle that a window which
-  was away reopens at counts as a Change.
+- **`report` has to guess.** It takes a rectangle for an echo if it's exactly one of the latest 16
+  that the window was sent to, and is still awaited (NOTES.md). A window is sent somewhere by a
+  `Change`, by opening or reopening, by docking where it isn't already, and by having its title bar
+  pulled into reach. The guess fails in these ways:
+  - If the user puts a window on exactly such a rectangle, the move is missed. That's likelier if
+    the window system leaves out an echo, as it may for a window that has just opened.
+  - If the window system alters a rectangle before echoing it, as for a minimum size, that counts as
+    a move.
+  - So can an echo that comes twice, out of order, more than 16 behind, or after the window was
+    moved, closed or put away. One may come twice if you apply a rectangle that the window already
+    has.
 - **If the window system moves windows itself** when a screen goes, don't pass that to either call,
   or they won't be restored. Call `set_screens`, and then apply `rect(id)` to them.
 - **Give a screen the same id each time,** such as its serial number or its connector's name.
@@ -204,8 +211,11 @@ When the screens change
   keeps its size and where it belongs. No other window steps.
 
 Echoes
-- A window's latest 16 Changes are awaited, until they or later ones are echoed, or it's moved,
-  docked, closed or put away. The rectangles that `add`, `open`, `move` and `dock` return aren't.
+- While a window stays open and isn't dragged, echoes that come once each, in order and at most 16
+  behind never move it, or cost it its dock or a place (proved.stet). That's for a window system
+  which echoes just the rectangles that change a window, and no echo may date from before a drag.
+- The latest 16 rectangles that a window was sent to are awaited, until they or later ones are
+  echoed, or it's moved, closed or put away. Docking doesn't end that wait.
 - Reporting an awaited echo returns the window's present rectangle, and changes nothing but what
   that window awaits. Any other report does just what `move` does.
 
@@ -244,6 +254,8 @@ whether your program applies those rectangles.
   docking, rescues and children take those two numbers as given.
 - Just where on its parent's screen a child goes when it follows its parent.
 - That screens stay in the order that you listed them, so that the first is the primary one.
+- That a program which applies only the answers that differ comes to rest when its echoes are more
+  than 16 behind.
 - Which of two equally good spots wins, and which way an odd length is rounded.
 - That an earlier rescue makes no difference to where a window goes, except to choose among several
   screens when its own has gone, or where a child's parent then left it.

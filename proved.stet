@@ -126,7 +126,8 @@ pub fn echoes_do_no_harm(edit desktop: Desktop, events: [Event], id: Str) -> Pro
       :report(other, rect) if other == id and unechoed.first() == rect => {
         unechoed.remove(0)
         answer = desktop.report(id, rect) catch _ { return proof_only(false) }
-        spec is_unharmed = answer == shown and desktop.rect(id) == shown and keeps_places(id, before, desktop)
+        spec is_unharmed =
+          answer == shown and desktop.rect(id) == shown and keeps_places(id, before, desktop)
       }
       :move(other, _) | :report(other, _) if other == id and not unechoed.is_empty() => continue
       :move(other, rect) => {
@@ -141,10 +142,16 @@ pub fn echoes_do_no_harm(edit desktop: Desktop, events: [Event], id: Str) -> Pro
         _ = desktop.add(other, rect, parent) catch _ { continue }
         if other == id { shown = rect }
       }
-      :open(other, width, height, parent) =>
-        _ = desktop.open(other, width, height, parent) catch _ { continue }
-      :reopen(other, width, height, parent) =>
-        _ = desktop.reopen(other, width, height, parent) catch _ { continue }
+      :open(other, width, height, parent) => _ = desktop.open(
+        other, width, height, parent,
+      ) catch _ {
+        continue
+      }
+      :reopen(other, width, height, parent) => _ = desktop.reopen(
+        other, width, height, parent,
+      ) catch _ {
+        continue
+      }
       :dock(other, to, screen) => _ = desktop.dock(other, to, screen) catch _ { continue }
       :set_screens(screens) => _ = desktop.set_screens(screens) catch _ { continue }
       :close(other) => desktop.close(other) catch _ { continue }

@@ -43,15 +43,15 @@ pub WindowError is Shown {
 pub data Change { id: Text, from: Rect, to: Rect }
 
 // `remembered` is this window's part of the arrangement for each set of screens: where it was when
-// that set was last replaced. Moving a window makes a new Window, which remembers nothing and
-// awaits no echo. `perch` only counts while the window has a parent and isn't docked.
+// that set was last replaced. Moving or docking a window makes a new Window, which remembers
+// nothing. `perch` only counts while the window has a parent and isn't docked.
 type Window {
   rect: Rect,
   home: Home,
   parent: Text?,
   perch: Perch?,
   remembered: Map<ScreenSet, Rect> = Map(),
-  awaited: Awaited = Awaited(),
+  awaited: Awaited,
 }
 
 // The attached screens, the windows on them, and those that are put away. It only works out
@@ -144,8 +144,8 @@ fn Desktop.rects(self) -> List<Rect> {
 }
 
 // Returns a window that has just been put at its home.
-fn Desktop.new_window(self, take home: Home, parent: Str?) -> Window {
-  Window { rect: home.rect, perch: @perch_at(home.rect, parent), home, parent }
+fn Desktop.new_window(self, take home: Home, parent: Str?, take awaited: Awaited) -> Window {
+  Window { rect: home.rect, perch: @perch_at(home.rect, parent), home, parent, awaited }
 }
 
 fn Desktop.perch_at(self, rect: Rect, parent: Str?) -> Perch? {
@@ -160,6 +160,7 @@ pub fn Desktop.add(edit self, id: Str, rect: Rect, parent: Str? = none) -> Rect 
   claim if succeeds and @screens.can_reach(rect) { result == rect }
   claim if succeeds { @screens.is_nearest_in_reach(result, rect) }
   claim if succeeds { @is_at_home(id) and @notices_dock(id, result) }
+  claim if succeeds { @awaited_by(id) == echoes.with_change([], rect, result) }
   claim if succeeds {
     adds_window(id, parent, old self, self) and forgets(id, old @away, @away)
   }
@@ -170,7 +171,7 @@ pub fn Desktop.add(edit self, id: Str, rect: Rect, parent: Str? = none) -> Rect 
   if parent is some(name) and not @windows.has(name) { fail :unknown_window(name) }
   reachable = @screens.within_reach(rect)
   forget(edit @away, id)
-  @windows[id] = @new_window(Home(@screens, reachable), parent)
+  @windows[id] = @new_window(Home(@screens, reachable), parent, Awaited.only(rect, reachable))
   reachable
 }
 
@@ -181,7 +182,10 @@ pub fn Desktop.open(edit self, id: Str, width: Length, height: Length, parent: S
     fails WindowError {
   claim fails == not (old self).can_create(id, parent)
   claim if fails { identical(self, old self) } else { @rect(id) == result }
-  claim if succeeds { @is_at_home(id) and @docked_to(id) is none }
+  claim if succeeds {
+    @is_at_home(id) and @docked_to(id) is none and @awaited_by(id) == [result]
+  }
+
   claim if succeeds {
     adds_window(id, parent, old self, self) and forgets(id, old @away, @away)
   }
@@ -224,7 +228,7 @@ pub fn Desktop.open(edit self, id: Str, width: Length, height: Length, parent: S
   forget(edit @away, id)
 
   // A window that happens to open in the shape of a dock hasn't been docked.
-  @windows[id] = @new_window(Home.undocked(@screens, rect), parent)
+  @windows[id] = @new_window(Home.undocked(@screens, rect), parent, Awaited.only(none, rect))
   rect
 }
 
@@ -242,17 +246,31 @@ pub fn Desktop.move(edit self, id: Str, rect: Rect) -> Rect fails WindowError {
   claim changes_only(id, old self, self) and keeps_family(old self, self)
   claim identical(@away, old @away)
   claim if (old self).rect(id) == rect { identical(self, old self) }
-  claim if succeeds and (old self).rect(id) == result { identical(self, old self) }
+  claim if succeeds and (old self).rect(id) == result {
+    only_awaits_differently(id, old self, self)
+  }
+
+  // Only a real move ends the wait for earlier echoes.
+  claim if succeeds {
+    earlier = if (old self).rect(id) == result { (old self).awaited_by(id) } else { [] }
+    @awaited_by(id) == echoes.with_change(earlier, rect, result)
+  }
 
   reachable = @screens.within_reach(rect)
-  window = @windows.get(id) else fail :unknown_window(id)
-  if reachable != window.rect { @rehome(id, Home(@screens, reachable)) }
+  edit window = @windows.get(id) else fail :unknown_window(id)
+  if reachable == window.rect {
+    window.awaited.add(rect, reachable)
+  } else {
+    @rehome(id, Home(@screens, reachable), Awaited.only(rect, reachable))
+  }
+
   reachable
 }
 
 // Takes what the window system says of a window, when the program can't tell who moved it, and
-// returns where the window has to be. If `rect` is exactly the `to` of a Change that still awaits
-// its echo, the window stays as it is. Anything else goes to `move`.
+// returns where the window has to be. If `rect` is exactly one that the window was sent to, and
+// that still awaits its echo, the window stays as it is. Anything else goes to `move`. Apply the
+// result only if it differs from `rect`.
 pub fn Desktop.report(edit self, id: Str, rect: Rect) -> Rect fails WindowError {
   spec is_echo = (old self).awaited_by(id).has(rect)
 
@@ -279,7 +297,7 @@ internal fn Desktop.awaits(self, id: Str, rect: Rect) -> Bool {
 
 // Docks a window to a half or a corner of a screen, or to all of it, and returns its new rectangle.
 // Unless `screen` names another, that's the screen that shows the most of the window. This
-// counts as a move, unless the window is docked there already.
+// counts as a move, unless the window is docked there already, but earlier echoes stay awaited.
 pub fn Desktop.dock(edit self, id: Str, to: Dock, screen: Str? = none) -> Rect fails WindowError {
   claim fails
     == (not (old @windows).has(id) or (screen is some(name) and @screens.find(name) is none))
@@ -310,6 +328,10 @@ pub fn Desktop.dock(edit self, id: Str, to: Dock, screen: Str? = none) -> Rect f
     }
   }
 
+  claim if succeeds {
+    @awaited_by(id) == echoes.with_change((old self).awaited_by(id), (old self).rect(id), result)
+  }
+
   claim if fails { identical(self, old self) } else { @rect(id) == result }
   claim changes_only(id, old self, self) and keeps_family(old self, self)
   claim identical(@away, old @away)
@@ -324,7 +346,9 @@ pub fn Desktop.dock(edit self, id: Str, to: Dock, screen: Str? = none) -> Rect f
   home = Home.docked(display, to)
   rect = home.rect
   if rect != window.rect or window.home.dock != to or @belongs_elsewhere(id, screen) {
-    @rehome(id, home)
+    var awaited = window.awaited
+    awaited.add(window.rect, rect)
+    @rehome(id, home, awaited)
   }
 
   rect
@@ -340,18 +364,19 @@ fn Desktop.belongs_elsewhere(self, id: Str, screen: Str?) -> Bool {
 }
 
 // Records that the user has put a window somewhere else.
-fn Desktop.rehome(edit self, id: Str, take home: Home) {
+fn Desktop.rehome(edit self, id: Str, take home: Home, take awaited: Awaited) {
   proved require @windows.has(id)
   proved require @screens.can_reach(home.rect) and home.allows(home.rect, @screens.displays)
   proved require home.is_at(home.rect, @screens)
 
   claim @home_of(id) == (old home) and @rect(id) == (old home).rect
+  claim @awaited_by(id) == (old awaited).rects
   claim @is_at_home(id) and notices_children(id, old self, self)
   claim changes_only(id, old self, self) and keeps_family(old self, self)
   claim identical(@away, old @away)
 
   rect = home.rect
-  @windows[id] = @new_window(home, @windows[id].parent)
+  @windows[id] = @new_window(home, @windows[id].parent, awaited)
   perch_children(edit @windows, id, rect, @screens)
 }
 
@@ -590,6 +615,7 @@ fn brought_back(kept: Away, rect: Rect, parent: Str?, under: Rect?, attached: Sc
     parent,
     perch: kept.followed?.perch,
     remembered: kept.places,
+    awaited: Awaited.only(none, rect),
   }
 
   // It's as if a former parent had just been closed, and the present one had just been moved.
@@ -599,7 +625,6 @@ fn brought_back(kept: Away, rect: Rect, parent: Str?, under: Rect?, attached: Sc
   }
 
   if under is some(now) { window.perch_on(now, attached) }
-  window.awaited.add(rect)
   window
 }
 
@@ -627,7 +652,8 @@ pub fn Desktop.set_screens(edit self, attached: [Screen]) -> List<Change> fails 
 
   // Each Change awaits an echo.
   claim every id, window in old @windows {
-    @rect(id) is some(rect) and awaits_change(window, rect, @awaited_by(id))
+    @rect(id) is some(rect)
+      and @awaited_by(id) == echoes.with_change(window.awaited.rects, window.rect, rect)
   }
 
   // No window gets two changes, and the oldest comes first.
@@ -712,13 +738,13 @@ fn rearrange(edit windows: Map<Text, Window>, leaving: ScreenSet, targets: Map<T
       and after.parent == before.parent
       and after.perch == before.perch
       and has_left(leaving, before, after)
-      and awaits_change(before, after.rect, after.awaited.rects)
+      and after.awaited.rects == echoes.with_change(before.awaited.rects, before.rect, after.rect)
   }
 
   for id, edit window in windows {
     window.remembered[leaving] = window.rect
     target = targets[id]
-    if target != window.rect { window.awaited.add(target) }
+    window.awaited.add(window.rect, target)
     window.rect = target
   }
 }
@@ -950,12 +976,11 @@ spec fn is_home_alone(home: Home, child: Window, attached: Screens) -> Bool {
 }
 
 // A rescue will start from where the window is now. No other set of screens has a place for it, so
-// none can undo what the user has just done, and no echo is awaited.
+// none can undo what the user has just done.
 spec fn Desktop.is_at_home(self, id: Str) -> Bool {
   @windows.get(id) is some(window)
     and window.home.is_at(window.rect, @screens)
     and window.perch == @perch_at(window.rect, window.parent)
-    and window.awaited.rects.is_empty()
     and every set: ScreenSet { set == @screens.set() or @place_on(set, id) is none }
 }
 
@@ -1064,12 +1089,6 @@ spec fn Desktop.perch_of(self, id: Str) -> Perch? { (try @windows.get(id)).perch
 
 internal spec fn Desktop.awaited_by(self, id: Str) -> [Rect] {
   if @windows.get(id) is some(window) { window.awaited.rects } else { [] }
-}
-
-// `awaited` is what a window awaits once the screens have sent it to `to`.
-spec fn awaits_change(window: Window, to: Rect, awaited: [Rect]) -> Bool {
-  before = window.awaited.rects
-  awaited == if to == window.rect { before } else { echoes.with_change(before, to) }
 }
 
 // Every window is just as it was, apart from the echoes that this one awaits.

@@ -7,11 +7,21 @@ const max_awaited = 16
 pub type Awaited { pub readonly rects: List<Rect> = [] }
   claim @rects.size <= max_awaited
 
-pub fn Awaited.new() -> Awaited { Awaited {} }
+// Awaits this change, and no earlier one.
+pub fn Awaited.only(from: Rect?, to: Rect) -> Awaited {
+  claim result.rects == with_change([], from, to)
 
-pub fn Awaited.add(edit self, to: Rect) {
-  claim @rects == with_change(old @rects, to)
+  var awaited = Awaited {}
+  awaited.add(from, to)
+  awaited
+}
 
+// `from` is where the window system has the window, or none if it's opening. One that's already at
+// `to` doesn't change, so no echo will come.
+pub fn Awaited.add(edit self, from: Rect?, to: Rect) {
+  claim @rects == with_change(old @rects, from, to)
+
+  if from == to { return }
   if @rects.size == max_awaited { @rects.remove(0) }
   @rects.push(to)
 }
@@ -27,8 +37,8 @@ pub fn Awaited.accept(edit self, reported: Rect) -> Bool {
 }
 
 // Only the latest 16 changes are awaited.
-pub spec fn with_change(awaited: [Rect], to: Rect) -> [Rect] {
-  awaited[max(0, awaited.size - 15)..] + [to]
+pub spec fn with_change(awaited: [Rect], from: Rect?, to: Rect) -> [Rect] {
+  if from == to { awaited } else { awaited[max(0, awaited.size - 15)..] + [to] }
 }
 
 // Just the changes that came after the oldest one with this rectangle are left.

@@ -1,5 +1,5 @@
 // What the window system reports, when the program can't tell an echo from a drag.
-import windowplace { Desktop, Rect, Screen }
+import windowplace { Desktop, Dock, Rect, Screen }
 import ./fixtures { bare_monitor, laptop, paneled_laptop, rect }
 
 fn editor_at(x: Int, y: Int) -> Rect { rect(x, y, 1000, 800) }
@@ -88,15 +88,10 @@ test "only a window's latest 16 Changes are awaited" {
   expect desktop.report("editor", editor_at(220, 60)) == expected
 }
 
-test "no echo is awaited once a window is docked or closed" {
+test "no earlier echo is awaited once a window is closed" {
   var desktop = unplugged_editor()
-  if each(false, true) {
-    _ = desktop.dock("editor", :left)
-  } else {
-    desktop.close("editor")
-    _ = desktop.open("editor", 1000, 800)
-  }
-
+  desktop.close("editor")
+  _ = desktop.open("editor", 1000, 800)
   expect desktop.report("editor", editor_at(220, 60)) == editor_at(220, 60)
 }
 
@@ -169,4 +164,65 @@ test "a rectangle that was pulled into reach awaits its echo" {
   expect desktop.report("editor", editor_at(2220, 0)) == editor_at(220, 24)
   expect desktop.set_screens([laptop, bare_monitor]).map(change => change.to)
     == [editor_at(2220, 0)]
+}
+
+test "a move that's pulled into reach ends the wait for earlier echoes" {
+  var desktop = unplugged_editor()
+  expect desktop.move("editor", editor_at(100, -50)) == editor_at(100, 24)
+  expect desktop.report("editor", editor_at(220, 60)) == editor_at(220, 60)
+}
+
+test "a pull back to where the window already was awaits an echo, and isn't a move" {
+  var desktop = Desktop([laptop, bare_monitor])
+  _ = desktop.add("editor", editor_at(2220, 0))
+  expect desktop.set_screens([laptop]).map(change => change.to) == [editor_at(220, 24)]
+  expect desktop.move("editor", editor_at(220, -50)) == editor_at(220, 24)
+  _ = desktop.set_screens([laptop, bare_monitor])
+  for _ in 0..2 {
+    expect desktop.report("editor", editor_at(220, 24)) == editor_at(2220, 0)
+  }
+
+  expect desktop.report("editor", editor_at(220, 24)) == editor_at(220, 24)
+}
+
+test "docking a window where it already is awaits no echo" {
+  var desktop = Desktop([laptop])
+  expect desktop.open("editor", 720, 876) == laptop_left
+  _ = desktop.dock("editor", :left)
+  _ = desktop.dock("editor", :full)
+  expect desktop.report("editor", laptop_left) == rect(0, 24, 1440, 876)
+  expect desktop.report("editor", laptop_left) == laptop_left
+}
+
+test "docks count among a window's latest 16" {
+  (later_docks, expected) = each((15, monitor_right), (16, monitor_left))
+  var desktop = editor_at_the_desk()
+  _ = desktop.dock("editor", :left)
+  for to_come in reverse 0..later_docks {
+    _ = desktop.dock("editor", if to_come % 2 == 0 { :right } else { :top })
+  }
+
+  expect desktop.report("editor", monitor_left) == expected
+}
+
+// Taken for moves, these echoes would chase each other if the program applied every answer.
+test "a program that applies only the answers which differ comes to rest, however late it is" {
+  var desktop = editor_at_the_desk()
+  var echoes = List.filled_by(each(2, 16, 17, 40), number => {
+    desktop.dock("editor", Dock.all[number % Dock.all.size])
+  })
+
+  docked = echoes[echoes.size - 1]
+  var shown = docked
+  for _ in 0..100 {
+    if echoes.is_empty() { break }
+    echo = echoes.remove(0)
+    answer = desktop.report("editor", echo)
+    if answer != echo and answer != shown {
+      shown = answer
+      echoes.push(answer)
+    }
+  }
+
+  expect echoes.is_empty() and shown == docked and desktop.rect("editor") == docked
 }

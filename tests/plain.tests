@@ -24,7 +24,8 @@ const catalog: List<Screen> = [
 data Origin { rect: Rect, screen: Screen, dock: Dock?, hidden: Int }
 
 // `pair` has a child and its parent as they were when the user last put either, if they overlapped.
-// `sent_to` has all its Changes since it was put, and the first `echoed` are no longer awaited.
+// `sent_to` has each rectangle that the program had to give it since it was opened or moved, and
+// the first `echoed` are no longer awaited.
 data Window {
   rect: Rect,
   origin: Origin,
@@ -113,14 +114,12 @@ fn Plain.leave_behind(edit self, id: Str) {
   @windows[id].pair = none
 }
 
-fn Plain.put(edit self, id: Str, origin: Origin, parent: Str?) -> Rect {
+fn Plain.put(edit self, id: Str, origin: Origin, parent: Str?) {
   @away.retain((other, _) => other != id)
   @windows[id] = Window { rect: origin.rect, origin, parent }
   for other in @windows.keys() {
     if other == id or @windows[other].parent == id { @pair_up(other) }
   }
-
-  origin.rect
 }
 
 // The window, or its parent if it has one, was just put where it is.
@@ -157,12 +156,23 @@ fn Plain.open(edit self, id: Str, size: Rect, parent: Str?) -> Rect {
   }
 
   @put(id, @floating(window), parent)
+  @windows[id].sent_to.push(window)
+  window
+}
+
+fn Plain.add(edit self, id: Str, asked: Rect, parent: Str?) -> Rect {
+  origin = @reported(asked)
+  @put(id, origin, parent)
+  if origin.rect != asked { @windows[id].sent_to.push(origin.rect) }
+  origin.rect
 }
 
 fn Plain.move(edit self, id: Str, asked: Rect) -> Rect {
   window = @windows[id]
   origin = @reported(asked)
-  if origin.rect == window.rect { window.rect } else { @put(id, origin, window.parent) }
+  if origin.rect != window.rect { @put(id, origin, window.parent) }
+  if origin.rect != asked { @windows[id].sent_to.push(origin.rect) }
+  origin.rect
 }
 
 fn Plain.report(edit self, id: Str, reported: Rect) -> Rect {
@@ -194,6 +204,9 @@ fn Plain.dock(edit self, id: Str, dock: Dock, named: Screen?) -> Rect {
   is_handed_over = named is not none and own is not none and own != named
   if docked == window.rect and window.origin.dock == dock and not is_handed_over { return docked }
   @put(id, Origin { rect: docked, screen, dock, hidden: 0 }, window.parent)
+  @windows[id] = Window { ..@windows[id], sent_to: window.sent_to, echoed: window.echoed }
+  if docked != window.rect { @windows[id].sent_to.push(docked) }
+  docked
 }
 
 fn Plain.close(edit self, id: Str) {
@@ -380,8 +393,7 @@ fn take_step(edit desktop: Desktop, edit plain: Plain, sets: [List<Screen>], edi
       given = if rng.below(2) == 0 { ids.first_where(other => other == former) } else { parent }
       expect desktop.reopen(id, asked.width, asked.height, given) == plain.reopen(id, asked, given)
     }
-    (false, 4..=8) =>
-      expect desktop.add(id, asked, parent) == plain.put(id, plain.reported(asked), parent)
+    (false, 4..=8) => expect desktop.add(id, asked, parent) == plain.add(id, asked, parent)
     (false, 9..=10) if plain.away.has(id) => {
       desktop.close(id)
       plain.close(id)
