@@ -167,3 +167,15 @@ test "a child that reopens on another screen without its parent belongs there" {
 
   expect desktop.set_screens([laptop, bare_monitor, far_projector]).is_empty()
 }
+
+test "a child that had lost its parent goes with it again if both reopen where they belong" {
+  var desktop = Desktop([laptop, bare_monitor])
+  _ = desktop.add("editor", editor)
+  expect desktop.open("find", 400, 200, parent: "editor") == rect(2520, 600, 400, 200)
+  desktop.put_away("editor")
+  desktop.put_away("find")
+  _ = desktop.reopen("editor", 600, 400)
+  _ = desktop.reopen("find", 600, 400, parent: "editor")
+  expect desktop.set_screens([laptop]).map(change => change.to)
+    == [rect(220, 60, 1000, 800), rect(520, 360, 400, 200)]
+}

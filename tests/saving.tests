@@ -1,6 +1,6 @@
 // Saving at the end of one run, and loading at the start of the next.
 import windowplace { Desktop, SaveError, Screen, ScreenError, TitleBar }
-import ./fixtures { bare_monitor, laptop, paneled_laptop, rect }
+import ./fixtures { bare_monitor, far_projector, laptop, paneled_laptop, rect }
 
 const editor = rect(2220, 300, 1000, 800)
 const mail = rect(1440, 0, 1280, 1440)
@@ -39,6 +39,17 @@ test "no child has lost its parent after loading" {
   } else {
     expect second.reopen("find", 600, 400) == rect(520, 360, 400, 200)
   }
+}
+
+test "a restart doesn't tie a palette to a parent that it only meets in a rescue" {
+  var first = with_editor()
+  palette = first.add("palette", rect(600, 300, 200, 400), parent: "editor")
+
+  var second = Desktop.load(first.save(), [laptop])
+  expect second.reopen("editor", 600, 400) == rect(220, 60, 1000, 800)
+  expect second.reopen("palette", 600, 400, parent: "editor") == palette
+  expect second.set_screens([laptop, bare_monitor]).map(change => change.to) == [editor]
+  expect second.set_screens([laptop, bare_monitor, far_projector]).is_empty()
 }
 
 test "a late echo of reopening doesn't cost a window the place that was saved" {
