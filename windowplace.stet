@@ -574,6 +574,13 @@ pub fn Desktop.reopen(
       and is_back_as(kept, @windows[id], under, @screens)
   }
 
+  // Two windows that only meet in a rescue are never tied together.
+  claim if succeeds and parent is some(name) and (old @away).get(id) is some(kept) {
+    if kept.followed?.parent != name and @perch_of(id) is not none {
+      belongs_there(@windows[id], @screens) and belongs_there(@windows[name], @screens)
+    }
+  }
+
   kept = @away.get(id) else return @open(id, width, height, parent)
   if parent is some(name) and not @windows.has(name) { fail :unknown_window(name) }
   rect = @rect_to_reopen(kept, parent)
@@ -888,6 +895,12 @@ spec fn is_back_as(kept: Away, window: Window, under: Rect?, attached: Screens) 
     } else {
       is_home_alone(window.home, placed, attached)
     }
+}
+
+// The window is exactly where it belongs, and its own screen is attached.
+spec fn belongs_there(window: Window, attached: Screens) -> Bool {
+  window.rect == window.home.rect
+    and attached.displays.any(display => display.id == window.home.display.id)
 }
 
 // The changes are true, and no window has moved without one.
