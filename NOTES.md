@@ -1,7 +1,9 @@
 # Notes
 
 ## Open questions about the spec
-None.
+- **Is a window "exactly where it belongs" if only its rectangle, or only its place on its screen,
+  is the same?** Taken as no for both. So reopening doesn't start a window going with a parent that
+  was rescued to the same rectangle on another screen, or if either has shifted along with its own.
 
 ## Rules that must always hold
 1. I can always reach every window's title bar on some screen, whatever text was loaded.
@@ -20,6 +22,7 @@ None.
 10. A window whose own screen is attached never steps.
 11. While a window stays open and I don't drag it, echoes that come once each, in order and at most
     16 behind never move it, or cost it its dock or a place.
+12. Reopening never starts a window going with a parent unless both are where they belong.
 
 ## Other rules
 Screens
@@ -134,6 +137,8 @@ Putting away and reopening
   reopens.
 - Once placed, it's treated as if a former parent that isn't its parent now had just been closed,
   and then as if its present parent had just been moved to where that parent is.
+- But if it wasn't going with that parent, it only starts to if each of the two is then exactly
+  where it belongs: it has that very rectangle, and its own screen is attached.
 
 Saving and loading
 - A save holds its format's version, the title bar's size and every window, open or away. Later

@@ -178,8 +178,8 @@ write and 30 ms to load (test/saving.stet).
 
 A window *belongs* where it was opened or the user last put it, and that screen is its *own*. Its
 *place* on a set of screens is where it last was on them. A child *goes with* its parent if it isn't
-docked, and they overlapped when either was last put somewhere or reopened. NOTES.md has the
-details.
+docked, and they overlapped when the user last put either somewhere. Reopening can start or end that
+too, and NOTES.md has the details.
 
 Opening, moving and docking
 - After every call, each open window's title bar is reachable on one of the screens that were last
@@ -232,6 +232,8 @@ Putting away and saving
   echo. It goes to its place on these screens. If it has none, it follows the parent that it was
   going with, if you name that one again, or else is placed as when the screens change. For an id
   that isn't away, `reopen` does just what `open` does.
+- A window that was away, and wasn't going with the parent that it reopens with, starts to go with
+  it only if they overlap and each is exactly where it belongs, with its own screen attached.
 - What `save` returns always loads, unless the screens are refused. It gives the same title bar, and
   every window away, in the order that NOTES.md gives, with its dock, its places and the parent that
   it was going with.

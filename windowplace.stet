@@ -569,8 +569,8 @@ pub fn Desktop.reopen(
   }
 
   claim if succeeds and (old @away).get(id) is some(kept) {
-    under = (old self).rect_of_parent(parent)
-    kept.reopens_at(result, @screens, parent, under, (old self).rects())
+    under = (old self).parent_window(parent)
+    kept.reopens_at(result, @screens, parent, under?.rect, (old self).rects())
       and is_back_as(kept, @windows[id], under, @screens)
   }
 
@@ -584,7 +584,7 @@ pub fn Desktop.reopen(
   kept = @away.get(id) else return @open(id, width, height, parent)
   if parent is some(name) and not @windows.has(name) { fail :unknown_window(name) }
   rect = @rect_to_reopen(kept, parent)
-  window = brought_back(kept, rect, parent, @rect_of_parent(parent), @screens)
+  window = brought_back(kept, rect, parent, @parent_window(parent), @screens)
   forget(edit @away, id)
   @windows[id] = window
   rect
@@ -598,16 +598,22 @@ fn Desktop.rect_to_reopen(self, kept: Away, parent: Str?) -> Rect {
 
   claim @screens.can_reach(result) and kept.home.allows(result, @screens.displays)
   claim if kept.places.get(@screens.set()) is some(place) { result == place }
-  claim kept.reopens_at(result, @screens, parent, @rect_of_parent(parent), @rects())
+  claim kept.reopens_at(result, @screens, parent, @parent_window(parent)?.rect, @rects())
 
-  rect = kept.rect_on(@screens, parent, @rect_of_parent(parent))
+  rect = kept.rect_on(@screens, parent, @parent_window(parent)?.rect)
   if kept.may_step(@screens, parent) { Corners(@rects()).step_off(rect, @screens) } else { rect }
 }
 
-fn Desktop.rect_of_parent(self, parent: Str?) -> Rect? { @rect(try parent) }
+fn Desktop.parent_window(self, parent: Str?) -> read Window? { @windows.get(try parent) }
 
-// `under` is where the parent is.
-fn brought_back(kept: Away, rect: Rect, parent: Str?, under: Rect?, attached: Screens) -> Window {
+// `under` is the parent's window.
+fn brought_back(
+  kept: Away,
+  rect: Rect,
+  parent: Str?,
+  under: read Window?,
+  attached: Screens,
+) -> Window {
   proved require kept.is_sound(attached.title_bar) and (parent is none) == (under is none)
 
   claim result.rect == rect
@@ -625,14 +631,25 @@ fn brought_back(kept: Away, rect: Rect, parent: Str?, under: Rect?, attached: Sc
     awaited: Awaited.only(none, rect),
   }
 
-  // It's as if a former parent had just been closed, and the present one had just been moved.
-  if kept.followed?.parent != parent {
+  // It's as if a former parent had just been closed, and the present one had just been moved. But
+  // the user has moved neither, so an overlap that a rescue brought about mustn't tie the two.
+  has_same_parent = kept.followed?.parent == parent
+  if not has_same_parent {
     window.home = window.home_alone(attached)
     window.perch = none
   }
 
-  if under is some(now) { window.perch_on(now, attached) }
+  if under is some(now)
+      and (has_same_parent
+        or (window.is_where_it_belongs(attached) and now.is_where_it_belongs(attached))) {
+    window.perch_on(now.rect, attached)
+  }
+
   window
+}
+
+fn Window.is_where_it_belongs(self, attached: Screens) -> Bool {
+  @rect == @home.rect and @home.is_attached(attached)
 }
 
 // Keeping the order takes a pass over all of them, which a new id shouldn't have to wait for.
@@ -878,14 +895,17 @@ spec fn are_alike(a: Away, b: Away) -> Bool {
 }
 
 // A reopened window awaits just one echo. It belongs where it did, unless it has stopped going with
-// the parent that it had. It goes with the parent at `under` if they overlap, unless it's stranded.
-spec fn is_back_as(kept: Away, window: Window, under: Rect?, attached: Screens) -> Bool {
+// the parent that it had. It goes with the parent `under` if they overlap, and either it was going
+// with that parent or both are where they belong.
+spec fn is_back_as(kept: Away, window: Window, under: read Window?, attached: Screens) -> Bool {
   opaque
   has_same_parent = kept.followed is some(followed) and followed.parent == window.parent
   placed = Window { ..window, home: kept.home, perch: kept.followed?.perch }
+  both_belong =
+    belongs_there(window, attached) and under is some(parent) and belongs_there(parent, attached)
   window.awaited.rects == [window.rect]
     and window.perch
-      == (if under is some(rect) and (has_same_parent or kept.home.is_attached(attached)) {
+      == (if under?.rect is some(rect) and (has_same_parent or both_belong) {
         children.perch_of(window.rect, rect, attached)
       } else {
         none

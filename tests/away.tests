@@ -1,5 +1,5 @@
 // Putting windows away, and reopening them.
-import windowplace { Desktop }
+import windowplace { Desktop, Screen }
 import ./fixtures { bare_monitor, far_projector, laptop, paneled_laptop, rect }
 
 const editor = rect(2220, 300, 1000, 800)
@@ -178,4 +178,27 @@ test "a child that had lost its parent goes with it again if both reopen where t
   _ = desktop.reopen("find", 600, 400, parent: "editor")
   expect desktop.set_screens([laptop]).map(change => change.to)
     == [rect(220, 60, 1000, 800), rect(520, 360, 400, 200)]
+}
+
+test "a child that reopens away from where it belongs doesn't start to go with its parent" {
+  var desktop = Desktop([laptop, bare_monitor])
+  _ = desktop.add("editor", rect(0, 24, 1000, 700))
+  palette = desktop.add("palette", rect(1100, 300, 200, 400), parent: "editor")
+  desktop.put_away("palette")
+  _ = desktop.set_screens([Screen { ..laptop, bounds: rect(0, 0, 1100, 900) }])
+  expect desktop.reopen("palette", 1, 1, parent: "editor") == rect(798, 300, 200, 400)
+  expect desktop.set_screens([laptop]).map(change => change.to) == [palette]
+}
+
+test "a parent whose own screen has gone isn't where it belongs, even on the same rectangle" {
+  tv = Screen { ..laptop, id: "tv" }
+  var desktop = Desktop([laptop])
+  palette = desktop.add("palette", rect(600, 300, 200, 400))
+  desktop.put_away("palette")
+  _ = desktop.set_screens([tv])
+  _ = desktop.add("editor", rect(220, 60, 1000, 800))
+  expect desktop.set_screens([laptop]).is_empty()
+  expect desktop.reopen("palette", 1, 1, parent: "editor") == palette
+  changes = desktop.set_screens([laptop, Screen { ..tv, bounds: rect(1440, 0, 1440, 900) }])
+  expect changes.map(change => change.id) == ["editor"]
 }

@@ -331,8 +331,17 @@ fn Plain.reopen(edit self, id: Str, size: Rect, parent: Str?) -> Rect {
   @away.retain((other, _) => other != id)
   @windows[id] = Window { ..before, rect: to, parent, places, sent_to: [to], echoed: 0 }
   if not is_same_parent { @leave_behind(id) }
-  @pair_up(id)
+  was_going = is_same_parent and before.pair is not none and before.origin.dock is none
+  if parent is some(name) and (was_going or (@is_at_origin(id) and @is_at_origin(name))) {
+    @pair_up(id)
+  }
+
   to
+}
+
+fn Plain.is_at_origin(self, id: Str) -> Bool {
+  window = @windows[id]
+  window.rect == window.origin.rect and @find(window.origin.screen.id) is not none
 }
 
 // The program quits, and starts again on these screens.
