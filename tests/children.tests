@@ -136,6 +136,25 @@ test "a child that was shrunk gets its size back, even if its parent never moved
   expect desktop.rect("preview") == rect(0, 0, 2000, 1000)
 }
 
+const small_screen = Screen { id: "small", bounds: rect(1440, 0, 1280, 720) }
+
+// The palette is shrunk on the laptop, and the editor is then moved mostly onto the next screen.
+fn with_shrunken_palette() -> Desktop {
+  var desktop = Desktop([laptop, bare_monitor])
+  _ = desktop.add("editor", rect(2220, 300, 1000, 800))
+  _ = desktop.add("palette", rect(3100, 200, 300, 1000), parent: "editor")
+  _ = desktop.set_screens([laptop, small_screen])
+  expect desktop.rect("palette") == rect(1100, 24, 300, 876)
+  _ = desktop.move("editor", rect(1100, 60, 1000, 800))
+  desktop
+}
+
+test "a child that was shrunk stays with a parent that stays" {
+  var desktop = with_shrunken_palette()
+  tv = Screen { id: "tv", bounds: rect(2720, 0, 1920, 1080) }
+  expect desktop.set_screens([laptop, small_screen, tv]).is_empty()
+}
+
 test "a dialog that a small screen pushed off center is centered again on a large one" {
   var desktop = Desktop([laptop, monitor])
   _ = desktop.add("editor", rect(1700, 300, 400, 400))
