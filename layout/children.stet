@@ -48,6 +48,16 @@ pub fn Perch.rect_over(
   claim screens.can_reach(result)
   claim @is_followed(result, parent, width, height, screens)
 
+  // Whatever its size, a child that could stay with a parent that stays only ever moves to grow.
+  claim if parent == @parent
+      and screens.can_reach(@child)
+      and screens.hidden_area(@child) <= @hidden_area
+      and result != @child {
+    result.width >= @child.width
+      and result.height >= @child.height
+      and result.width + result.height > @child.width + @child.height
+  }
+
   if @child.width == width
       and @child.height == height
       and @is_in_place(parent, screens)
