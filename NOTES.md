@@ -108,7 +108,8 @@ Parents
   moved on the laptop, its dialog goes back to the monitor alone.
 - A child whose own screen has gone doesn't start to go with a parent that's moved under it.
 - If a parent stays as it is on its screen, so does a child that goes with it, unless more of the
-  child would be hidden or its title bar would be out of reach.
+  child would be hidden or its title bar would be out of reach. One that was shrunk stays too,
+  unless moving as below would make it larger and shorten neither side.
 - Otherwise that child goes inside its parent's screen, with its center at the same relative place.
   The two needn't overlap, so one that hung mostly off a parent that grows may end up beside it.
 - A child keeps its parent when it's moved or docked.

@@ -202,7 +202,10 @@ When the screens change
   reopening. A window that was moved has no old place to go back to.
 - A child that has no place on the new screens, and goes with its parent, ends up on that parent's
   screen. But if the parent is unchanged on its screen, the child lies over it as before where it
-  can. After a `reopen`, "as before" means as it reopened, which may not be as the user left it.
+  can, even if it was shrunk. The one exception is that a shrunken child still moves inside its
+  parent's screen if that makes it larger, and shortens neither side. "As before" means as when the
+  user last put either of them, or as it reopened if that was later. "Where it can" means that its
+  title bar is in reach, and no more of it is hidden than was then.
 - Any other window with no place there goes to its own screen, or else stays on its present one, or
   else goes to the primary one. Unless it's docked, it keeps the distance from the corner, or the
   share of the free space, that it has where it belongs.

@@ -58,8 +58,8 @@ pub fn Perch.rect_over(
       and result.width + result.height > @child.width + @child.height
   }
 
-  if @child.width == width
-      and @child.height == height
+  carried = @carried_along(parent, width, height, screens)
+  if not outgrows(carried, @child)
       and @is_in_place(parent, screens)
       and @shifted_with(parent) is some(child)
       and screens.can_reach(child)
@@ -67,7 +67,14 @@ pub fn Perch.rect_over(
     return child
   }
 
-  @carried_along(parent, width, height, screens)
+  carried
+}
+
+// It's larger, and neither side is shorter.
+fn outgrows(rect: Rect, other: Rect) -> Bool {
+  rect.width >= other.width
+    and rect.height >= other.height
+    and (rect.width > other.width or rect.height > other.height)
 }
 
 // The parent is as the user left it, either on the desktop or on a screen that has been shifted.
@@ -124,7 +131,8 @@ fn pushed_into(area: Area, x: i128, y: i128, width: Length, height: Length) -> R
 }
 
 // If the parent has at most been shifted along with its screen, the child lies over it as before
-// where it can. Otherwise it's on its parent's screen.
+// where it can, unless it would be larger on its parent's screen with neither side shorter.
+// Otherwise it's on that screen.
 pub spec fn Perch.is_followed(
   self,
   child: Rect,
@@ -138,9 +146,11 @@ pub spec fn Perch.is_followed(
     and shift == (display.bounds.x - @display.bounds.x, display.bounds.y - @display.bounds.y)
   x = @child.x + shift.0
   y = @child.y + shift.1
+  area = screens.showing(parent).work_area
+  gain = (min(width, area.width) - @child.width, min(height, area.height) - @child.height)
   if (shift == (0, 0) or is_screens_shift)
       and (parent.width, parent.height) == (@parent.width, @parent.height)
-      and (width, height) == (@child.width, @child.height)
+      and (gain == (0, 0) or gain.0 < 0 or gain.1 < 0)
       and -max_coordinate - 1 <= x <= max_coordinate
       and -max_coordinate - 1 <= y <= max_coordinate {
     shifted = Rect { ..@child, x, y }

@@ -136,23 +136,65 @@ test "a child that was shrunk gets its size back, even if its parent never moved
   expect desktop.rect("preview") == rect(0, 0, 2000, 1000)
 }
 
-const small_screen = Screen { id: "small", bounds: rect(1440, 0, 1280, 720) }
+const far_tv = Screen { id: "tv", bounds: rect(2720, 0, 1920, 1080) }
+
+fn side_screen(height: Int) -> Screen { Screen { id: "side", bounds: rect(1440, 0, 1280, height) } }
 
 // The palette is shrunk on the laptop, and the editor is then moved mostly onto the next screen.
-fn with_shrunken_palette() -> Desktop {
+fn with_shrunken_palette(side: Screen) -> Desktop {
   var desktop = Desktop([laptop, bare_monitor])
   _ = desktop.add("editor", rect(2220, 300, 1000, 800))
   _ = desktop.add("palette", rect(3100, 200, 300, 1000), parent: "editor")
-  _ = desktop.set_screens([laptop, small_screen])
+  _ = desktop.set_screens([laptop, side])
   expect desktop.rect("palette") == rect(1100, 24, 300, 876)
   _ = desktop.move("editor", rect(1100, 60, 1000, 800))
   desktop
 }
 
 test "a child that was shrunk stays with a parent that stays" {
-  var desktop = with_shrunken_palette()
-  tv = Screen { id: "tv", bounds: rect(2720, 0, 1920, 1080) }
-  expect desktop.set_screens([laptop, small_screen, tv]).is_empty()
+  var desktop = with_shrunken_palette(side_screen(720))
+  expect desktop.set_screens([laptop, side_screen(720), far_tv]).is_empty()
+}
+
+test "a child that was shrunk only leaves a parent that stays if that makes it larger" {
+  (height, expected) = each(
+    (876, rect(1100, 24, 300, 876)),
+    (877, rect(1440, 0, 300, 877)),
+    (1200, rect(1440, 0, 300, 1000)),
+  )
+
+  var desktop = with_shrunken_palette(side_screen(height))
+  _ = desktop.set_screens([laptop, side_screen(height), far_tv])
+  expect desktop.rect("editor") == rect(1100, 60, 1000, 800) and desktop.rect("palette") == expected
+}
+
+test "a child that was shrunk doesn't trade one side for a larger area" {
+  var desktop = Desktop([bare_monitor])
+  _ = desktop.add("editor", rect(2220, 300, 1000, 800))
+  _ = desktop.open("preview", 2000, 1000, parent: "editor")
+  wide = Screen { id: "wide", bounds: rect(1440, 0, 2560, 800) }
+  _ = desktop.set_screens([laptop, wide, projector])
+  _ = desktop.move("editor", rect(1100, 60, 1000, 800))
+  expect desktop.rect("preview") == rect(0, 24, 1440, 876)
+  expect desktop.set_screens([laptop, wide]).is_empty()
+}
+
+test "a child that's larger than where it belongs also stays with a parent that stays" {
+  var desktop = Desktop([bare_monitor, far_projector])
+  editor = desktop.add("editor", rect(2420, 500, 600, 400))
+  preview = desktop.open("preview", 2000, 1000, parent: "editor")
+
+  // It's left behind on the projector, and so belongs there at that size.
+  _ = desktop.set_screens([far_projector])
+  _ = desktop.move("editor", rect(4100, 100, 600, 400))
+  _ = desktop.set_screens([laptop, bare_monitor, far_projector])
+  _ = desktop.move("editor", rect(0, 24, 600, 400))
+  expect desktop.rect("preview") == far_projector.bounds
+
+  _ = desktop.set_screens([bare_monitor, far_projector])
+  _ = desktop.move("editor", editor)
+  expect desktop.rect("preview") == preview
+  expect desktop.set_screens([paneled_laptop, bare_monitor, far_projector]).is_empty()
 }
 
 test "a dialog that a small screen pushed off center is centered again on a large one" {

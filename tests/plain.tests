@@ -255,7 +255,11 @@ fn Plain.rescued(self, window: Window, next: Plain) -> Rect {
   if window.parent is some(name) and dock is none and window.pair is some((child, parent)) {
     before = parent.rect
     after = next.windows[name].rect
-    if (child.rect.width, child.rect.height) == (put.width, put.height) {
+    across = (2 * (child.rect.x - before.x) + child.rect.width) * after.width / before.width
+    down = (2 * (child.rect.y - before.y) + child.rect.height) * after.height / before.height
+    moved = next.over(after, put, across, down)
+    is_larger = moved.width * moved.height > child.rect.width * child.rect.height
+    if not is_larger or moved.width < child.rect.width or moved.height < child.rect.height {
       if after == before and next.suits(child.rect, child.hidden) { return child.rect }
       if next.find(parent.screen.id) is some(screen)
           and after == carried_to(screen, before, parent.screen) {
@@ -264,9 +268,7 @@ fn Plain.rescued(self, window: Window, next: Plain) -> Rect {
       }
     }
 
-    across = (2 * (child.rect.x - before.x) + child.rect.width) * after.width / before.width
-    down = (2 * (child.rect.y - before.y) + child.rect.height) * after.height / before.height
-    return next.over(after, put, across, down)
+    return moved
   }
 
   screen = next.find(own.id) else next.find(@showing(window.rect).id) else next.screens[0]
