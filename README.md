@@ -49,15 +49,21 @@ import desktop/windowplace { Desktop, Edges, Rect, SaveError, Screen }
 fn start(screens: [Screen]) -> Desktop {
   text = io.read_text("windows.json") catch e {
     if e.reason is :missing { return Desktop(screens) }
-    fail e
+    if e.reason is not :not_utf8 { fail e }  // A file that can't be read may still be good.
+    Log.line("starting afresh: {e}")
+    return start_afresh(screens)
   }
 
   // A ScreenError passes on, since the text is still good for when there are screens.
   Desktop.load(text, screens) catch SaveError(e) {
     Log.line("starting afresh: {e}")
-    io.rename("windows.json", "windows.json.refused")  // A later release may be able to load it.
-    Desktop(screens)
+    start_afresh(screens)
   }
+}
+
+fn start_afresh(screens: [Screen]) -> Desktop {
+  io.rename("windows.json", "windows.json.refused")  // A later release may be able to load it.
+  Desktop(screens)
 }
 
 fn run(screens: [Screen]) {
@@ -273,6 +279,8 @@ whether your program applies those rectangles.
 - That an unusable screen doesn't make a known set look new.
 - That text which is empty, cut short, of an unknown version or not a save is refused, and that a
   save of version 1 still loads (tests/texts.tests). saved/ records the types that it's made of.
+- That the program under "Starting and quitting" sets aside a file that's cut short or isn't UTF-8
+  text, and fails on one that it can't read (test/starting.sh).
 - Which error a refused call gives, and its wording.
 
 Random sessions on tiny screens check the rules after every step (tests/sessions.tests), and compare
