@@ -1,10 +1,5 @@
 # Notes
 
-## Open questions about the spec
-- **Is a window "exactly where it belongs" if only its rectangle, or only its place on its screen,
-  is the same?** Taken as no for both. So reopening doesn't start a window going with a parent that
-  was rescued to the same rectangle on another screen, or if either has shifted along with its own.
-
 ## Rules that must always hold
 1. I can always reach every window's title bar on some screen, whatever text was loaded.
 2. If there's an empty spot that's large enough, my new window covers nothing, unless it has a
@@ -14,15 +9,15 @@
 4. A window that I docked to a half or a corner is still docked there when the screens change.
 5. No window is lost, and none moves without my program being told.
 6. A call that's refused changes nothing.
-7. An awaited echo, however late, never costs a window its place, its dock or anything that's
-   remembered for it.
+7. An awaited echo, however late, never moves a window, or costs it its dock or any of its places.
+   Nor do any echoes that come once each, in order and at most 16 behind, while the window stays
+   open and I don't drag it.
 8. Putting a window away, or saving and loading, never costs it its dock or its place on any set of
    screens.
 9. Stepping never changes a window's size, or where it belongs.
 10. A window whose own screen is attached never steps.
-11. While a window stays open and I don't drag it, echoes that come once each, in order and at most
-    16 behind never move it, or cost it its dock or a place.
-12. Reopening never starts a window going with a parent unless both are where they belong.
+11. Reopening never starts a window going with a parent unless each is exactly where it belongs: it
+    has that very rectangle, and its own screen is attached.
 
 ## Other rules
 Screens
