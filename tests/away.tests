@@ -1,12 +1,12 @@
 // Putting windows away, and reopening them.
 import windowplace { Desktop, Screen }
-import ./fixtures { bare_monitor, far_projector, laptop, paneled_laptop, rect }
-
-const editor = rect(2220, 300, 1000, 800)
+import ./fixtures {
+  bare_monitor, editor, far_projector, laptop, paneled_laptop, rect, with_editor,
+  with_editor_and_find, with_find_on_the_laptop,
+}
 
 fn with_editor_away() -> Desktop {
-  var desktop = Desktop([laptop, bare_monitor])
-  _ = desktop.add("editor", editor)
+  var desktop = with_editor()
   desktop.put_away("editor")
   desktop
 }
@@ -49,10 +49,7 @@ test "adding or opening that's refused forgets nothing" {
 }
 
 test "putting a parent away leaves its child where it is, as closing does" {
-  var desktop = Desktop([laptop, bare_monitor])
-  _ = desktop.add("editor", editor)
-  _ = desktop.set_screens([laptop])
-  _ = desktop.open("find", 400, 200, parent: "editor")
+  var desktop = with_find_on_the_laptop()
   _ = desktop.set_screens([laptop, bare_monitor])
   desktop.put_away("editor")
   expect desktop.set_screens([paneled_laptop, bare_monitor]).is_empty()
@@ -91,8 +88,7 @@ test "reopening fails as opening does, and starts afresh once the id is forgotte
 }
 
 test "a window whose own screen has gone reopens on the one that it was put away on" {
-  var desktop = Desktop([laptop, bare_monitor])
-  _ = desktop.add("editor", editor)
+  var desktop = with_editor()
   expect desktop.set_screens([far_projector]).map(change => change.to) == [rect(4140, 0, 1000, 720)]
   desktop.put_away("editor")
   _ = desktop.set_screens([laptop, far_projector])
@@ -115,8 +111,7 @@ test "a reopened window awaits one echo, and none from before it was put away" {
   (echo, expected) =
     each((rect(220, 60, 1000, 800), rect(220, 60, 1000, 800)), (rect(220, 41, 1000, 800), editor))
 
-  var desktop = Desktop([laptop, bare_monitor])
-  _ = desktop.add("editor", editor)
+  var desktop = with_editor()
   _ = desktop.set_screens([laptop])
   _ = desktop.set_screens([paneled_laptop])
   desktop.put_away("editor")
@@ -128,8 +123,7 @@ test "a reopened window awaits one echo, and none from before it was put away" {
 
 // The dialog belongs on the laptop, where it was opened over the rescued editor.
 fn with_dialog_away() -> Desktop {
-  var desktop = Desktop([laptop, bare_monitor])
-  _ = desktop.add("editor", editor)
+  var desktop = with_editor()
   _ = desktop.add("mail", rect(3000, 100, 800, 600))
   _ = desktop.set_screens([laptop])
   expect desktop.open("find", 400, 200, parent: "editor") == rect(520, 360, 400, 200)
@@ -169,9 +163,7 @@ test "a child that reopens on another screen without its parent belongs there" {
 }
 
 test "a child that had lost its parent goes with it again if both reopen where they belong" {
-  var desktop = Desktop([laptop, bare_monitor])
-  _ = desktop.add("editor", editor)
-  expect desktop.open("find", 400, 200, parent: "editor") == rect(2520, 600, 400, 200)
+  var desktop = with_editor_and_find()
   desktop.put_away("editor")
   desktop.put_away("find")
   _ = desktop.reopen("editor", 600, 400)

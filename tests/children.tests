@@ -1,6 +1,9 @@
 // Windows that have a parent.
 import windowplace { Desktop, Screen }
-import ./fixtures { bare_monitor, laptop, monitor, paneled_laptop, projector, rect }
+import ./fixtures {
+  bare_monitor, editor, far_projector, laptop, monitor, paneled_laptop, projector, rect,
+  with_editor, with_editor_and_find, with_find_on_the_laptop,
+}
 
 test "a child opens centered over its parent, even if there's an empty spot" {
   var desktop = Desktop([laptop, monitor])
@@ -43,8 +46,7 @@ test "a child keeps its relative place over a parent that's resized" {
 }
 
 test "a child that was shrunk gets its size back on a larger screen" {
-  var desktop = Desktop([monitor])
-  _ = desktop.add("editor", rect(2220, 300, 1000, 800))
+  var desktop = with_editor([monitor])
   _ = desktop.open("preview", 2000, 400, parent: "editor")
   _ = desktop.set_screens([laptop])
   expect desktop.rect("preview") == rect(0, 262, 1440, 400)
@@ -81,8 +83,7 @@ test "a child outlives its parent, and isn't adopted by a window with the same i
 }
 
 test "a dialog that the user has dragged still travels with its parent" {
-  var desktop = Desktop([laptop, monitor])
-  _ = desktop.add("editor", rect(2220, 300, 1000, 800))
+  var desktop = with_editor([laptop, monitor])
   _ = desktop.open("save", 400, 200, parent: "editor")
 
   // It may have been docked on the way.
@@ -95,7 +96,7 @@ test "a dialog that the user has dragged still travels with its parent" {
 test "closing a window doesn't release the children of another" {
   var desktop = Desktop([laptop, monitor])
   _ = desktop.add("mail", rect(100, 100, 600, 400))
-  _ = desktop.add("editor", rect(2220, 300, 1000, 800))
+  _ = desktop.add("editor", editor)
   _ = desktop.add("save", rect(2270, 400, 400, 200), parent: "editor")
   desktop.close("mail")
   expect desktop.set_screens([laptop]).map(change => change.to)
@@ -103,17 +104,15 @@ test "closing a window doesn't release the children of another" {
 }
 
 test "a child isn't carried off by a parent that it only met in a rescue" {
-  (editor, palette) = each(
-    (rect(100, 100, 1200, 700), rect(2600, 500, 200, 400)),
-    (rect(2220, 300, 1000, 800), rect(600, 100, 200, 400)),
-  )
+  (parent, palette) =
+    each((rect(100, 100, 1200, 700), rect(2600, 500, 200, 400)), (editor, rect(600, 100, 200, 400)))
 
   var desktop = Desktop([laptop, monitor])
-  _ = desktop.add("editor", editor)
+  _ = desktop.add("editor", parent)
   _ = desktop.add("palette", palette, parent: "editor")
   _ = desktop.set_screens([laptop])
   _ = desktop.set_screens([laptop, monitor, projector])
-  expect desktop.rect("editor") == editor and desktop.rect("palette") == palette
+  expect desktop.rect("editor") == parent and desktop.rect("palette") == palette
 }
 
 test "a rescued child goes back to its own screen, even if its parent was moved under it" {
@@ -142,8 +141,7 @@ fn side_screen(height: Int) -> Screen { Screen { id: "side", bounds: rect(1440, 
 
 // The palette is shrunk on the laptop, and the editor is then moved mostly onto the next screen.
 fn with_shrunken_palette(side: Screen) -> Desktop {
-  var desktop = Desktop([laptop, bare_monitor])
-  _ = desktop.add("editor", rect(2220, 300, 1000, 800))
+  var desktop = with_editor()
   _ = desktop.add("palette", rect(3100, 200, 300, 1000), parent: "editor")
   _ = desktop.set_screens([laptop, side])
   expect desktop.rect("palette") == rect(1100, 24, 300, 876)
@@ -169,8 +167,7 @@ test "a child that was shrunk only leaves a parent that stays if that makes it l
 }
 
 test "a child that was shrunk doesn't trade one side for a larger area" {
-  var desktop = Desktop([bare_monitor])
-  _ = desktop.add("editor", rect(2220, 300, 1000, 800))
+  var desktop = with_editor([bare_monitor])
   _ = desktop.open("preview", 2000, 1000, parent: "editor")
   wide = Screen { id: "wide", bounds: rect(1440, 0, 2560, 800) }
   _ = desktop.set_screens([laptop, wide, projector])
@@ -181,7 +178,7 @@ test "a child that was shrunk doesn't trade one side for a larger area" {
 
 test "a child that's larger than where it belongs also stays with a parent that stays" {
   var desktop = Desktop([bare_monitor, far_projector])
-  editor = desktop.add("editor", rect(2420, 500, 600, 400))
+  parent = desktop.add("editor", rect(2420, 500, 600, 400))
   preview = desktop.open("preview", 2000, 1000, parent: "editor")
 
   // It's left behind on the projector, and so belongs there at that size.
@@ -192,7 +189,7 @@ test "a child that's larger than where it belongs also stays with a parent that 
   expect desktop.rect("preview") == far_projector.bounds
 
   _ = desktop.set_screens([bare_monitor, far_projector])
-  _ = desktop.move("editor", editor)
+  _ = desktop.move("editor", parent)
   expect desktop.rect("preview") == preview
   expect desktop.set_screens([paneled_laptop, bare_monitor, far_projector]).is_empty()
 }
@@ -221,7 +218,7 @@ test "a child follows a parent that was moved under it, and not one that was mov
   _ = desktop.add("editor", rect(0, 24, 1000, 800))
   left = desktop.open("left behind", 400, 200, parent: "editor")
   _ = desktop.add("met", rect(2270, 400, 400, 200), parent: "editor")
-  _ = desktop.move("editor", rect(2220, 300, 1000, 800))
+  _ = desktop.move("editor", editor)
   _ = desktop.set_screens([laptop])
   expect desktop.rect("left behind") == left and desktop.rect("met") == rect(270, 162, 400, 200)
 }
@@ -244,14 +241,9 @@ test "a child stays as it is on its screen when another screen becomes the origi
   expect desktop.rect("palette") == after
 }
 
-const far_projector = Screen { id: "projector", bounds: rect(4000, 0, 1280, 720) }
-
 // Find is opened on the laptop, and follows the editor to the monitor.
 fn find_at_the_desk() -> Desktop {
-  var desktop = Desktop([laptop, bare_monitor])
-  _ = desktop.add("editor", rect(2220, 300, 1000, 800))
-  _ = desktop.set_screens([laptop])
-  expect desktop.open("find", 400, 200, parent: "editor") == rect(520, 360, 400, 200)
+  var desktop = with_find_on_the_laptop()
   _ = desktop.set_screens([laptop, bare_monitor])
   expect desktop.rect("find") == rect(2520, 600, 400, 200)
   desktop
@@ -280,9 +272,7 @@ test "a child stays on the screen that it followed its parent to, once that's do
 }
 
 test "a child whose parent is closed while its own screen is gone goes back to that screen" {
-  var desktop = Desktop([laptop, bare_monitor])
-  _ = desktop.add("editor", rect(2220, 300, 1000, 800))
-  expect desktop.open("find", 400, 200, parent: "editor") == rect(2520, 600, 400, 200)
+  var desktop = with_editor_and_find()
   _ = desktop.set_screens([laptop])
   desktop.close("editor")
   _ = desktop.set_screens([laptop, bare_monitor, far_projector])
@@ -290,8 +280,7 @@ test "a child whose parent is closed while its own screen is gone goes back to t
 }
 
 test "a child that's left behind keeps its remembered places and its awaited Changes" {
-  var desktop = Desktop([laptop, bare_monitor])
-  _ = desktop.add("editor", rect(2220, 300, 1000, 800))
+  var desktop = with_editor()
   _ = desktop.set_screens([laptop])
   find = desktop.add("find", rect(250, 100, 400, 200), parent: "editor")
   _ = desktop.set_screens([laptop, bare_monitor])

@@ -1,13 +1,12 @@
 // What the window system reports, when the program can't tell an echo from a drag.
 import windowplace { Desktop, Dock, Rect, Screen }
-import ./fixtures { bare_monitor, laptop, paneled_laptop, rect }
+import ./fixtures { bare_monitor, editor, laptop, paneled_laptop, rect, with_editor }
 
 fn editor_at(x: Int, y: Int) -> Rect { rect(x, y, 1000, 800) }
 
 // The monitor goes, and a panel appears before either Change has been echoed.
 fn unplugged_editor() -> Desktop {
-  var desktop = Desktop([laptop, bare_monitor])
-  _ = desktop.add("editor", editor_at(2220, 300))
+  var desktop = with_editor()
   expect desktop.set_screens([laptop]).map(change => change.to) == [editor_at(220, 60)]
   expect desktop.set_screens([paneled_laptop]).map(change => change.to) == [editor_at(220, 41)]
   desktop
@@ -18,7 +17,7 @@ test "a late echo doesn't cost a window its place" {
   expect desktop.report("editor", editor_at(220, 60)) == editor_at(220, 41)
   expect desktop.report("editor", editor_at(220, 41)) == editor_at(220, 41)
   _ = desktop.set_screens([laptop, bare_monitor])
-  expect desktop.rect("editor") == editor_at(2220, 300)
+  expect desktop.rect("editor") == editor
 }
 
 test "a late echo doesn't cost a window its dock" {
@@ -60,8 +59,7 @@ test "a report that's no echo is pulled within reach and docked, as a move is" {
 }
 
 test "each Change awaits one echo, even if that's now out of reach" {
-  var desktop = Desktop([laptop, bare_monitor])
-  _ = desktop.add("editor", editor_at(2220, 300))
+  var desktop = with_editor()
   for _ in 0..2 {
     _ = desktop.set_screens([laptop])
     _ = desktop.set_screens([laptop, bare_monitor])
@@ -69,16 +67,15 @@ test "each Change awaits one echo, even if that's now out of reach" {
 
   _ = desktop.set_screens([laptop])
   for _ in 0..2 {
-    expect desktop.report("editor", editor_at(2220, 300)) == editor_at(220, 60)
+    expect desktop.report("editor", editor) == editor_at(220, 60)
   }
 
-  expect desktop.report("editor", editor_at(2220, 300)) == editor_at(1340, 300)
+  expect desktop.report("editor", editor) == editor_at(1340, 300)
 }
 
 test "only a window's latest 16 Changes are awaited" {
   (later_changes, expected) = each((15, editor_at(235, 60)), (16, editor_at(220, 60)))
-  var desktop = Desktop([laptop, bare_monitor])
-  _ = desktop.add("editor", editor_at(2220, 300))
+  var desktop = with_editor()
   for shift in 0..=later_changes {
     shifted = Screen { ..laptop, bounds: rect(shift, 0, 1440, 900) }
     expect desktop.set_screens([shifted]).size == 1
@@ -105,18 +102,12 @@ test "echoes are still awaited after a `move` or a `dock` that isn't a move" {
   expect desktop.report("mail", rect(0, 24, 720, 876)) == rect(0, 24, 720, 836)
 }
 
-fn editor_at_the_desk() -> Desktop {
-  var desktop = Desktop([laptop, bare_monitor])
-  _ = desktop.add("editor", editor_at(2220, 300))
-  desktop
-}
-
 const monitor_left = rect(1440, 0, 1280, 1440)
 const monitor_right = rect(2720, 0, 1280, 1440)
 const laptop_left = rect(0, 24, 720, 876)
 
 test "a window that's docked twice before an echo comes stays where it was docked last" {
-  var desktop = editor_at_the_desk()
+  var desktop = with_editor()
   _ = desktop.dock("editor", :left)
   _ = desktop.dock("editor", :right)
   for echo in [monitor_left, monitor_right] {
@@ -128,7 +119,7 @@ test "a window that's docked twice before an echo comes stays where it was docke
 }
 
 test "the echo of a dock doesn't cost a window that dock, even once its screen has gone" {
-  var desktop = editor_at_the_desk()
+  var desktop = with_editor()
   _ = desktop.dock("editor", :left)
   expect desktop.set_screens([laptop]).map(change => change.to) == [laptop_left]
   expect desktop.report("editor", monitor_left) == laptop_left
@@ -137,7 +128,7 @@ test "the echo of a dock doesn't cost a window that dock, even once its screen h
 }
 
 test "the echoes of a rescue and of opening are still awaited after docking" {
-  var desktop = editor_at_the_desk()
+  var desktop = with_editor()
   expect desktop.set_screens([laptop]).map(change => change.to) == [editor_at(220, 60)]
   expect desktop.open("chat", 400, 200) == rect(0, 700, 400, 200)
   _ = desktop.dock("editor", :left)
@@ -149,7 +140,7 @@ test "the echoes of a rescue and of opening are still awaited after docking" {
 }
 
 test "a rectangle that was pulled into reach awaits its echo" {
-  var desktop = editor_at_the_desk()
+  var desktop = with_editor()
   too_high = editor_at(2220, -50)
   match each(0..3) {
     0 => expect desktop.move("editor", too_high) == editor_at(2220, 0)
@@ -196,7 +187,7 @@ test "docking a window where it already is awaits no echo" {
 
 test "docks count among a window's latest 16" {
   (later_docks, expected) = each((15, monitor_right), (16, monitor_left))
-  var desktop = editor_at_the_desk()
+  var desktop = with_editor()
   _ = desktop.dock("editor", :left)
   for to_come in reverse 0..later_docks {
     _ = desktop.dock("editor", if to_come % 2 == 0 { :right } else { :top })
@@ -207,7 +198,7 @@ test "docks count among a window's latest 16" {
 
 // Taken for moves, these echoes would chase each other if the program applied every answer.
 test "a program that applies only the answers which differ comes to rest, however late it is" {
-  var desktop = editor_at_the_desk()
+  var desktop = with_editor()
   var echoes = List.filled_by(each(2, 16, 17, 40), number => {
     desktop.dock("editor", Dock.all[number % Dock.all.size])
   })

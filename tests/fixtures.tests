@@ -1,5 +1,5 @@
 // Screens and helpers that the other tests share.
-import windowplace { Edges, Rect, Screen }
+import windowplace { Desktop, Edges, Rect, Screen }
 
 pub fn rect(x: Int, y: Int, width: Int, height: Int) -> Rect { Rect { x, y, width, height } }
 
@@ -28,3 +28,27 @@ pub const bare_monitor = Screen { ..monitor, reserved: Edges {} }
 
 // It's to the right of the monitor.
 pub const far_projector = Screen { id: "projector", bounds: rect(4000, 0, 1280, 720) }
+
+// It's on the monitor. On the laptop alone, it goes to (220, 60).
+pub const editor = rect(2220, 300, 1000, 800)
+
+pub fn with_editor(screens: [Screen] = [laptop, bare_monitor], id: Str = "editor") -> Desktop {
+  var desktop = Desktop(screens)
+  _ = desktop.add(id, editor)
+  desktop
+}
+
+// Find is opened over the editor on the monitor, and so belongs there.
+pub fn with_editor_and_find() -> Desktop {
+  var desktop = with_editor()
+  expect desktop.open("find", 400, 200, parent: "editor") == rect(2520, 600, 400, 200)
+  desktop
+}
+
+// Find is opened over the rescued editor, and so belongs on the laptop, which is still alone.
+pub fn with_find_on_the_laptop() -> Desktop {
+  var desktop = with_editor()
+  _ = desktop.set_screens([laptop])
+  expect desktop.open("find", 400, 200, parent: "editor") == rect(520, 360, 400, 200)
+  desktop
+}

@@ -1,15 +1,11 @@
 // Saving at the end of one run, and loading at the start of the next.
 import windowplace { Desktop, SaveError, Screen, ScreenError, TitleBar }
-import ./fixtures { bare_monitor, far_projector, laptop, paneled_laptop, rect }
-
-const editor = rect(2220, 300, 1000, 800)
-const mail = rect(1440, 0, 1280, 1440)
-
-fn with_editor(id: Str = "editor") -> Desktop {
-  var desktop = Desktop([laptop, bare_monitor])
-  _ = desktop.add(id, editor)
-  desktop
+import ./fixtures {
+  bare_monitor, editor, far_projector, laptop, paneled_laptop, rect, with_editor,
+  with_find_on_the_laptop,
 }
+
+const mail = rect(1440, 0, 1280, 1440)
 
 test "windows keep their places and docks through two runs, even one that isn't reopened" {
   var first = Desktop([laptop, bare_monitor])
@@ -28,11 +24,7 @@ test "windows keep their places and docks through two runs, even one that isn't 
 }
 
 test "no child has lost its parent after loading" {
-  var first = with_editor()
-  _ = first.set_screens([laptop])
-  expect first.open("find", 400, 200, parent: "editor") == rect(520, 360, 400, 200)
-
-  var second = Desktop.load(first.save(), [laptop, bare_monitor])
+  var second = Desktop.load(with_find_on_the_laptop().save(), [laptop, bare_monitor])
   expect second.reopen("editor", 600, 400) == editor
   if each(true, false) {
     expect second.reopen("find", 600, 400, parent: "editor") == rect(2520, 600, 400, 200)
@@ -73,7 +65,7 @@ test "the title bar's size is saved, even with no windows" {
 const odd_id = "a \"b\" \\ \n é"
 
 test "bad text is told from bad screens" {
-  text = with_editor(odd_id).save()
+  text = with_editor(id: odd_id).save()
   for bad in ["", "hello", text.first_bytes(text.size / 2), "\{}", "[]", "null", text + text] {
     expect Desktop.load(bad, [laptop, bare_monitor]) fails SaveError.not_a_save
     expect Desktop.load(bad, []) fails SaveError.not_a_save
@@ -86,7 +78,7 @@ test "bad text is told from bad screens" {
 }
 
 test "a save is refused wherever it's cut short" {
-  text = with_editor(odd_id).save()
+  text = with_editor(id: odd_id).save()
   for size in 0..text.size {
     expect Desktop.load(text.first_bytes(size), [laptop]) fails SaveError.not_a_save
   }
@@ -103,9 +95,7 @@ test "an unknown version is named, whatever else its text holds" {
 
 fn keeps_ids(window: Str, screen: Str) -> Bool {
   screens = [laptop, Screen { ..bare_monitor, id: screen }]
-  var first = Desktop(screens)
-  _ = first.add(window, editor)
-  var second = Desktop.load(first.save(), screens)
+  var second = Desktop.load(with_editor(screens, window).save(), screens)
   second.away_ids() == [window] and second.reopen(window, 600, 400) == editor
 }
 

@@ -1,6 +1,6 @@
 // Adding, moving and closing windows, while the screens stay the same.
 import windowplace { Desktop, TitleBar }
-import ./fixtures { laptop, monitor, projector, rect }
+import ./fixtures { laptop, monitor, projector, rect, with_editor }
 
 test "a window stays where the user puts it, even across two screens or over an edge" {
   var desktop = Desktop([laptop, monitor])
@@ -63,8 +63,7 @@ test "a rescued window docks on the screen that shows it now" {
 }
 
 test "a dialog that followed its parent docks there, though its own screen is still attached" {
-  var desktop = Desktop([laptop, monitor])
-  _ = desktop.add("editor", rect(2220, 300, 1000, 800))
+  var desktop = with_editor([laptop, monitor])
   _ = desktop.set_screens([laptop])
   _ = desktop.open("save", 400, 200, parent: "editor")
   _ = desktop.set_screens([laptop, monitor])
