@@ -1,4 +1,5 @@
 // Screens and helpers that the other tests share.
+import random
 import windowplace { Desktop, Edges, Rect, Screen }
 
 pub fn rect(x: Int, y: Int, width: Int, height: Int) -> Rect { Rect { x, y, width, height } }
@@ -51,4 +52,11 @@ pub fn with_find_on_the_laptop() -> Desktop {
   _ = desktop.set_screens([laptop])
   expect desktop.open("find", 400, 200, parent: "editor") == rect(520, 360, 400, 200)
   desktop
+}
+
+// Picks up to three screens. A catalog may have one screen in several states, and only one is kept.
+pub fn any_screens(catalog: [Screen], edit rng: random.Rng) -> List<Screen> {
+  var screens = copy catalog
+  rng.shuffle(edit screens)
+  Map.of(screens[..1 + rng.below(3)], screen => (screen.id, screen)).values()
 }

@@ -3,7 +3,7 @@
 import random
 import windowplace { Change, Desktop, Dock, Edges, Rect, Screen, TitleBar }
 import ./cells { has_cell, is_docked, shared_cells, work_area }
-import ./fixtures { rect }
+import ./fixtures { any_screens, rect }
 
 const title_bar = TitleBar { height: 2, grip: 3 }
 
@@ -353,12 +353,6 @@ fn Plain.restarted(self, screens: [Screen]) -> Plain {
   next
 }
 
-fn any_screens(edit rng: random.Rng) -> List<Screen> {
-  var screens = copy catalog
-  rng.shuffle(edit screens)
-  Map.of(screens[..1 + rng.below(3)], screen => (screen.id, screen)).values()
-}
-
 // Most are on or near the screen, and some are a dock's rectangle, perhaps one unit wider.
 fn any_rect(screen: Screen, edit rng: random.Rng) -> Rect {
   area = work_area(screen)
@@ -385,7 +379,7 @@ fn take_step(edit desktop: Desktop, edit plain: Plain, sets: [List<Screen>], edi
   match (plain.windows.has(id), rng.below(19)) {
     (_, 0..=3) => {
       var screens = if rng.below(2) == 0 {
-        any_screens(edit rng)
+        any_screens(catalog, edit rng)
       } else {
         sets[rng.below(sets.size)]
       }
@@ -434,7 +428,7 @@ fn take_step(edit desktop: Desktop, edit plain: Plain, sets: [List<Screen>], edi
 
 fn compare_session(seed: u64) {
   var rng = random.new(seed)
-  sets = List.filled_by(3, _ => any_screens(edit rng))
+  sets = List.filled_by(3, _ => any_screens(catalog, edit rng))
   var desktop = Desktop(sets[0], title_bar), plain = Plain { screens: sets[0] }
   for _ in 0..120 {
     take_step(edit desktop, edit plain, sets, edit rng)

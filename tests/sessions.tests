@@ -3,7 +3,7 @@
 import random
 import windowplace { Desktop, Dock, Edges, Rect, Screen, TitleBar }
 import ./cells { is_docked, shared_cells, work_area }
-import ./fixtures { rect }
+import ./fixtures { any_screens, rect }
 
 // The screens are tiny, so that a check can try every position.
 const title_bar = TitleBar { height: 2, grip: 3 }
@@ -86,85 +86,87 @@ fn Model.forget_places(edit self, id: Str) {
   for _, edit arrangement in @arrangements { arrangement.swap_remove(id) }
 }
 
-fn change_screens(edit desktop: Desktop, edit model: Model, screens: [Screen]) {
-  changes = desktop.set_screens(screens)
-  model.arrangements[model.screens.sorted_by(screen => screen.id[..])] = model.rects
-  model.screens = screens
+// The same few sets of screens come up again and again, as they do for a laptop.
+data Session { desktop: Desktop, model: Model, sets: List<List<Screen>>, rng: random.Rng }
+
+fn Session.new(seed: u64, set_count: Int = 5) -> Session {
+  var rng = random.new(seed)
+  sets = List.filled_by(set_count, _ => any_screens(catalog, edit rng))
+  Session { desktop: Desktop(sets[0], title_bar), model: Model { screens: sets[0] }, sets, rng }
+}
+
+fn Session.usual_screens(edit self) -> List<Screen> { @sets[@rng.below(@sets.size)] }
+
+fn Session.change_screens(edit self, screens: [Screen]) {
+  changes = @desktop.set_screens(screens)
+  @model.arrangements[@model.screens.sorted_by(screen => screen.id[..])] = @model.rects
+  @model.screens = screens
   for change in changes {
-    expect model.rects.get(change.id) == change.from and change.from != change.to
-    model.apply(change.id, change.from, change.to)
+    expect @model.rects.get(change.id) == change.from and change.from != change.to
+    @model.apply(change.id, change.from, change.to)
   }
 
-  if model.arrangements.get(screens.sorted_by(screen => screen.id[..])) is some(arrangement) {
-    for id, window in arrangement { expect model.rects.get(id) == window }
+  if @model.arrangements.get(screens.sorted_by(screen => screen.id[..])) is some(arrangement) {
+    for id, window in arrangement { expect @model.rects.get(id) == window }
   }
 }
 
-fn open_window(edit desktop: Desktop, edit model: Model, id: Str, size: Rect, parent: Str?) {
-  opened = desktop.open(id, size.width, size.height, parent)
-  expect model.is_on_a_screen(opened)
+fn Session.open_window(edit self, id: Str, size: Rect, parent: Str?) {
+  opened = @desktop.open(id, size.width, size.height, parent)
+  expect @model.is_on_a_screen(opened)
   if parent is some(name) {
-    expect shared_cells(opened, model.rects[name]) > 0
-  } else if model.least_covered(size.width, size.height) is some(least) {
+    expect shared_cells(opened, @model.rects[name]) > 0
+  } else if @model.least_covered(size.width, size.height) is some(least) {
     expect opened.width == size.width and opened.height == size.height
-    expect model.covered(opened) == least
+    expect @model.covered(opened) == least
   }
 
-  model.put(id, none, opened)
+  @model.put(id, none, opened)
 }
 
-fn any_screens(edit rng: random.Rng) -> List<Screen> {
-  var screens = copy catalog
-  rng.shuffle(edit screens)
-  screens.truncate(1 + rng.below(3))
-  Map.of(screens, screen => (screen.id, screen)).values()
-}
-
-// A few sets come up again and again, as they do for a laptop.
-fn take_step(edit desktop: Desktop, edit model: Model, sets: [List<Screen>], edit rng: random.Rng) {
-  id = "window {rng.below(6)}"
-  anywhere = rect(rng.below(40) - 12, rng.below(30) - 16, 1 + rng.below(14), 1 + rng.below(10))
-  ids = model.rects.keys()
-  parent = if rng.below(3) == 0 { ids.get(rng.below(6)) } else { none }
-  was_open = model.rects.has(id)
-  match (was_open, rng.below(10)) {
+fn Session.take_step(edit self) {
+  id = "window {@rng.below(6)}"
+  anywhere = rect(@rng.below(40) - 12, @rng.below(30) - 16, 1 + @rng.below(14), 1 + @rng.below(10))
+  ids = @model.rects.keys()
+  parent = if @rng.below(3) == 0 { ids.get(@rng.below(6)) } else { none }
+  was_open = @model.rects.has(id)
+  match (was_open, @rng.below(10)) {
     (_, 0..=3) => {
-      var screens = sets[rng.below(sets.size)]
-      rng.shuffle(edit screens)
-      change_screens(edit desktop, edit model, screens)
+      var screens = @usual_screens()
+      @rng.shuffle(edit screens)
+      @change_screens(screens)
     }
-    (false, 4..=5) => model.put(id, anywhere, desktop.add(id, anywhere, parent))
-    (false, _) => open_window(edit desktop, edit model, id, anywhere, parent)
+    (false, 4..=5) => @model.put(id, anywhere, @desktop.add(id, anywhere, parent))
+    (false, _) => @open_window(id, anywhere, parent)
     (true, 4..=5) => {
-      moved = desktop.move(id, anywhere)
-      expect (moved == anywhere) == model.can_grab(anywhere)
-      model.put(id, anywhere, moved)
+      moved = @desktop.move(id, anywhere)
+      expect (moved == anywhere) == @model.can_grab(anywhere)
+      @model.put(id, anywhere, moved)
     }
-    (true, 6) => expect desktop.move(id, model.rects[id]) == model.rects[id]
+    (true, 6) => expect @desktop.move(id, @model.rects[id]) == @model.rects[id]
     (true, 7) => {
-      dock = Dock.all[rng.below(Dock.all.size)]
-      before = model.rects[id]
-      docked = desktop.dock(id, dock)
-      if docked != before or model.docked.get(id) != dock { model.forget_places(id) }
-      model.apply(id, before, docked)
-      model.docked[id] = dock
+      dock = Dock.all[@rng.below(Dock.all.size)]
+      before = @model.rects[id]
+      docked = @desktop.dock(id, dock)
+      if docked != before or @model.docked.get(id) != dock { @model.forget_places(id) }
+      @model.apply(id, before, docked)
+      @model.docked[id] = dock
     }
     (true, _) => {
-      desktop.close(id)
-      model.forget(id)
-      model.parents.retain((child, name) => child != id and name != id)
+      @desktop.close(id)
+      @model.forget(id)
+      @model.parents.retain((child, name) => child != id and name != id)
     }
   }
 
-  if not was_open and model.rects.has(id) and parent is some(name) { model.parents[id] = name }
+  if not was_open and @model.rects.has(id) and parent is some(name) { @model.parents[id] = name }
 }
 
 test "the rules hold throughout a session" (seed: u64) {
-  var rng = random.new(seed)
-  sets = List.filled_by(5, _ => any_screens(edit rng))
-  var desktop = Desktop(sets[0], title_bar), model = Model { screens: sets[0] }
+  var session = Session(seed)
   for _ in 0..60 {
-    take_step(edit desktop, edit model, sets, edit rng)
+    session.take_step()
+    Session { desktop, model, .. } = session
     expect desktop.ids().sorted() == model.rects.keys().sorted()
     for id, window in model.rects { expect desktop.rect(id) == window and model.can_grab(window) }
     for id, dock in model.docked {
@@ -174,76 +176,78 @@ test "the rules hold throughout a session" (seed: u64) {
 }
 
 // Echoes come in order, but some never come, and a window's may be up to 16 behind.
-fn echo_some(edit desktop: Desktop, edit model: Model, edit rng: random.Rng) {
-  for id, edit echoes in model.echoes {
-    while echoes.size == 16 or (not echoes.is_empty() and rng.below(6) == 0) {
+fn Session.echo_some(edit self) {
+  for id, edit echoes in @model.echoes {
+    while echoes.size == 16 or (not echoes.is_empty() and @rng.below(6) == 0) {
       echo = echoes.remove(0)
-      if rng.below(4) > 0 { expect desktop.report(id, echo) == model.rects[id] }
+      if @rng.below(4) > 0 { expect @desktop.report(id, echo) == @model.rects[id] }
     }
   }
 }
 
 test "echoes make no difference to any window, however late they are" (seed: u64) {
-  var rng = random.new(seed)
-  sets = List.filled_by(5, _ => any_screens(edit rng))
-  var echoed = Desktop(sets[0], title_bar), model = Model { screens: sets[0] }
-  var quiet = copy echoed, quiet_model = copy model
+  var echoed = Session(seed), quiet = Session(seed)
   for _ in 0..60 {
-    var same_rng = copy rng
-    take_step(edit quiet, edit quiet_model, sets, edit same_rng)
-    take_step(edit echoed, edit model, sets, edit rng)
-    echo_some(edit echoed, edit model, edit rng)
-    for id in quiet.ids() {
-      expect echoed.rect(id) == quiet.rect(id) and echoed.docked_to(id) == quiet.docked_to(id)
+    quiet.rng = echoed.rng  // Echoing draws numbers too, and both have to take the same step.
+    quiet.take_step()
+    echoed.take_step()
+    echoed.echo_some()
+    for id in quiet.desktop.ids() {
+      expect echoed.desktop.rect(id) == quiet.desktop.rect(id)
+      expect echoed.desktop.docked_to(id) == quiet.desktop.docked_to(id)
     }
   }
 }
 
 // Reopens the windows in their order, each with the parent that it had.
-fn restarted(desktop: Desktop, model: Model, screens: [Screen]) -> Desktop {
-  var next = Desktop.load(desktop.save(), screens)
-  for id in next.away_ids() { _ = next.reopen(id, 1, 1, model.parents.get(id)) }
+fn Session.restarted(self, screens: [Screen]) -> Desktop {
+  var next = Desktop.load(@desktop.save(), screens)
+  for id in next.away_ids() { _ = next.reopen(id, 1, 1, @model.parents.get(id)) }
   next
 }
 
 test "quitting and starting on other screens puts each window where changing to them would" (
   seed: u64,
 ) {
-  var rng = random.new(seed)
-  sets = List.filled_by(5, _ => any_screens(edit rng))
-  var desktop = Desktop(sets[0], title_bar), model = Model { screens: sets[0] }
+  var session = Session(seed)
   for _ in 0..60 {
-    take_step(edit desktop, edit model, sets, edit rng)
-    screens = if rng.below(2) == 0 { any_screens(edit rng) } else { sets[rng.below(sets.size)] }
-    var next = restarted(desktop, model, screens), running = copy desktop
+    session.take_step()
+    screens = if session.rng.below(2) == 0 {
+      any_screens(catalog, edit session.rng)
+    } else {
+      session.usual_screens()
+    }
+
+    var next = session.restarted(screens), running = copy session.desktop
     _ = running.set_screens(screens)
     expect next.ids() == running.ids()
     for id in running.ids() {
       expect next.rect(id) == running.rect(id) and next.docked_to(id) == running.docked_to(id)
     }
 
-    _ = next.set_screens(model.screens)
-    for id, window in model.rects { expect next.rect(id) == window }
+    _ = next.set_screens(session.model.screens)
+    for id, window in session.model.rects { expect next.rect(id) == window }
   }
 }
 
 // A window whose own screen has gone stays on its present one, which a detour could change. So the
 // last set is either one screen or all of them.
 test "screens that come and go make no difference to where a window ends up" (seed: u64) {
-  var rng = random.new(seed)
-  sets = List.filled_by(5, _ => any_screens(edit rng))
-  var desktop = Desktop(sets[0], title_bar), model = Model { screens: sets[0] }
+  var session = Session(seed)
   for _ in 0..30 {
-    take_step(edit desktop, edit model, sets, edit rng)
-    var shuffled = copy catalog, direct = copy desktop, by_detour = copy desktop
-    rng.shuffle(edit shuffled)
-    if rng.below(2) == 0 { shuffled.truncate(1) }
+    session.take_step()
+    var shuffled = copy catalog, direct = copy session.desktop, by_detour = copy session.desktop
+    session.rng.shuffle(edit shuffled)
+    if session.rng.below(2) == 0 { shuffled.truncate(1) }
     last = Map.of(shuffled, screen => (screen.id, screen)).values()
 
     _ = direct.set_screens(last)
-    for _ in 0..=rng.below(2) { _ = by_detour.set_screens(any_screens(edit rng)) }
+    for _ in 0..=session.rng.below(2) {
+      _ = by_detour.set_screens(any_screens(catalog, edit session.rng))
+    }
+
     _ = by_detour.set_screens(last)
-    for id in desktop.ids() { expect by_detour.rect(id) == direct.rect(id) }
+    for id in session.desktop.ids() { expect by_detour.rect(id) == direct.rect(id) }
   }
 }
 
@@ -261,21 +265,19 @@ fn take_away(edit desktop: Desktop, id: Str, other: Rect, edit rng: random.Rng) 
 test "taking the others away never makes a window leave its screen when one more is added" (
   seed: u64,
 ) {
-  var rng = random.new(seed)
-  sets = List.filled_by(5, _ => any_screens(edit rng))
-  var desktop = Desktop(sets[0], title_bar), model = Model { screens: sets[0] }
+  var session = Session(seed)
   for _ in 0..60 {
-    take_step(edit desktop, edit model, sets, edit rng)
-    more = model.screens + [Screen { id: "far", bounds: rect(100, 100, 12, 9) }]
-    var undisturbed = copy desktop
+    session.take_step()
+    more = session.model.screens + [Screen { id: "far", bounds: rect(100, 100, 12, 9) }]
+    var undisturbed = copy session.desktop
     _ = undisturbed.set_screens(more)
-    for id, window in model.rects {
-      var alone = copy desktop
+    for id, window in session.model.rects {
+      var alone = copy session.desktop
       if undisturbed.rect(id) == window
-          and desktop.ids()
-            .all(other => other == id or take_away(edit alone, other, window, edit rng)) {
+          and session.desktop.ids()
+            .all(other => other == id or take_away(edit alone, other, window, edit session.rng)) {
         _ = alone.set_screens(more)
-        screen = model.screens.max_by(screen => shared_cells(window, work_area(screen)))
+        screen = session.model.screens.max_by(screen => shared_cells(window, work_area(screen)))
           else panic("no screens")
         expect alone.rect(id) is some(after) and shared_cells(after, screen.bounds) > 0
       }
@@ -284,20 +286,18 @@ test "taking the others away never makes a window leave its screen when one more
 }
 
 test "when all the screens shift together, every window shifts with them" (seed: u64) {
-  var rng = random.new(seed)
-  screens = any_screens(edit rng)
-  var desktop = Desktop(screens, title_bar), model = Model { screens }
+  var session = Session(seed, set_count: 1)
   for _ in 0..60 {
-    take_step(edit desktop, edit model, [screens], edit rng)
-    across = rng.below(41) - 20
-    down = rng.below(41) - 20
-    var after = copy desktop
-    _ = after.set_screens(model.screens.map(screen => Screen {
+    session.take_step()
+    across = session.rng.below(41) - 20
+    down = session.rng.below(41) - 20
+    var after = copy session.desktop
+    _ = after.set_screens(session.model.screens.map(screen => Screen {
       ..screen,
       bounds: shifted(screen.bounds, across, down),
     }))
 
-    for id, window in model.rects { expect after.rect(id) == shifted(window, across, down) }
+    for id, window in session.model.rects { expect after.rect(id) == shifted(window, across, down) }
   }
 }
 
