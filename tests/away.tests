@@ -194,3 +194,62 @@ test "a parent whose own screen has gone isn't where it belongs, even on the sam
   changes = desktop.set_screens([laptop, Screen { ..tv, bounds: rect(1440, 0, 1440, 900) }])
   expect changes.map(change => change.id) == ["editor"]
 }
+
+test "a docked child reopens in its dock, and follows its parent once it's moved over it" {
+  var desktop = with_editor_and_find()
+  _ = desktop.dock("find", :right)
+  desktop.put_away("find")
+  _ = desktop.set_screens([laptop])
+  expect desktop.reopen("find", 1, 1, parent: "editor") == rect(720, 24, 720, 876)
+  expect desktop.docked_to("find") == :right
+  _ = desktop.move("find", rect(250, 100, 400, 200))
+  expect desktop.set_screens([laptop, bare_monitor]).map(change => change.to)
+    == [editor, rect(2250, 340, 400, 200)]
+}
+
+test "a child that had outlived its parent doesn't reopen over a new one with that id" {
+  var desktop = with_editor_and_find()
+  desktop.close("editor")
+  _ = desktop.add("editor", editor)
+  desktop.put_away("find")
+  _ = desktop.set_screens([laptop])
+  expect desktop.reopen("find", 1, 1, parent: "editor") == rect(520, 351, 400, 200)
+}
+
+test "a child steps as it reopens, unless it follows its parent" {
+  var desktop = with_editor_and_find()
+  _ = desktop.add("notes", rect(520, 351, 300, 200))
+  _ = desktop.add("todo", rect(520, 360, 300, 200))
+  desktop.put_away("find")
+  _ = desktop.set_screens([laptop])
+  if each(false, true) {
+    expect desktop.reopen("find", 1, 1) == rect(552, 383, 400, 200)
+  } else {
+    expect desktop.reopen("find", 1, 1, parent: "editor") == rect(520, 360, 400, 200)
+  }
+}
+
+test "a window that has shifted along with its screen doesn't start to go with a parent" {
+  (top, reopened, rescued) = each(
+    (-100, rect(2250, 300, 200, 400), rect(426, 207, 200, 400)),
+    (0, rect(2250, 400, 200, 400), rect(250, 160, 200, 400)),
+  )
+
+  var desktop = with_editor()
+  _ = desktop.add("palette", rect(2250, 400, 200, 400))
+  desktop.put_away("palette")
+  _ = desktop.set_screens([laptop, Screen { ..bare_monitor, bounds: rect(1440, top, 2560, 1440) }])
+  expect desktop.rect("editor") == rect(2220, 300 + top, 1000, 800)
+  expect desktop.reopen("palette", 1, 1, parent: "editor") == reopened
+  _ = desktop.set_screens([laptop])
+  expect desktop.rect("palette") == rescued
+}
+
+test "a dialog reopens at its old place, even if its parent has moved since" {
+  var desktop = with_editor_and_find()
+  desktop.put_away("find")
+  _ = desktop.move("editor", rect(220, 60, 1000, 800))
+  expect desktop.reopen("find", 1, 1, parent: "editor") == rect(2520, 600, 400, 200)
+  _ = desktop.set_screens([laptop])
+  expect desktop.rect("find") == rect(520, 351, 400, 200)
+}

@@ -58,6 +58,23 @@ test "a report that's no echo is pulled within reach and docked, as a move is" {
   expect desktop.docked_to("editor") == :left
 }
 
+test "a drag that's reported after its screen has gone leaves the window at the edge" {
+  var desktop = with_editor()
+  _ = desktop.set_screens([laptop])
+  expect desktop.report("editor", editor_at(2300, 300)) == editor_at(1340, 300)
+  expect desktop.set_screens([laptop, bare_monitor]).is_empty()
+}
+
+test "a window that's reported as full-screen is pulled into reach, and loses its places" {
+  var desktop = with_editor()
+  _ = desktop.set_screens([laptop])
+  expect desktop.report("editor", editor_at(220, 60)) == editor_at(220, 60)
+  expect desktop.report("editor", laptop.bounds) == rect(0, 24, 1440, 900)
+  expect desktop.docked_to("editor") is none
+  expect desktop.report("editor", editor_at(220, 60)) == editor_at(220, 60)
+  expect desktop.set_screens([laptop, bare_monitor]).is_empty()
+}
+
 test "each Change awaits one echo, even if that's now out of reach" {
   var desktop = with_editor()
   for _ in 0..2 {

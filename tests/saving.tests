@@ -2,7 +2,7 @@
 import windowplace { Desktop, SaveError, Screen, ScreenError, TitleBar }
 import ./fixtures {
   bare_monitor, editor, far_projector, laptop, paneled_laptop, rect, with_editor,
-  with_find_on_the_laptop,
+  with_editor_and_find, with_find_on_the_laptop,
 }
 
 const mail = rect(1440, 0, 1280, 1440)
@@ -31,6 +31,18 @@ test "no child has lost its parent after loading" {
   } else {
     expect second.reopen("find", 600, 400) == rect(520, 360, 400, 200)
   }
+}
+
+test "a child and a grandchild follow their parents through a restart, and then go back" {
+  var first = with_editor_and_find()
+  expect first.open("options", 200, 100, parent: "find") == rect(2620, 650, 200, 100)
+
+  var second = Desktop.load(first.save(), [laptop])
+  expect second.reopen("editor", 1, 1) == rect(220, 60, 1000, 800)
+  expect second.reopen("find", 1, 1, parent: "editor") == rect(520, 360, 400, 200)
+  expect second.reopen("options", 1, 1, parent: "find") == rect(620, 410, 200, 100)
+  _ = second.set_screens([laptop, bare_monitor, far_projector])
+  for id in first.ids() { expect second.rect(id) == first.rect(id) }
 }
 
 test "a restart doesn't tie a palette to a parent that it only meets in a rescue" {

@@ -2,7 +2,7 @@
 import random
 import windowplace { Desktop, SaveError, Screen }
 import ./cells { is_docked, work_area }
-import ./fixtures { bare_monitor, far_projector, laptop, paneled_laptop, rect }
+import ./fixtures { bare_monitor, editor, far_projector, laptop, paneled_laptop, rect }
 
 const laptop_text = `{"id":"laptop","bounds":{"x":0,"y":0,"width":1440,"height":900},`
   + `"work_area":{"x":0,"y":24,"width":1440,"height":876}}`
@@ -40,10 +40,19 @@ test "a save of version 1 loads" {
   expect desktop.away_ids() == ["mail", "editor", "find"]
   expect desktop.reopen("mail", 1, 1) == rect(1440, 0, 1280, 1440)
   expect desktop.docked_to("mail") == :left
-  expect desktop.reopen("editor", 1, 1) == rect(2220, 300, 1000, 800)
+  expect desktop.reopen("editor", 1, 1) == editor
   expect desktop.reopen("find", 1, 1, parent: "editor") == rect(2520, 600, 400, 200)
   expect desktop.set_screens([laptop]).map(change => change.to)
     == [rect(0, 24, 720, 876), rect(220, 60, 1000, 800), rect(520, 360, 400, 200)]
+}
+
+test "the same windows are still saved as that very text" {
+  var desktop = Desktop([laptop, bare_monitor])
+  _ = desktop.add("mail", rect(1440, 0, 1280, 1440))
+  _ = desktop.add("editor", editor)
+  _ = desktop.set_screens([laptop])
+  _ = desktop.open("find", 400, 200, parent: "editor")
+  expect desktop.save() == version_1
 }
 
 test "a line break after a save does no harm" {
