@@ -10,7 +10,7 @@ import ./layout/children { Perch }
 import ./layout/docks
 import ./layout/echoes { Awaited }
 import ./layout/geometry
-import ./layout/homes { Home, order_is_ignored, suits }
+import ./layout/homes { Home, suits_in_any_order, suits }
 import ./layout/saves
 import ./layout/screens { ScreenSet, Screens }
 import ./layout/search
@@ -42,7 +42,7 @@ pub WindowError is Shown {
 // A move or a resize that the caller has to apply.
 pub data Change { id: Text, from: Rect, to: Rect }
 
-// `remembered` is this window's part of the arrangement for each set of screens: where it was when
+// `places` is this window's part of the arrangement for each set of screens: where it was when
 // that set was last replaced. Moving or docking a window makes a new Window, which remembers
 // nothing. `perch` only counts while the window has a parent and isn't docked.
 type Window {
@@ -50,7 +50,7 @@ type Window {
   home: Home,
   parent: Text?,
   perch: Perch?,
-  remembered: Map<ScreenSet, Rect> = Map(),
+  places: Map<ScreenSet, Rect> = Map(),
   awaited: Awaited,
 }
 
@@ -159,8 +159,8 @@ pub fn Desktop.add(edit self, id: Str, rect: Rect, parent: Str? = none) -> Rect 
   claim if fails { identical(self, old self) } else { @rect(id) == result }
   claim if succeeds and @screens.can_reach(rect) { result == rect }
   claim if succeeds { @screens.is_nearest_in_reach(result, rect) }
-  claim if succeeds { @is_at_home(id) and @notices_dock(id, result) }
-  claim if succeeds { @awaited_by(id) == echoes.with_change([], rect, result) }
+  claim if succeeds { @was_just_put(id) and @notices_dock(id, result) }
+  claim if succeeds { @awaited_by(id) == echoes.after_sending([], rect, result) }
   claim if succeeds {
     adds_window(id, parent, old self, self) and forgets(id, old @away, @away)
   }
@@ -183,7 +183,7 @@ pub fn Desktop.open(edit self, id: Str, width: Length, height: Length, parent: S
   claim fails == not (old self).can_create(id, parent)
   claim if fails { identical(self, old self) } else { @rect(id) == result }
   claim if succeeds {
-    @is_at_home(id) and @docked_to(id) is none and @awaited_by(id) == [result]
+    @was_just_put(id) and @docked_to(id) is none and @awaited_by(id) == [result]
   }
 
   claim if succeeds {
@@ -201,10 +201,10 @@ pub fn Desktop.open(edit self, id: Str, width: Length, height: Length, parent: S
   }
 
   claim if succeeds and parent is some(name) {
-    (old self).rect(name) is some(under)
-      and result.overlap(under) > 0
-      and children.is_on_screen_of(under, result, width, height, @screens)
-      and children.is_centered(result, under, @screens.showing(under).work_area)
+    (old self).rect(name) is some(parent_rect)
+      and result.overlap(parent_rect) > 0
+      and children.is_on_screen_of(parent_rect, result, width, height, @screens)
+      and children.is_centered(result, parent_rect, @screens.showing(parent_rect).work_area)
   }
 
   // If an empty spot is large enough, a window without a parent covers nothing.
@@ -240,7 +240,7 @@ pub fn Desktop.move(edit self, id: Str, rect: Rect) -> Rect fails WindowError {
   claim if succeeds and @screens.can_reach(rect) { result == rect }
   claim if succeeds { @screens.is_nearest_in_reach(result, rect) }
   claim if succeeds and (old self).rect(id) != result {
-    @is_at_home(id) and @notices_dock(id, result) and notices_children(id, old self, self)
+    @was_just_put(id) and @notices_dock(id, result) and notices_children(id, old self, self)
   }
 
   claim changes_only(id, old self, self) and keeps_family(old self, self)
@@ -253,7 +253,7 @@ pub fn Desktop.move(edit self, id: Str, rect: Rect) -> Rect fails WindowError {
   // Only a real move ends the wait for earlier echoes.
   claim if succeeds {
     earlier = if (old self).rect(id) == result { (old self).awaited_by(id) } else { [] }
-    @awaited_by(id) == echoes.with_change(earlier, rect, result)
+    @awaited_by(id) == echoes.after_sending(earlier, rect, result)
   }
 
   reachable = @screens.within_reach(rect)
@@ -324,12 +324,12 @@ pub fn Desktop.dock(edit self, id: Str, to: Dock, screen: Str? = none) -> Rect f
         and not (old self).belongs_elsewhere(id, screen) {
       identical(self, old self)
     } else {
-      @is_at_home(id) and notices_children(id, old self, self)
+      @was_just_put(id) and notices_children(id, old self, self)
     }
   }
 
   claim if succeeds {
-    @awaited_by(id) == echoes.with_change((old self).awaited_by(id), (old self).rect(id), result)
+    @awaited_by(id) == echoes.after_sending((old self).awaited_by(id), (old self).rect(id), result)
   }
 
   claim if fails { identical(self, old self) } else { @rect(id) == result }
@@ -371,7 +371,7 @@ fn Desktop.rehome(edit self, id: Str, take home: Home, take awaited: Awaited) {
 
   claim @home_of(id) == (old home) and @rect(id) == (old home).rect
   claim @awaited_by(id) == (old awaited).rects
-  claim @is_at_home(id) and notices_children(id, old self, self)
+  claim @was_just_put(id) and notices_children(id, old self, self)
   claim changes_only(id, old self, self) and keeps_family(old self, self)
   claim identical(@away, old @away)
 
@@ -534,7 +534,7 @@ fn Window.as_away(self, attached: Screens) -> Away {
 
   claim is_kept_as(self, result, attached) and result.is_sound(attached.title_bar)
 
-  var places = @remembered
+  var places = @places
   places[attached.set()] = @rect
   followed = if @parent is some(parent) and @perch is some(perch) and @home.dock is none {
     Followed { parent, perch }
@@ -569,9 +569,9 @@ pub fn Desktop.reopen(
   }
 
   claim if succeeds and (old @away).get(id) is some(kept) {
-    under = (old self).parent_window(parent)
-    kept.reopens_at(result, @screens, parent, under?.rect, (old self).rects())
-      and is_back_as(kept, @windows[id], under, @screens)
+    parent_window = (old self).parent_window(parent)
+    kept.reopens_at(result, @screens, parent, parent_window?.rect, (old self).rects())
+      and is_back_as(kept, @windows[id], parent_window, @screens)
   }
 
   // Two windows that only meet in a rescue are never tied together.
@@ -606,20 +606,19 @@ fn Desktop.rect_to_reopen(self, kept: Away, parent: Str?) -> Rect {
 
 fn Desktop.parent_window(self, parent: Str?) -> read Window? { @windows.get(try parent) }
 
-// `under` is the parent's window.
 fn brought_back(
   kept: Away,
   rect: Rect,
   parent: Str?,
-  under: read Window?,
+  parent_window: read Window?,
   attached: Screens,
 ) -> Window {
-  proved require kept.is_sound(attached.title_bar) and (parent is none) == (under is none)
+  proved require kept.is_sound(attached.title_bar) and (parent is none) == (parent_window is none)
 
   claim result.rect == rect
     and result.parent == parent
-    and is_back_as(kept, result, under, attached)
-  claim result.home.dock == kept.home.dock and identical(result.remembered, kept.places)
+    and is_back_as(kept, result, parent_window, attached)
+  claim result.home.dock == kept.home.dock and identical(result.places, kept.places)
   claim remembers_well(result, attached.title_bar)
 
   var window = Window {
@@ -627,7 +626,7 @@ fn brought_back(
     home: kept.home,
     parent,
     perch: kept.followed?.perch,
-    remembered: kept.places,
+    places: kept.places,
     awaited: Awaited.only(none, rect),
   }
 
@@ -639,7 +638,7 @@ fn brought_back(
     window.perch = none
   }
 
-  if under is some(now)
+  if parent_window is some(now)
       and (has_same_parent
         or (window.is_where_it_belongs(attached) and now.is_where_it_belongs(attached))) {
     window.perch_on(now.rect, attached)
@@ -677,7 +676,7 @@ pub fn Desktop.set_screens(edit self, attached: [Screen]) -> List<Change> fails 
   // Each Change awaits an echo.
   claim every id, window in old @windows {
     @rect(id) is some(rect)
-      and @awaited_by(id) == echoes.with_change(window.awaited.rects, window.rect, rect)
+      and @awaited_by(id) == echoes.after_sending(window.awaited.rects, window.rect, rect)
   }
 
   // No window gets two changes, and the oldest comes first.
@@ -706,7 +705,7 @@ pub fn Desktop.set_screens(edit self, attached: [Screen]) -> List<Change> fails 
     suits(window.home, window.rect, leaving, @screens.title_bar)
   } by {
     // It suits the screens in the caller's order, and so it suits them sorted.
-    order_is_ignored(window.home, window.rect, @screens)
+    suits_in_any_order(window.home, window.rect, @screens)
   }
 
   spec before = @windows
@@ -762,11 +761,11 @@ fn rearrange(edit windows: Map<Text, Window>, leaving: ScreenSet, targets: Map<T
       and after.parent == before.parent
       and after.perch == before.perch
       and has_left(leaving, before, after)
-      and after.awaited.rects == echoes.with_change(before.awaited.rects, before.rect, after.rect)
+      and after.awaited.rects == echoes.after_sending(before.awaited.rects, before.rect, after.rect)
   }
 
   for id, edit window in windows {
-    window.remembered[leaving] = window.rect
+    window.places[leaving] = window.rect
     target = targets[id]
     window.awaited.add(window.rect, target)
     window.rect = target
@@ -799,9 +798,9 @@ fn Desktop.rects_on(self, next: Screens) -> Map<Text, Rect> {
     invariant rects.keys() + _rest.keys() == @ids()
     invariant corners.windows == rects.values() and @rescues_to(rects, next)
 
-    known = if is_same_set { window.rect } else { window.remembered.get(arriving) }
-    proof order_is_ignored(window.home, window.rect, @screens)
-    proof order_is_ignored(window.home, known else window.rect, next)
+    known = if is_same_set { window.rect } else { window.places.get(arriving) }
+    proof suits_in_any_order(window.home, window.rect, @screens)
+    proof suits_in_any_order(window.home, known else window.rect, next)
     prove not rects.has(id)
     spec earlier = rects
     target = known else @rescued(window, rects, corners, next)
@@ -841,7 +840,7 @@ fn Desktop.rescued(
 // Where a window, open or away, is in the arrangement for a set of screens, if it's in it.
 internal spec fn Desktop.place_on(self, set: ScreenSet, id: Str) -> Rect? {
   window = @windows.get(id) else return (try @away.get(id)).places.get(set)
-  if set == @screens.set() { window.rect } else { window.remembered.get(set) }
+  if set == @screens.set() { window.rect } else { window.places.get(set) }
 }
 
 // What a window, open or away, is docked to.
@@ -874,7 +873,7 @@ spec fn is_kept_as(window: Window, kept: Away, attached: Screens) -> Bool {
     and kept.followed?.perch == (if is_going { window.perch } else { none })
     and every set: ScreenSet {
       kept.places.get(set)
-        == if set == attached.set() { some(window.rect) } else { window.remembered.get(set) }
+        == if set == attached.set() { some(window.rect) } else { window.places.get(set) }
     }
 }
 
@@ -895,17 +894,23 @@ spec fn are_alike(a: Away, b: Away) -> Bool {
 }
 
 // A reopened window awaits just one echo. It belongs where it did, unless it has stopped going with
-// the parent that it had. It goes with the parent `under` if they overlap, and either it was going
+// the parent that it had. It goes with its present parent if they overlap, and either it was going
 // with that parent or both are where they belong.
-spec fn is_back_as(kept: Away, window: Window, under: read Window?, attached: Screens) -> Bool {
+spec fn is_back_as(
+  kept: Away,
+  window: Window,
+  parent_window: read Window?,
+  attached: Screens,
+) -> Bool {
   opaque
   has_same_parent = kept.followed is some(followed) and followed.parent == window.parent
   placed = Window { ..window, home: kept.home, perch: kept.followed?.perch }
-  both_belong =
-    belongs_there(window, attached) and under is some(parent) and belongs_there(parent, attached)
+  both_belong = belongs_there(window, attached)
+    and parent_window is some(parent)
+    and belongs_there(parent, attached)
   window.awaited.rects == [window.rect]
     and window.perch
-      == (if under?.rect is some(rect) and (has_same_parent or both_belong) {
+      == (if parent_window?.rect is some(rect) and (has_same_parent or both_belong) {
         children.perch_of(window.rect, rect, attached)
       } else {
         none
@@ -1010,7 +1015,7 @@ spec fn is_home_alone(home: Home, child: Window, attached: Screens) -> Bool {
 
 // A rescue will start from where the window is now. No other set of screens has a place for it, so
 // none can undo what the user has just done.
-spec fn Desktop.is_at_home(self, id: Str) -> Bool {
+spec fn Desktop.was_just_put(self, id: Str) -> Bool {
   @windows.get(id) is some(window)
     and window.home.is_at(window.rect, @screens)
     and window.perch == @perch_at(window.rect, window.parent)
@@ -1192,7 +1197,7 @@ spec fn Desktop.can_create(self, id: Str, parent: Str?) -> Bool {
 }
 
 spec fn remembers_well(window: Window, title_bar: TitleBar) -> Bool {
-  every set, rect in window.remembered { suits(window.home, rect, set, title_bar) }
+  every set, rect in window.places { suits(window.home, rect, set, title_bar) }
 }
 
 proof fn leaving_keeps_memory_fit(
@@ -1222,15 +1227,14 @@ proof fn equal_maps_hold_the_same(
 
 proof fn same_dock_keeps_memory_fit(before: Window, after: Window, title_bar: TitleBar) {
   require remembers_well(before, title_bar), after.home.dock == before.home.dock
-  require identical(after.remembered, before.remembered)
+  require identical(after.places, before.places)
 
   claim remembers_well(after, title_bar)
 }
 
 spec fn has_left(leaving: ScreenSet, before: Window, after: Window) -> Bool {
   every set: ScreenSet {
-    after.remembered.get(set)
-      == if set == leaving { some(before.rect) } else { before.remembered.get(set) }
+    after.places.get(set) == if set == leaving { some(before.rect) } else { before.places.get(set) }
   }
 }
 

@@ -10,21 +10,20 @@ pub data Away { home: Home, last_screen: Text, followed: Followed?, places: Map<
 // The parent that a window was going with, and how it lay over it.
 pub data Followed { parent: Text, perch: Perch }
 
-// Returns where the window reopens, before any steps. `parent` and `under` are its new parent's id
-// and rectangle.
-pub fn Away.rect_on(self, screens: Screens, parent: Str?, under: Rect?) -> Rect {
-  proved require @is_sound(screens.title_bar) and (parent is none) == (under is none)
+// Returns where the window reopens, before any steps.
+pub fn Away.rect_on(self, screens: Screens, parent: Str?, parent_rect: Rect?) -> Rect {
+  proved require @is_sound(screens.title_bar) and (parent is none) == (parent_rect is none)
 
   claim screens.can_reach(result) and @home.allows(result, screens.displays)
   claim if @may_step(screens, parent) {
     @home.keeps_its_place(result, screens, @last_screen)
   } else {
-    every older: List<Rect> { @reopens_at(result, screens, parent, under, older) }
+    every older: List<Rect> { @reopens_at(result, screens, parent, parent_rect, older) }
   }
 
-  proof homes.order_is_ignored(@home, @places.get(screens.set()) else @home.rect, screens)
+  proof homes.suits_in_any_order(@home, @places.get(screens.set()) else @home.rect, screens)
   if @places.get(screens.set()) is some(place) { return place }
-  if @followed is some(followed) and followed.parent == parent and under is some(rect) {
+  if @followed is some(followed) and followed.parent == parent and parent_rect is some(rect) {
     return followed.perch.rect_over(rect, @home.rect.width, @home.rect.height, screens)
   }
 
@@ -51,12 +50,12 @@ pub spec fn Away.reopens_at(
   rect: Rect,
   screens: Screens,
   parent: Str?,
-  under: Rect?,
+  parent_rect: Rect?,
   older: [Rect],
 ) -> Bool {
   opaque
   if @places.get(screens.set()) is some(place) { return rect == place }
-  if @followed is some(followed) and followed.parent == parent and under is some(now) {
+  if @followed is some(followed) and followed.parent == parent and parent_rect is some(now) {
     return followed.perch.is_followed(rect, now, @home.rect.width, @home.rect.height, screens)
   }
 

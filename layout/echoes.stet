@@ -1,15 +1,16 @@
-// Tells the window system's echo of a change from the user's own move.
+// Tells the window system's echo from the user's own move. An echo is due whenever a window is sent
+// somewhere: by opening, reopening, docking, a pull into reach or a change of screens.
 import ./geometry { Rect }
 
 const max_awaited = 16
 
-// Where a window was sent by each change that still awaits its echo, oldest first.
+// The rectangles that a window was sent to, and that still await their echoes, oldest first.
 pub type Awaited { pub readonly rects: List<Rect> = [] }
   claim @rects.size <= max_awaited
 
-// Awaits this change, and no earlier one.
+// Awaits the echo of `to`, as `add` does, and no earlier one.
 pub fn Awaited.only(from: Rect?, to: Rect) -> Awaited {
-  claim result.rects == with_change([], from, to)
+  claim result.rects == after_sending([], from, to)
 
   var awaited = Awaited {}
   awaited.add(from, to)
@@ -17,9 +18,9 @@ pub fn Awaited.only(from: Rect?, to: Rect) -> Awaited {
 }
 
 // `from` is where the window system has the window, or none if it's opening. One that's already at
-// `to` doesn't change, so no echo will come.
+// `to` isn't sent anywhere, so no echo will come.
 pub fn Awaited.add(edit self, from: Rect?, to: Rect) {
-  claim @rects == with_change(old @rects, from, to)
+  claim @rects == after_sending(old @rects, from, to)
 
   if from == to { return }
   if @rects.size == max_awaited { @rects.remove(0) }
@@ -36,12 +37,12 @@ pub fn Awaited.accept(edit self, reported: Rect) -> Bool {
   true
 }
 
-// Only the latest 16 changes are awaited.
-pub spec fn with_change(awaited: [Rect], from: Rect?, to: Rect) -> [Rect] {
+// What's awaited once a window is sent from `from` to `to`. Only the latest 16 rectangles are.
+pub spec fn after_sending(awaited: [Rect], from: Rect?, to: Rect) -> [Rect] {
   if from == to { awaited } else { awaited[max(0, awaited.size - 15)..] + [to] }
 }
 
-// Just the changes that came after the oldest one with this rectangle are left.
+// Just the rectangles that came after the oldest one that matches the echo are left.
 pub spec fn is_left_by_echo(after: [Rect], before: [Rect], echo: Rect) -> Bool {
   oldest = before.size - after.size - 1
   oldest >= 0

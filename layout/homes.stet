@@ -129,7 +129,8 @@ pub spec fn suits(home: Home, rect: Rect, set: ScreenSet, title_bar: TitleBar) -
   screens.is_reachable_on(title_bar, rect, set) and home.allows(rect, set)
 }
 
-pub proof fn order_is_ignored(home: Home, rect: Rect, attached: Screens) {
+// A set of screens is sorted, but suits the same rectangles as it does in the caller's order.
+pub proof fn suits_in_any_order(home: Home, rect: Rect, attached: Screens) {
   claim suits(home, rect, attached.set(), attached.title_bar)
     == (attached.can_reach(rect) and home.allows(rect, attached.displays))
 }

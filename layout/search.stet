@@ -149,7 +149,7 @@ fn bends_across(area: Area, width: Length, windows: [Rect]) -> List<Bend> {
   prove every x: Int {
     every row: Rect { ramps(bends, row, x) == ramps(unsorted, row, x) }
   } by {
-    order_is_ignored(bends, unsorted, row, x)
+    ramps_ignore_order(bends, unsorted, row, x)
   }
 
   bends

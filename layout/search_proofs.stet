@@ -113,7 +113,7 @@ proof fn four_bends_make_a_window(window: Rect, width: Length, row: Rect, x: Int
       + max(x - window.right(), 0)
 }
 
-proof fn order_is_ignored(a: [Bend], b: [Bend], row: Rect, x: Int) {
+proof fn ramps_ignore_order(a: [Bend], b: [Bend], row: Rect, x: Int) {
   require is_permutation(a, b)
 
   claim ramps(a, row, x) == ramps(b, row, x)

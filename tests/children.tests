@@ -279,7 +279,7 @@ test "a child whose parent is closed while its own screen is gone goes back to t
   expect desktop.rect("find") == rect(2520, 600, 400, 200)
 }
 
-test "a child that's left behind keeps its remembered places and its awaited Changes" {
+test "a child that's left behind keeps its remembered places and its awaited echoes" {
   var desktop = with_editor()
   _ = desktop.set_screens([laptop])
   find = desktop.add("find", rect(250, 100, 400, 200), parent: "editor")

@@ -90,7 +90,7 @@ test "each Change awaits one echo, even if that's now out of reach" {
   expect desktop.report("editor", editor) == editor_at(1340, 300)
 }
 
-test "only a window's latest 16 Changes are awaited" {
+test "Changes count among the latest 16 rectangles that a window awaits" {
   (later_changes, expected) = each((15, editor_at(235, 60)), (16, editor_at(220, 60)))
   var desktop = with_editor()
   for shift in 0..=later_changes {
@@ -109,7 +109,7 @@ test "no earlier echo is awaited once a window is closed" {
   expect desktop.report("editor", editor_at(220, 60)) == editor_at(220, 60)
 }
 
-test "echoes are still awaited after a `move` or a `dock` that isn't a move" {
+test "moving or docking a window to where it already is uses up no echo" {
   var desktop = Desktop([laptop, bare_monitor])
   _ = desktop.add("mail", rect(1440, 0, 1280, 1440))
   _ = desktop.set_screens([laptop])
@@ -202,7 +202,7 @@ test "docking a window where it already is awaits no echo" {
   expect desktop.report("editor", laptop_left) == laptop_left
 }
 
-test "docks count among a window's latest 16" {
+test "docks count among the latest 16 rectangles that a window awaits" {
   (later_docks, expected) = each((15, monitor_right), (16, monitor_left))
   var desktop = with_editor()
   _ = desktop.dock("editor", :left)

@@ -127,9 +127,9 @@ fn Plain.pair_up(edit self, id: Str) {
   child = @windows[id]
   name = child.parent else return
   if child.pair is none and @find(child.origin.screen.id) is none { return }
-  under = @windows[name].rect
-  if shared_cells(child.rect, under) > 0 {
-    @windows[id].pair = (@floating(child.rect), @floating(under))
+  parent_rect = @windows[name].rect
+  if shared_cells(child.rect, parent_rect) > 0 {
+    @windows[id].pair = (@floating(child.rect), @floating(parent_rect))
   } else {
     @leave_behind(id)
   }
@@ -145,8 +145,8 @@ fn Plain.over(self, parent: Rect, size: Rect, across: Int, down: Int) -> Rect {
 
 fn Plain.open(edit self, id: Str, size: Rect, parent: Str?) -> Rect {
   window = if parent is some(name) {
-    under = @windows[name].rect
-    @over(under, size, under.width, under.height)
+    parent_rect = @windows[name].rect
+    @over(parent_rect, size, parent_rect.width, parent_rect.height)
   } else {
     others = @windows.map((_, other) => other.rect)
     @screens
