@@ -5,6 +5,8 @@ pub module
 
 must not panic
 
+part desktop/parents
+
 import ./layout/away { Away, Followed }
 import ./layout/children { Perch }
 import ./layout/docks
@@ -146,10 +148,6 @@ fn Desktop.rects(self) -> List<Rect> {
 // Returns a window that has just been put at its home.
 fn Desktop.new_window(self, take home: Home, parent: Str?, take awaited: Awaited) -> Window {
   Window { rect: home.rect, perch: @perch_at(home.rect, parent), home, parent, awaited }
-}
-
-fn Desktop.perch_at(self, rect: Rect, parent: Str?) -> Perch? {
-  children.perch_of(rect, try @rect(try parent), @screens)
 }
 
 // Takes charge of a window that's already on screen. Returns where it has to be, which is `rect`
@@ -380,66 +378,6 @@ fn Desktop.rehome(edit self, id: Str, take home: Home, take awaited: Awaited) {
   perch_children(edit @windows, id, rect, @screens)
 }
 
-// Notes how a window's children lie over it, now that it's at `rect`.
-fn perch_children(edit windows: Map<Text, Window>, parent: Str, rect: Rect, attached: Screens) {
-  proved require parents_are_open(windows) and no_parent_is_younger(windows)
-
-  claim parents_are_open(windows) and no_parent_is_younger(windows)
-  claim windows.keys() == (old windows).keys()
-  claim every id, after in windows {
-    (old windows).get(id) is some(before)
-      and if before.parent == parent {
-        is_perched_anew(before, after, rect, attached)
-      } else {
-        identical(after, before)
-      }
-  }
-
-  for _, edit window in windows {
-    invariant every id, after in windows {
-      (old windows).get(id) is some(before)
-        and if before.parent == parent and not _rest.has(id) {
-          is_perched_anew(before, after, rect, attached)
-        } else {
-          identical(after, before)
-        }
-    }
-
-    if window.parent == parent { window.perch_on(rect, attached) }
-  }
-}
-
-// A child that's only nearby because its own screen has gone doesn't start to follow its parent,
-// and one that no longer overlaps its parent is left behind.
-fn Window.perch_on(edit self, parent: Rect, attached: Screens) {
-  claim is_perched_anew(old self, self, parent, attached)
-
-  if @is_stranded(attached) { return }
-  perch = children.perch_of(@rect, parent, attached)
-  if perch is none { @home = @home_alone(attached) }
-  @perch = perch
-}
-
-// Returns where a child belongs once its parent leaves it. If it has followed that parent to
-// another screen it stays there, unless it's waiting for its own to return.
-fn Window.home_alone(self, attached: Screens) -> Home {
-  claim is_home_alone(result, self, attached) and result.dock == @home.dock
-
-  if @perch is none
-      or @home.dock is not none
-      or not @home.is_attached(attached)
-      or attached.showing(@rect).id == @home.display.id {
-    return @home
-  }
-
-  Home.undocked(attached, @rect)
-}
-
-// Its own screen has gone, and it isn't following a parent.
-fn Window.is_stranded(self, attached: Screens) -> Bool {
-  @perch is none and not @home.is_attached(attached)
-}
-
 // Forgets a window, whether it's open or away. Its children stay open, and no longer have a parent.
 pub fn Desktop.close(edit self, id: Str) fails WindowError {
   claim fails == not ((old @windows).has(id) or (old @away).has(id))
@@ -470,41 +408,6 @@ pub fn Desktop.close(edit self, id: Str) fails WindowError {
   }
 
   prove every other: Text { @windows.has(other) == kept.has(other) }
-}
-
-fn release_children(edit windows: Map<Text, Window>, closed: Str, attached: Screens) {
-  proved require no_parent_is_younger(windows)
-  proved require every _, window in windows {
-    if window.parent is some(name) { name == closed or windows.has(name) }
-  }
-
-  claim parents_are_open(windows) and no_parent_is_younger(windows)
-  claim windows.keys() == (old windows).keys()
-  claim every id, after in windows {
-    (old windows).get(id) is some(before)
-      and if before.parent == closed {
-        is_released(before, after, attached)
-      } else {
-        identical(after, before)
-      }
-  }
-
-  for _, edit window in windows {
-    // Without this, the proof takes a long search that may fail.
-    invariant every id, after in windows {
-      (old windows).get(id) is some(before)
-        and if before.parent == closed and not _rest.has(id) {
-          is_released(before, after, attached)
-        } else {
-          identical(after, before)
-        }
-    }
-
-    if window.parent == closed {
-      window.home = window.home_alone(attached)
-      window.parent = none
-    }
-  }
 }
 
 // Closes a window, but keeps its dock, where it belongs and its place on each set of screens.
@@ -965,54 +868,6 @@ spec fn changes_only(id: Str, before: Desktop, after: Desktop) -> Bool {
   }
 }
 
-// A window belongs where it did, unless it has just lost its parent or is no longer over it.
-spec fn belongs_as_it_should(id: Str, before: Desktop, after: Desktop) -> Bool {
-  if before.windows.get(id) is some(child)
-      and child.parent is not none
-      and (after.parent_of(id) is none or after.perch_of(id) is none) {
-    return after.home_of(id) is some(home) and is_home_alone(home, child, before.screens)
-  }
-
-  after.home_of(id) == before.home_of(id)
-}
-
-spec fn is_perched_anew(before: Window, after: Window, parent: Rect, attached: Screens) -> Bool {
-  identical(after, Window { ..before, home: after.home, perch: after.perch })
-    and after.perch
-      == (if before.is_stranded(attached) {
-        none
-      } else {
-        children.perch_of(before.rect, parent, attached)
-      })
-    and after.home.dock == before.home.dock
-    and if after.perch is none {
-      is_home_alone(after.home, before, attached)
-    } else {
-      after.home == before.home
-    }
-}
-
-spec fn is_released(before: Window, after: Window, attached: Screens) -> Bool {
-  identical(after, Window { ..before, home: after.home, parent: none })
-    and after.home.dock == before.home.dock
-    and is_home_alone(after.home, before, attached)
-}
-
-// A child that went with its parent, and is on another screen than its own, now belongs where it
-// is, unless its own has gone. Any other belongs where it did.
-spec fn is_home_alone(home: Home, child: Window, attached: Screens) -> Bool {
-  opaque
-  own = child.home.display.id
-  if child.perch is not none
-      and child.home.dock is none
-      and attached.displays.any(display => display.id == own)
-      and attached.showing(child.rect).id != own {
-    return home.is_at(child.rect, attached) and home.dock is none
-  }
-
-  home == child.home
-}
-
 // A rescue will start from where the window is now. No other set of screens has a place for it, so
 // none can undo what the user has just done.
 spec fn Desktop.was_just_put(self, id: Str) -> Bool {
@@ -1020,17 +875,6 @@ spec fn Desktop.was_just_put(self, id: Str) -> Bool {
     and window.home.is_at(window.rect, @screens)
     and window.perch == @perch_at(window.rect, window.parent)
     and every set: ScreenSet { set == @screens.set() or @place_on(set, id) is none }
-}
-
-// Each child of a window that was just moved will follow it from where they both are now, unless
-// that child is stranded.
-spec fn notices_children(id: Str, before: Desktop, after: Desktop) -> Bool {
-  every other, child in before.windows {
-    if child.parent == id {
-      after.perch_of(other)
-        == if child.is_stranded(before.screens) { none } else { after.perch_at(child.rect, id) }
-    }
-  }
 }
 
 // Each window that had no place on the new screens is rescued, given where the older ones end up.
@@ -1123,8 +967,6 @@ spec fn parent_in(rects: Map<Text, Rect>, window: Window) -> Rect? { rects.get(t
 
 spec fn Desktop.home_of(self, id: Str) -> Home? { @windows.get(id)?.home }
 
-spec fn Desktop.perch_of(self, id: Str) -> Perch? { (try @windows.get(id)).perch }
-
 internal spec fn Desktop.awaited_by(self, id: Str) -> [Rect] {
   if @windows.get(id) is some(window) { window.awaited.rects } else { [] }
 }
@@ -1173,13 +1015,6 @@ spec fn no_parent_is_younger(windows: Map<Text, Window>) -> Bool {
   }
 }
 
-spec fn Desktop.parent_of(self, id: Str) -> Text? { (try @windows.get(id)).parent }
-
-// There are the same windows, in the same order, and each has the same parent.
-spec fn keeps_family(before: Desktop, after: Desktop) -> Bool {
-  after.ids() == before.ids() and every id: Text { after.parent_of(id) == before.parent_of(id) }
-}
-
 // There is one more window, which is the youngest, and the others have the same parents.
 spec fn adds_window(id: Str, parent: Str?, before: Desktop, after: Desktop) -> Bool {
   after.ids() == before.ids() + [id] and every other: Text {
@@ -1223,13 +1058,6 @@ proof fn equal_maps_hold_the_same(
   claim desktop.is_put_away_as(loaded)
 
   prove every id, kept in written { loaded.get(id) is some(other) and are_alike(other, kept) }
-}
-
-proof fn same_dock_keeps_memory_fit(before: Window, after: Window, title_bar: TitleBar) {
-  require remembers_well(before, title_bar), after.home.dock == before.home.dock
-  require identical(after.places, before.places)
-
-  claim remembers_well(after, title_bar)
 }
 
 spec fn has_left(leaving: ScreenSet, before: Window, after: Window) -> Bool {
