@@ -5,7 +5,7 @@ pub module
 
 must not panic
 
-part desktop/parents
+part desktop/parents, desktop/putting_away
 
 import ./layout/away { Away, Followed }
 import ./layout/children { Perch }
@@ -115,15 +115,6 @@ pub fn Desktop.save(self) -> Text {
   }
 
   saves.encode(@screens.title_bar, all)
-}
-
-fn Desktop.all_put_away(self) -> Map<Text, Away> {
-  claim @is_put_away_as(result)
-  claim every _, kept in result { kept.is_sound(@screens.title_bar) }
-
-  var all = copy @away
-  for id, window in @windows { all[id] = window.as_away(@screens) }
-  all
 }
 
 // Returns where a window is, or none if there is no such window.
@@ -431,23 +422,6 @@ pub fn Desktop.put_away(edit self, id: Str) fails WindowError {
   @away[id] = kept
 }
 
-fn Window.as_away(self, attached: Screens) -> Away {
-  proved require remembers_well(self, attached.title_bar)
-  proved require attached.can_reach(@rect) and @home.allows(@rect, attached.displays)
-
-  claim is_kept_as(self, result, attached) and result.is_sound(attached.title_bar)
-
-  var places = @places
-  places[attached.set()] = @rect
-  followed = if @parent is some(parent) and @perch is some(perch) and @home.dock is none {
-    Followed { parent, perch }
-  } else {
-    none
-  }
-
-  Away { home: @home, last_screen: attached.showing(@rect).id, followed, places }
-}
-
 // Brings back a window that's away, and ignores the size. It goes to its place on these screens, or
 // else where a change of screens would send it as the youngest window, and may cover others. Any
 // other id is just opened.
@@ -491,74 +465,6 @@ pub fn Desktop.reopen(
   forget(edit @away, id)
   @windows[id] = window
   rect
-}
-
-// Gathering the corners takes a pass over the open windows, so it's only done for one that may
-// step.
-fn Desktop.rect_to_reopen(self, kept: Away, parent: Str?) -> Rect {
-  proved require kept.is_sound(@screens.title_bar)
-  proved require if parent is some(name) { @windows.has(name) }
-
-  claim @screens.can_reach(result) and kept.home.allows(result, @screens.displays)
-  claim if kept.places.get(@screens.set()) is some(place) { result == place }
-  claim kept.reopens_at(result, @screens, parent, @parent_window(parent)?.rect, @rects())
-
-  rect = kept.rect_on(@screens, parent, @parent_window(parent)?.rect)
-  if kept.may_step(@screens, parent) { Corners(@rects()).step_off(rect, @screens) } else { rect }
-}
-
-fn Desktop.parent_window(self, parent: Str?) -> read Window? { @windows.get(try parent) }
-
-fn brought_back(
-  kept: Away,
-  rect: Rect,
-  parent: Str?,
-  parent_window: read Window?,
-  attached: Screens,
-) -> Window {
-  proved require kept.is_sound(attached.title_bar) and (parent is none) == (parent_window is none)
-
-  claim result.rect == rect
-    and result.parent == parent
-    and is_back_as(kept, result, parent_window, attached)
-  claim result.home.dock == kept.home.dock and identical(result.places, kept.places)
-  claim remembers_well(result, attached.title_bar)
-
-  var window = Window {
-    rect,
-    home: kept.home,
-    parent,
-    perch: kept.followed?.perch,
-    places: kept.places,
-    awaited: Awaited.only(none, rect),
-  }
-
-  // It's as if a former parent had just been closed, and the present one had just been moved. But
-  // the user has moved neither, so an overlap that a rescue brought about mustn't tie the two.
-  has_same_parent = kept.followed?.parent == parent
-  if not has_same_parent {
-    window.home = window.home_alone(attached)
-    window.perch = none
-  }
-
-  if parent_window is some(now)
-      and (has_same_parent
-        or (window.is_where_it_belongs(attached) and now.is_where_it_belongs(attached))) {
-    window.perch_on(now.rect, attached)
-  }
-
-  window
-}
-
-fn Window.is_where_it_belongs(self, attached: Screens) -> Bool {
-  @rect == @home.rect and @home.is_attached(attached)
-}
-
-// Keeping the order takes a pass over all of them, which a new id shouldn't have to wait for.
-fn forget(edit away: Map<Text, Away>, id: Str) {
-  claim forgets(id, old away, away)
-
-  if away.has(id) { away.retain((other, _) => other != id) }
 }
 
 // Replaces the attached screens, and returns a Change for each window that has to move or be
@@ -758,79 +664,6 @@ internal spec fn keeps_places(id: Str, before: Desktop, after: Desktop) -> Bool 
   }
 }
 
-// The id isn't away any more, and the others are as they were, in the same order.
-spec fn forgets(id: Str, before: Map<Text, Away>, after: Map<Text, Away>) -> Bool {
-  after.keys() == before.keys().filter(other => other != id)
-    and not after.has(id)
-    and every other: Text {
-      other == id or identical(after.get(other), before.get(other))
-    }
-}
-
-// What's kept of a window that's put away on these screens.
-spec fn is_kept_as(window: Window, kept: Away, attached: Screens) -> Bool {
-  is_going = window.parent is not none and window.perch is not none and window.home.dock is none
-  kept.home == window.home
-    and kept.last_screen == attached.showing(window.rect).id
-    and kept.followed?.parent == (if is_going { window.parent } else { none })
-    and kept.followed?.perch == (if is_going { window.perch } else { none })
-    and every set: ScreenSet {
-      kept.places.get(set)
-        == if set == attached.set() { some(window.rect) } else { window.places.get(set) }
-    }
-}
-
-// `all` has the windows that were away, and then the open ones, none of which has lost its parent.
-spec fn Desktop.is_put_away_as(self, all: Map<Text, Away>) -> Bool {
-  all.keys() == @away_ids() + @ids()
-    and (every id, kept in @away { all.get(id) is some(other) and are_alike(other, kept) })
-    and every id, window in @windows {
-      all.get(id) is some(kept) and is_kept_as(window, kept, @screens)
-    }
-}
-
-spec fn are_alike(a: Away, b: Away) -> Bool {
-  a.home == b.home
-    and a.last_screen == b.last_screen
-    and a.followed == b.followed
-    and every set: ScreenSet { a.places.get(set) == b.places.get(set) }
-}
-
-// A reopened window awaits just one echo. It belongs where it did, unless it has stopped going with
-// the parent that it had. It goes with its present parent if they overlap, and either it was going
-// with that parent or both are where they belong.
-spec fn is_back_as(
-  kept: Away,
-  window: Window,
-  parent_window: read Window?,
-  attached: Screens,
-) -> Bool {
-  opaque
-  has_same_parent = kept.followed is some(followed) and followed.parent == window.parent
-  placed = Window { ..window, home: kept.home, perch: kept.followed?.perch }
-  both_belong = belongs_there(window, attached)
-    and parent_window is some(parent)
-    and belongs_there(parent, attached)
-  window.awaited.rects == [window.rect]
-    and window.perch
-      == (if parent_window?.rect is some(rect) and (has_same_parent or both_belong) {
-        children.perch_of(window.rect, rect, attached)
-      } else {
-        none
-      })
-    and if has_same_parent and window.perch is not none {
-      window.home == kept.home
-    } else {
-      is_home_alone(window.home, placed, attached)
-    }
-}
-
-// The window is exactly where it belongs, and its own screen is attached.
-spec fn belongs_there(window: Window, attached: Screens) -> Bool {
-  window.rect == window.home.rect
-    and attached.displays.any(display => display.id == window.home.display.id)
-}
-
 // The changes are true, and no window has moved without one.
 spec fn describes(changes: [Change], before: Desktop, after: Desktop) -> Bool {
   (every change in changes {
@@ -988,18 +821,6 @@ spec fn Desktop.after_move(self, id: Str, rect: Rect) -> Desktop {
   moved
 }
 
-spec fn Desktop.after_open(self, id: Str, width: Length, height: Length, parent: Str?) -> Desktop {
-  var opened = copy self
-  _ = opened.open(id, width, height, parent) catch _ {}
-  opened
-}
-
-spec fn Desktop.after_close(self, id: Str) -> Desktop {
-  var closed = copy self
-  closed.close(id) catch _ {}
-  closed
-}
-
 spec fn parents_are_open(windows: Map<Text, Window>) -> Bool {
   opaque
   every _, window in windows {
@@ -1045,19 +866,6 @@ proof fn leaving_keeps_memory_fit(
   require has_left(leaving, before, after), after.home == before.home
 
   claim remembers_well(after, title_bar)
-}
-
-// A Map that was read back is equal to the one that was written, but not identical.
-proof fn equal_maps_hold_the_same(
-  desktop: Desktop,
-  written: Map<Text, Away>,
-  loaded: Map<Text, Away>,
-) {
-  require desktop.is_put_away_as(written), loaded == written, loaded.keys() == written.keys()
-
-  claim desktop.is_put_away_as(loaded)
-
-  prove every id, kept in written { loaded.get(id) is some(other) and are_alike(other, kept) }
 }
 
 spec fn has_left(leaving: ScreenSet, before: Window, after: Window) -> Bool {
