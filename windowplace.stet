@@ -1,11 +1,19 @@
 // Finds the least covered spot for a new window, rescues windows when a screen disappears, and puts
 // them back when it returns.
+//
+// This file has the calls, each with its claims. Their workings are in desktop/, where each subject
+// has a part with its code, its definitions and its lemmas. layout/ works out the rectangles, and
+// proved.stet has the laws about several calls.
 
 pub module
 
 must not panic
 
-part desktop/parents, desktop/putting_away, desktop/changing_screens
+part desktop/windows
+part desktop/moving
+part desktop/parents
+part desktop/putting_away
+part desktop/changing_screens
 
 import ./layout/away { Away, Followed }
 import ./layout/children { Perch }
@@ -44,18 +52,6 @@ pub WindowError is Shown {
 // A move or a resize that the caller has to apply.
 pub data Change { id: Text, from: Rect, to: Rect }
 
-// `places` is this window's part of the arrangement for each set of screens: where it was when
-// that set was last replaced. Moving or docking a window makes a new Window, which remembers
-// nothing. `perch` only counts while the window has a parent and isn't docked.
-type Window {
-  rect: Rect,
-  home: Home,
-  parent: Text?,
-  perch: Perch?,
-  places: Map<ScreenSet, Rect> = Map(),
-  awaited: Awaited,
-}
-
 // The attached screens, the windows on them, and those that are put away. It only works out
 // rectangles, and the caller applies them to the real windows.
 pub type Desktop { screens: Screens, windows: Map<Text, Window>, away: Map<Text, Away> }
@@ -70,6 +66,25 @@ pub type Desktop { screens: Screens, windows: Map<Text, Window>, away: Map<Text,
   // A window's parent is open and is older than it, so parents can be rescued before their
   // children.
   claim parents_are_open(@windows) and no_parent_is_younger(@windows)
+
+spec fn remembers_well(window: Window, title_bar: TitleBar) -> Bool {
+  every set, rect in window.places { suits(window.home, rect, set, title_bar) }
+}
+
+spec fn parents_are_open(windows: Map<Text, Window>) -> Bool {
+  opaque
+  every _, window in windows {
+    if window.parent is some(name) { windows.has(name) }
+  }
+}
+
+spec fn no_parent_is_younger(windows: Map<Text, Window>) -> Bool {
+  opaque
+  entries = windows.entry_list()
+  every younger in 0..entries.size {
+    every older in 0..=younger { entries[older].value.parent != entries[younger].key }
+  }
+}
 
 // List the primary screen first.
 pub fn Desktop.new(attached: [Screen], title_bar: TitleBar = TitleBar {}) -> Desktop
@@ -128,18 +143,6 @@ pub fn Desktop.ids(self) -> List<Text> { @windows.keys() }
 
 // Returns the ids of the windows that are put away, earliest first.
 pub fn Desktop.away_ids(self) -> List<Text> { @away.keys() }
-
-fn Desktop.rects(self) -> List<Rect> {
-  claim result.size == @windows.size and every _, window in @windows { result.has(window.rect) }
-  claim every index, id in @ids() { result[index] == @rect(id) }
-
-  @windows.map((_, window) => window.rect)
-}
-
-// Returns a window that has just been put at its home.
-fn Desktop.new_window(self, take home: Home, parent: Str?, take awaited: Awaited) -> Window {
-  Window { rect: home.rect, perch: @perch_at(home.rect, parent), home, parent, awaited }
-}
 
 // Takes charge of a window that's already on screen. Returns where it has to be, which is `rect`
 // unless its title bar was out of reach there.
@@ -279,11 +282,6 @@ pub fn Desktop.report(edit self, id: Str, rect: Rect) -> Rect fails WindowError 
   @move(id, rect)
 }
 
-// Lets proved.stet tell which reports are echoes.
-internal fn Desktop.awaits(self, id: Str, rect: Rect) -> Bool {
-  @windows.get(id) is some(window) and window.awaited.rects.has(rect)
-}
-
 // Docks a window to a half or a corner of a screen, or to all of it, and returns its new rectangle.
 // Unless `screen` names another, that's the screen that shows the most of the window. This
 // counts as a move, unless the window is docked there already, but earlier echoes stay awaited.
@@ -341,32 +339,6 @@ pub fn Desktop.dock(edit self, id: Str, to: Dock, screen: Str? = none) -> Rect f
   }
 
   rect
-}
-
-// The window's own screen is attached, and `screen` names another. If that's a mirror, the
-// rectangles alone can't tell the two apart.
-fn Desktop.belongs_elsewhere(self, id: Str, screen: Str?) -> Bool {
-  screen is some(name)
-    and @windows.get(id) is some(window)
-    and window.home.is_attached(@screens)
-    and window.home.display.id != name
-}
-
-// Records that the user has put a window somewhere else.
-fn Desktop.rehome(edit self, id: Str, take home: Home, take awaited: Awaited) {
-  proved require @windows.has(id)
-  proved require @screens.can_reach(home.rect) and home.allows(home.rect, @screens.displays)
-  proved require home.is_at(home.rect, @screens)
-
-  claim @home_of(id) == (old home) and @rect(id) == (old home).rect
-  claim @awaited_by(id) == (old awaited).rects
-  claim @was_just_put(id) and notices_children(id, old self, self)
-  claim changes_only(id, old self, self) and keeps_family(old self, self)
-  claim identical(@away, old @away)
-
-  rect = home.rect
-  @windows[id] = @new_window(home, @windows[id].parent, awaited)
-  perch_children(edit @windows, id, rect, @screens)
 }
 
 // Forgets a window, whether it's open or away. Its children stay open, and no longer have a parent.
@@ -529,113 +501,3 @@ pub fn Desktop.set_screens(edit self, attached: [Screen]) -> List<Change> fails 
   proof targets_are_rescues(old self, self, targets)
   changes
 }
-
-// The claims above are written in terms of these definitions, which are never compiled.
-
-// Where a window, open or away, is in the arrangement for a set of screens, if it's in it.
-internal spec fn Desktop.place_on(self, set: ScreenSet, id: Str) -> Rect? {
-  window = @windows.get(id) else return (try @away.get(id)).places.get(set)
-  if set == @screens.set() { window.rect } else { window.places.get(set) }
-}
-
-// What a window, open or away, is docked to.
-internal spec fn Desktop.dock_of(self, id: Str) -> Dock? {
-  if @away.get(id) is some(kept) { kept.home.dock } else { @docked_to(id) }
-}
-
-// A window has lost neither its dock nor its place on any set of screens.
-internal spec fn keeps_places(id: Str, before: Desktop, after: Desktop) -> Bool {
-  after.dock_of(id) == before.dock_of(id) and every set: ScreenSet {
-    if before.place_on(set, id) is some(rect) { after.place_on(set, id) == rect }
-  }
-}
-
-// The screens, and all windows but one, are as they were, in every arrangement. Only its children
-// may lie differently over their parent, and one that it has left behind belongs where it is.
-spec fn changes_only(id: Str, before: Desktop, after: Desktop) -> Bool {
-  after.screens == before.screens and every other: Text {
-    other == id
-      or (after.rect(other) == before.rect(other)
-        and after.docked_to(other) == before.docked_to(other)
-        and belongs_as_it_should(other, before, after)
-        and after.awaited_by(other) == before.awaited_by(other)
-        and (after.perch_of(other) == before.perch_of(other) or before.parent_of(other) == id)
-        and every set: ScreenSet { after.place_on(set, other) == before.place_on(set, other) })
-  }
-}
-
-// A rescue will start from where the window is now. No other set of screens has a place for it, so
-// none can undo what the user has just done.
-spec fn Desktop.was_just_put(self, id: Str) -> Bool {
-  @windows.get(id) is some(window)
-    and window.home.is_at(window.rect, @screens)
-    and window.perch == @perch_at(window.rect, window.parent)
-    and every set: ScreenSet { set == @screens.set() or @place_on(set, id) is none }
-}
-
-spec fn Desktop.home_of(self, id: Str) -> Home? { @windows.get(id)?.home }
-
-internal spec fn Desktop.awaited_by(self, id: Str) -> [Rect] {
-  if @windows.get(id) is some(window) { window.awaited.rects } else { [] }
-}
-
-// Every window is just as it was, apart from the echoes that this one awaits.
-spec fn only_awaits_differently(id: Str, before: Desktop, after: Desktop) -> Bool {
-  every other, window in before.windows {
-    after.windows.get(other) is some(later)
-      and identical(
-        later,
-        if other == id { Window { ..window, awaited: later.awaited } } else { window },
-      )
-  }
-}
-
-spec fn Desktop.after_move(self, id: Str, rect: Rect) -> Desktop {
-  var moved = copy self
-  _ = moved.move(id, rect) catch _ {}
-  moved
-}
-
-spec fn parents_are_open(windows: Map<Text, Window>) -> Bool {
-  opaque
-  every _, window in windows {
-    if window.parent is some(name) { windows.has(name) }
-  }
-}
-
-spec fn no_parent_is_younger(windows: Map<Text, Window>) -> Bool {
-  opaque
-  entries = windows.entry_list()
-  every younger in 0..entries.size {
-    every older in 0..=younger { entries[older].value.parent != entries[younger].key }
-  }
-}
-
-// There is one more window, which is the youngest, and the others have the same parents.
-spec fn adds_window(id: Str, parent: Str?, before: Desktop, after: Desktop) -> Bool {
-  after.ids() == before.ids() + [id] and every other: Text {
-    after.parent_of(other) == if other == id { parent } else { before.parent_of(other) }
-  }
-}
-
-// The window is docked if its rectangle fills a dock on any screen, and only then.
-spec fn Desktop.notices_dock(self, id: Str, rect: Rect) -> Bool {
-  (@docked_to(id) is not none) == homes.fills_a_dock(rect, @screens.displays)
-}
-
-spec fn Desktop.can_create(self, id: Str, parent: Str?) -> Bool {
-  not @windows.has(id) and if parent is some(name) { @windows.has(name) }
-}
-
-spec fn remembers_well(window: Window, title_bar: TitleBar) -> Bool {
-  every set, rect in window.places { suits(window.home, rect, set, title_bar) }
-}
-
-internal spec fn Desktop.has_attached(self, attached: [Screen]) -> Bool {
-  screens.are_acceptable(attached, @screens.title_bar)
-    and @screens.displays == screens.displays_of(attached, @screens.title_bar)
-}
-
-internal spec fn Desktop.screen_set(self) -> ScreenSet { @screens.set() }
-
-internal spec fn Desktop.title_bar(self) -> TitleBar { @screens.title_bar }
