@@ -80,19 +80,12 @@ fn release_children(edit windows: Map<Text, Window>, closed: Str, attached: Scre
   }
 }
 
-// Returns where a child belongs once its parent leaves it. If it has followed that parent to
-// another screen it stays there, unless it's waiting for its own to return.
+// Returns where a child belongs once its parent leaves it.
 fn Window.home_alone(self, attached: Screens) -> Home {
   claim is_home_alone(result, self, attached) and result.dock == @home.dock
 
-  if @perch is none
-      or @home.dock is not none
-      or not @home.is_attached(attached)
-      or attached.showing(@rect).id == @home.display.id {
-    return @home
-  }
-
-  Home.undocked(attached, @rect)
+  if @perch is none or @home.dock is not none { return @home }
+  @home.left_behind_at(@rect, attached)
 }
 
 // Its own screen has gone, and it isn't following a parent.

@@ -50,6 +50,8 @@ fn Desktop.rect_to_reopen(self, kept: Away, parent: Str?) -> Rect {
   if kept.may_step(@screens, parent) { Corners(@rects()).step_off(rect, @screens) } else { rect }
 }
 
+// Returns a window that was away, and has reopened at `rect`. It keeps going with the parent that
+// it was going with if they still overlap, and otherwise that parent has left it behind.
 fn brought_back(
   kept: Away,
   rect: Rect,
@@ -65,34 +67,33 @@ fn brought_back(
   claim result.home.dock == kept.home.dock and identical(result.places, kept.places)
   claim remembers_well(result, attached.title_bar)
 
-  var window = Window {
+  perch = if parent_window is some(now) {
+    children.perch_of(rect, now.rect, attached)
+  } else {
+    none
+  }
+
+  keeps_going = kept.perch_over(parent) is not none and perch is not none
+  is_left_behind = kept.followed is not none and not keeps_going
+  home = if is_left_behind { kept.home.left_behind_at(rect, attached) } else { kept.home }
+
+  // The user has moved neither window, so an overlap that a rescue brought about mustn't tie them.
+  may_start = parent_window is some(now)
+    and is_where_it_belongs(rect, home, attached)
+    and is_where_it_belongs(now.rect, now.home, attached)
+
+  Window {
     rect,
-    home: kept.home,
+    home,
     parent,
-    perch: kept.followed?.perch,
+    perch: if keeps_going or may_start { perch } else { none },
     places: kept.places,
     awaited: Awaited.only(none, rect),
   }
-
-  // It's as if a former parent had just been closed, and the present one had just been moved. But
-  // the user has moved neither, so an overlap that a rescue brought about mustn't tie the two.
-  has_same_parent = kept.followed?.parent == parent
-  if not has_same_parent {
-    window.home = window.home_alone(attached)
-    window.perch = none
-  }
-
-  if parent_window is some(now)
-      and (has_same_parent
-        or (window.is_where_it_belongs(attached) and now.is_where_it_belongs(attached))) {
-    window.perch_on(now.rect, attached)
-  }
-
-  window
 }
 
-fn Window.is_where_it_belongs(self, attached: Screens) -> Bool {
-  @rect == @home.rect and @home.is_attached(attached)
+fn is_where_it_belongs(rect: Rect, home: Home, attached: Screens) -> Bool {
+  rect == home.rect and home.is_attached(attached)
 }
 
 // The rest is for claims, and is never compiled.
@@ -158,19 +159,19 @@ spec fn is_back_as(
   attached: Screens,
 ) -> Bool {
   opaque
-  has_same_parent = kept.followed is some(followed) and followed.parent == window.parent
+  was_going = kept.followed is some(followed) and followed.parent == window.parent
   placed = Window { ..window, home: kept.home, perch: kept.followed?.perch }
   both_belong = belongs_there(window, attached)
     and parent_window is some(parent)
     and belongs_there(parent, attached)
   window.awaited.rects == [window.rect]
     and window.perch
-      == (if parent_window?.rect is some(rect) and (has_same_parent or both_belong) {
+      == (if parent_window?.rect is some(rect) and (was_going or both_belong) {
         children.perch_of(window.rect, rect, attached)
       } else {
         none
       })
-    and if has_same_parent and window.perch is not none {
+    and if was_going and window.perch is not none {
       window.home == kept.home
     } else {
       is_home_alone(window.home, placed, attached)

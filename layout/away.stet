@@ -10,6 +10,12 @@ pub data Away { home: Home, last_screen: Text, followed: Followed?, places: Map<
 // The parent that a window was going with, and how it lay over it.
 pub data Followed { parent: Text, perch: Perch }
 
+// Returns how the window lay over this parent, if it was going with it.
+pub fn Away.perch_over(self, parent: Str?) -> read Perch? {
+  followed = try @followed
+  if followed.parent == parent { followed.perch } else { none }
+}
+
 // Returns where the window reopens, before any steps.
 pub fn Away.rect_on(self, screens: Screens, parent: Str?, parent_rect: Rect?) -> Rect {
   proved require @is_sound(screens.title_bar) and (parent is none) == (parent_rect is none)

@@ -44,6 +44,13 @@ pub fn Home.docked(display: Display, dock: Dock) -> Home {
 
 pub fn Home.is_attached(self, screens: Screens) -> Bool { screens.find(@display.id) is not none }
 
+// Returns where a child at `rect` belongs once it stops going with its parent. If it has followed
+// that parent to another screen it stays there, unless it's waiting for its own to return.
+pub fn Home.left_behind_at(self, rect: Rect, screens: Screens) -> Home {
+  if not @is_attached(screens) or screens.showing(rect).id == @display.id { return self }
+  Home.undocked(screens, rect)
+}
+
 // Only a window whose own screen has gone steps off another's corner, and a docked one mustn't
 // leave its dock.
 pub fn Home.may_step(self, screens: Screens) -> Bool { @dock is none and not @is_attached(screens) }
