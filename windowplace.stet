@@ -15,8 +15,8 @@ part desktop/parents
 part desktop/putting_away
 part desktop/changing_screens
 
-import ./layout/away { Away, Followed }
-import ./layout/children { Perch }
+import ./layout/away { Away }
+import ./layout/children { Followed, Perch }
 import ./layout/docks
 import ./layout/echoes { Awaited }
 import ./layout/geometry
@@ -74,7 +74,7 @@ spec fn remembers_well(window: Window, title_bar: TitleBar) -> Bool {
 spec fn parents_are_open(windows: Map<Text, Window>) -> Bool {
   opaque
   every _, window in windows {
-    if window.parent is some(name) { windows.has(name) }
+    if window.parent() is some(name) { windows.has(name) }
   }
 }
 
@@ -82,7 +82,7 @@ spec fn no_parent_is_younger(windows: Map<Text, Window>) -> Bool {
   opaque
   entries = windows.entry_list()
   every younger in 0..entries.size {
-    every older in 0..=younger { entries[older].value.parent != entries[younger].key }
+    every older in 0..=younger { entries[older].value.parent() != entries[younger].key }
   }
 }
 

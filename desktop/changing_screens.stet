@@ -51,14 +51,19 @@ fn Desktop.rescued(
   corners: Corners,
   next: Screens,
 ) -> Rect {
-  proved require if window.parent is some(name) { placed.has(name) }
+  proved require if window.parent() is some(name) { placed.has(name) }
 
   claim next.can_reach(result) and window.home.allows(result, next.displays)
   claim @is_rescued_to(window, result, parent_in(placed, window), corners.windows, next)
 
   home = window.home
-  if window.parent is some(name) and window.perch is some(perch) and home.dock is none {
-    return perch.rect_over(placed[name], home.rect.width, home.rect.height, next)
+  if window.followed() is some(followed) {
+    return followed.perch.rect_over(
+      placed[followed.parent],
+      home.rect.width,
+      home.rect.height,
+      next,
+    )
   }
 
   rect = home.rect_on(next, @screens.showing(window.rect).id)
@@ -102,8 +107,7 @@ fn rearrange(edit windows: Map<Text, Window>, leaving: ScreenSet, targets: Map<T
     (old windows).get(id) is some(before)
       and after.rect == targets[id]
       and after.home == before.home
-      and after.parent == before.parent
-      and after.perch == before.perch
+      and after.tie == before.tie
       and has_left(leaving, before, after)
       and after.awaited.rects == echoes.after_sending(before.awaited.rects, before.rect, after.rect)
   }
@@ -147,7 +151,7 @@ spec fn rescues_all(before: Desktop, after: Desktop) -> Bool {
   every index, id in before.ids() {
     if before.place_on(after.screens.set(), id) is none {
       window = before.windows[id]
-      parent_after = if window.parent is some(name) { after.rect(name) } else { none }
+      parent_after = if window.parent() is some(name) { after.rect(name) } else { none }
       older = after.rects().first_items(index)
       after.rect(id) is some(rect)
         and before.is_rescued_to(window, rect, parent_after, older, after.screens)
@@ -166,7 +170,7 @@ spec fn Desktop.is_rescued_to(
   next: Screens,
 ) -> Bool {
   opaque
-  if window.parent is not none and window.perch is some(perch) and window.home.dock is none {
+  if window.followed()?.perch is some(perch) {
     return parent_after is some(after)
       and perch.is_followed(rect, after, window.home.rect.width, window.home.rect.height, next)
   }
@@ -180,7 +184,7 @@ spec fn Desktop.rescues_to(self, rects: Map<Text, Rect>, next: Screens) -> Bool 
   every index, id in rects.keys() {
     @windows.get(id) is some(window)
       and if @place_on(next.set(), id) is none {
-        (if window.parent is some(name) { rects.has(name) })
+        (if window.parent() is some(name) { rects.has(name) })
           and @is_rescued_to(
             window,
             rects[id],
@@ -192,7 +196,9 @@ spec fn Desktop.rescues_to(self, rects: Map<Text, Rect>, next: Screens) -> Bool 
   }
 }
 
-spec fn parent_in(rects: Map<Text, Rect>, window: Window) -> Rect? { rects.get(try window.parent) }
+spec fn parent_in(rects: Map<Text, Rect>, window: Window) -> Rect? {
+  rects.get(try window.parent())
+}
 
 spec fn has_left(leaving: ScreenSet, before: Window, after: Window) -> Bool {
   every set: ScreenSet {
@@ -226,7 +232,7 @@ proof fn younger_windows_change_no_rescue(
 
   require if desktop.place_on(next.set(), id) is none {
     window = desktop.windows[id]
-    (if window.parent is some(name) { earlier.has(name) })
+    (if window.parent() is some(name) { earlier.has(name) })
       and desktop.is_rescued_to(window, rect, parent_in(earlier, window), earlier.values(), next)
   }
 

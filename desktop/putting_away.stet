@@ -9,13 +9,7 @@ fn Window.as_away(self, attached: Screens) -> Away {
 
   var places = @places
   places[attached.set()] = @rect
-  followed = if @parent is some(parent) and @perch is some(perch) and @home.dock is none {
-    Followed { parent, perch }
-  } else {
-    none
-  }
-
-  Away { home: @home, last_screen: attached.showing(@rect).id, followed, places }
+  Away { home: @home, last_screen: attached.showing(@rect).id, followed: @followed(), places }
 }
 
 fn Desktop.all_put_away(self) -> Map<Text, Away> {
@@ -33,8 +27,6 @@ fn forget(edit away: Map<Text, Away>, id: Str) {
 
   if away.has(id) { away.retain((other, _) => other != id) }
 }
-
-fn Desktop.parent_window(self, parent: Str?) -> read Window? { @windows.get(try parent) }
 
 // Gathering the corners takes a pass over the open windows, so it's only done for one that may
 // step.
@@ -62,17 +54,12 @@ fn brought_back(
   proved require kept.is_sound(attached.title_bar) and (parent is none) == (parent_window is none)
 
   claim result.rect == rect
-    and result.parent == parent
+    and result.parent() == parent
     and is_back_as(kept, result, parent_window, attached)
   claim result.home.dock == kept.home.dock and identical(result.places, kept.places)
   claim remembers_well(result, attached.title_bar)
 
-  perch = if parent_window is some(now) {
-    children.perch_of(rect, now.rect, attached)
-  } else {
-    none
-  }
-
+  perch = perch_on(parent_window?.rect, rect, kept.home.dock, attached)
   keeps_going = kept.perch_over(parent) is not none and perch is not none
   is_left_behind = kept.followed is not none and not keeps_going
   home = if is_left_behind { kept.home.left_behind_at(rect, attached) } else { kept.home }
@@ -85,8 +72,7 @@ fn brought_back(
   Window {
     rect,
     home,
-    parent,
-    perch: if keeps_going or may_start { perch } else { none },
+    tie: Tie(parent, if keeps_going or may_start { perch } else { none }),
     places: kept.places,
     awaited: Awaited.only(none, rect),
   }
@@ -100,11 +86,9 @@ fn is_where_it_belongs(rect: Rect, home: Home, attached: Screens) -> Bool {
 
 // What's kept of a window that's put away on these screens.
 spec fn is_kept_as(window: Window, kept: Away, attached: Screens) -> Bool {
-  is_going = window.parent is not none and window.perch is not none and window.home.dock is none
   kept.home == window.home
     and kept.last_screen == attached.showing(window.rect).id
-    and kept.followed?.parent == (if is_going { window.parent } else { none })
-    and kept.followed?.perch == (if is_going { window.perch } else { none })
+    and kept.followed == window.followed()
     and every set: ScreenSet {
       kept.places.get(set)
         == if set == attached.set() { some(window.rect) } else { window.places.get(set) }
@@ -159,22 +143,20 @@ spec fn is_back_as(
   attached: Screens,
 ) -> Bool {
   opaque
-  was_going = kept.followed is some(followed) and followed.parent == window.parent
-  placed = Window { ..window, home: kept.home, perch: kept.followed?.perch }
+  was_going = kept.followed is some(followed) and followed.parent == window.parent()
   both_belong = belongs_there(window, attached)
     and parent_window is some(parent)
     and belongs_there(parent, attached)
   window.awaited.rects == [window.rect]
-    and window.perch
-      == (if parent_window?.rect is some(rect) and (was_going or both_belong) {
-        children.perch_of(window.rect, rect, attached)
-      } else {
-        none
-      })
-    and if was_going and window.perch is not none {
+    and lies_over(
+      window,
+      if was_going or both_belong { parent_window?.rect } else { none },
+      attached,
+    )
+    and if was_going and window.followed() is not none {
       window.home == kept.home
     } else {
-      is_home_alone(window.home, placed, attached)
+      is_home_alone(window.home, kept.home, kept.followed, window.rect, attached)
     }
 }
 

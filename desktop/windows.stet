@@ -1,17 +1,17 @@
 // An open window, and the definitions that the claims on every subject share.
 part of windowplace
 
-// `places` is this window's part of the arrangement for each set of screens: where it was when
-// that set was last replaced. Moving or docking a window makes a new Window, which remembers
-// nothing. `perch` only counts while the window has a parent and isn't docked.
+// `places` is this window's part of the arrangement for each set of screens: where it was when that
+// set was last replaced. Moving or docking a window makes a new Window, which has no places.
 type Window {
   rect: Rect,
   home: Home,
-  parent: Text?,
-  perch: Perch?,
+  tie: Tie,
   places: Map<ScreenSet, Rect> = Map(),
   awaited: Awaited,
 }
+  // A docked window never goes with its parent.
+  claim @tie is not :goes_with(_) or @home.dock is none
 
 fn Desktop.rects(self) -> List<Rect> {
   claim result.size == @windows.size and every _, window in @windows { result.has(window.rect) }

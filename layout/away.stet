@@ -1,14 +1,11 @@
 // What's kept of a window while it's put away, and where it reopens.
-import ./children { Perch }
+import ./children { Followed, Perch }
 import ./geometry { Rect }
 import ./homes { Home }
 import ./screens { ScreenSet, Screens, TitleBar }
 
 // `last_screen` is the one that it was put away on, and `places` includes the set that had it.
 pub data Away { home: Home, last_screen: Text, followed: Followed?, places: Map<ScreenSet, Rect> }
-
-// The parent that a window was going with, and how it lay over it.
-pub data Followed { parent: Text, perch: Perch }
 
 // Returns how the window lay over this parent, if it was going with it.
 pub fn Away.perch_over(self, parent: Str?) -> read Perch? {

@@ -23,6 +23,10 @@ pub type Perch { child: Rect, parent: Rect, display: Display, hidden_area: i128 
 
 pub Perch is Json
 
+// The parent that a window goes with, and how it lies over it. A window has this whether it's open
+// or away, but never while it's docked.
+pub data Followed { parent: Text, perch: Perch }
+
 // Returns none if the child doesn't overlap its parent.
 pub fn perch_of(child: Rect, parent: Rect, screens: Screens) -> Perch? {
   claim (result is not none) == (child.overlap(parent) > 0)
