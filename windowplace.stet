@@ -17,6 +17,7 @@ part desktop/changing_screens
 
 import ./layout/away { Away }
 import ./layout/children { Followed, Perch }
+import ./layout/destinations
 import ./layout/docks
 import ./layout/echoes { Awaited }
 import ./layout/geometry

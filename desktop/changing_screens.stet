@@ -28,12 +28,12 @@ fn Desktop.rects_on(self, next: Screens) -> Map<Text, Rect> {
     invariant rects.keys() + _rest.keys() == @ids()
     invariant corners.windows == rects.values() and @rescues_to(rects, next)
 
-    known = if is_same_set { window.rect } else { window.places.get(arriving) }
+    place = if is_same_set { window.rect } else { window.places.get(arriving) }
     proof suits_in_any_order(window.home, window.rect, @screens)
-    proof suits_in_any_order(window.home, known else window.rect, next)
+    proof suits_in_any_order(window.home, place else window.rect, next)
     prove not rects.has(id)
     spec earlier = rects
-    target = known else @rescued(window, rects, corners, next)
+    target = @target_of(window, place, rects, corners, next)
     rects[id] = target
     corners.add(target)
     proof younger_windows_change_no_rescue(self, earlier, id, target, rects, next)
@@ -42,32 +42,37 @@ fn Desktop.rects_on(self, next: Screens) -> Map<Text, Rect> {
   rects
 }
 
-// Returns where a window goes on screens that it has no remembered place on. `placed` has the new
-// rectangles of the windows that are older than this one, and `corners` has their corners.
-fn Desktop.rescued(
+// Returns where one window goes. `place` is its place on the next screens, `placed` has the new
+// rectangles of the windows that are older than it, and `corners` has their corners.
+fn Desktop.target_of(
   self,
   window: Window,
+  place: Rect?,
   placed: Map<Text, Rect>,
   corners: Corners,
   next: Screens,
 ) -> Rect {
   proved require if window.parent() is some(name) { placed.has(name) }
-
-  claim next.can_reach(result) and window.home.allows(result, next.displays)
-  claim @is_rescued_to(window, result, parent_in(placed, window), corners.windows, next)
-
-  home = window.home
-  if window.followed() is some(followed) {
-    return followed.perch.rect_over(
-      placed[followed.parent],
-      home.rect.width,
-      home.rect.height,
-      next,
-    )
+  proved require if place is some(rect) {
+    next.can_reach(rect) and window.home.allows(rect, next.displays)
   }
 
-  rect = home.rect_on(next, @screens.showing(window.rect).id)
-  if home.may_step(next) { corners.step_off(rect, next) } else { rect }
+  claim next.can_reach(result) and window.home.allows(result, next.displays)
+  claim if place is some(rect) {
+    result == rect
+  } else {
+    @is_rescued_to(window, result, parent_in(placed, window), corners.windows, next)
+  }
+
+  destinations.choose(
+    place,
+    window.home,
+    window.followed(),
+    next,
+    rect_of_parent: name => placed[name],
+    last_screen: () => @screens.showing(window.rect).id,
+    step_off: start => corners.step_off(start, next),
+  )
 }
 
 fn changes_to(targets: Map<Text, Rect>, windows: Map<Text, Window>) -> List<Change> {
@@ -170,12 +175,17 @@ spec fn Desktop.is_rescued_to(
   next: Screens,
 ) -> Bool {
   opaque
-  if window.followed()?.perch is some(perch) {
-    return parent_after is some(after)
-      and perch.is_followed(rect, after, window.home.rect.width, window.home.rect.height, next)
-  }
-
-  window.home.is_rescued_to(rect, next, @screens.showing(window.rect).id, older)
+  last_screen = @screens.showing(window.rect).id
+  destinations.is_destination(
+    rect,
+    none,
+    window.home,
+    window.followed(),
+    parent_after,
+    last_screen,
+    older,
+    next,
+  )
 }
 
 // Each of these windows that has no remembered place is rescued, given where those before it go.

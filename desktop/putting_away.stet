@@ -28,8 +28,6 @@ fn forget(edit away: Map<Text, Away>, id: Str) {
   if away.has(id) { away.retain((other, _) => other != id) }
 }
 
-// Gathering the corners takes a pass over the open windows, so it's only done for one that may
-// step.
 fn Desktop.rect_to_reopen(self, kept: Away, parent: Str?) -> Rect {
   proved require kept.is_sound(@screens.title_bar)
   proved require if parent is some(name) { @windows.has(name) }
@@ -38,8 +36,17 @@ fn Desktop.rect_to_reopen(self, kept: Away, parent: Str?) -> Rect {
   claim if kept.places.get(@screens.set()) is some(place) { result == place }
   claim kept.reopens_at(result, @screens, parent, @parent_window(parent)?.rect, @rects())
 
-  rect = kept.rect_on(@screens, parent, @parent_window(parent)?.rect)
-  if kept.may_step(@screens, parent) { Corners(@rects()).step_off(rect, @screens) } else { rect }
+  place = kept.places.get(@screens.set())
+  proof suits_in_any_order(kept.home, place else kept.home.rect, @screens)
+  destinations.choose(
+    place,
+    kept.home,
+    kept.following(parent),
+    @screens,
+    rect_of_parent: name => @windows[name].rect,
+    last_screen: () => kept.last_screen,
+    step_off: start => Corners(@rects()).step_off(start, @screens),
+  )
 }
 
 // Returns a window that was away, and has reopened at `rect`. It keeps going with the parent that
@@ -60,7 +67,7 @@ fn brought_back(
   claim remembers_well(result, attached.title_bar)
 
   perch = perch_on(parent_window?.rect, rect, kept.home.dock, attached)
-  keeps_going = kept.perch_over(parent) is not none and perch is not none
+  keeps_going = kept.following(parent) is not none and perch is not none
   is_left_behind = kept.followed is not none and not keeps_going
   home = if is_left_behind { kept.home.left_behind_at(rect, attached) } else { kept.home }
 

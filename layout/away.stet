@@ -1,5 +1,6 @@
-// What's kept of a window while it's put away, and where it reopens.
-import ./children { Followed, Perch }
+// What's kept of a window while it's put away.
+import ./children { Followed }
+import ./destinations
 import ./geometry { Rect }
 import ./homes { Home }
 import ./screens { ScreenSet, Screens, TitleBar }
@@ -7,37 +8,9 @@ import ./screens { ScreenSet, Screens, TitleBar }
 // `last_screen` is the one that it was put away on, and `places` includes the set that had it.
 pub data Away { home: Home, last_screen: Text, followed: Followed?, places: Map<ScreenSet, Rect> }
 
-// Returns how the window lay over this parent, if it was going with it.
-pub fn Away.perch_over(self, parent: Str?) -> read Perch? {
-  followed = try @followed
-  if followed.parent == parent { followed.perch } else { none }
-}
-
-// Returns where the window reopens, before any steps.
-pub fn Away.rect_on(self, screens: Screens, parent: Str?, parent_rect: Rect?) -> Rect {
-  proved require @is_sound(screens.title_bar) and (parent is none) == (parent_rect is none)
-
-  claim screens.can_reach(result) and @home.allows(result, screens.displays)
-  claim if @may_step(screens, parent) {
-    @home.keeps_its_place(result, screens, @last_screen)
-  } else {
-    every older: List<Rect> { @reopens_at(result, screens, parent, parent_rect, older) }
-  }
-
-  proof homes.suits_in_any_order(@home, @places.get(screens.set()) else @home.rect, screens)
-  if @places.get(screens.set()) is some(place) { return place }
-  if @followed is some(followed) and followed.parent == parent and parent_rect is some(rect) {
-    return followed.perch.rect_over(rect, @home.rect.width, @home.rect.height, screens)
-  }
-
-  @home.rect_on(screens, @last_screen)
-}
-
-// A window doesn't step from its place on these screens, or while it follows its parent.
-pub fn Away.may_step(self, screens: Screens, parent: Str?) -> Bool {
-  @home.may_step(screens)
-    and not @places.has(screens.set())
-    and not (@followed is some(followed) and followed.parent == parent)
+// Returns `followed` only if this is the parent that the window was going with.
+pub fn Away.following(self, parent: Str?) -> read Followed? {
+  if @followed?.parent == parent { @followed } else { none }
 }
 
 // Wherever the window reopens, its title bar will be reachable and it will fill any dock that it
@@ -57,10 +30,9 @@ pub spec fn Away.reopens_at(
   older: [Rect],
 ) -> Bool {
   opaque
-  if @places.get(screens.set()) is some(place) { return rect == place }
-  if @followed is some(followed) and followed.parent == parent and parent_rect is some(now) {
-    return followed.perch.is_followed(rect, now, @home.rect.width, @home.rect.height, screens)
-  }
-
-  @home.is_rescued_to(rect, screens, @last_screen, older)
+  place = @places.get(screens.set())
+  followed = if @followed?.parent == parent { @followed } else { none }
+  destinations.is_destination(
+    rect, place, @home, followed, parent_rect, @last_screen, older, screens,
+  )
 }
