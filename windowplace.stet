@@ -75,7 +75,7 @@ spec fn remembers_well(window: Window, title_bar: TitleBar) -> Bool {
 spec fn parents_are_open(windows: Map<Text, Window>) -> Bool {
   opaque
   every _, window in windows {
-    if window.parent() is some(name) { windows.has(name) }
+    if window.parent is some(name) { windows.has(name) }
   }
 }
 
@@ -83,7 +83,7 @@ spec fn no_parent_is_younger(windows: Map<Text, Window>) -> Bool {
   opaque
   entries = windows.entry_list()
   every younger in 0..entries.size {
-    every older in 0..=younger { entries[older].value.parent() != entries[younger].key }
+    every older in 0..=younger { entries[older].value.parent != entries[younger].key }
   }
 }
 
@@ -434,7 +434,7 @@ pub fn Desktop.reopen(
   kept = @away.get(id) else return @open(id, width, height, parent)
   if parent is some(name) and not @windows.has(name) { fail :unknown_window(name) }
   rect = @rect_to_reopen(kept, parent)
-  window = brought_back(kept, rect, parent, @parent_window(parent), @screens)
+  window = @brought_back(kept, rect, parent)
   forget(edit @away, id)
   @windows[id] = window
   rect

@@ -44,7 +44,7 @@ fn Desktop.rects_on(self, next: Screens) -> Map<Text, Rect> {
 
 // Returns where one window goes. `place` is its place on the next screens, `placed` has the new
 // rectangles of the windows that are older than it, and `corners` has their corners.
-fn Desktop.target_of(
+inline fn Desktop.target_of(
   self,
   window: Window,
   place: Rect?,
@@ -52,7 +52,7 @@ fn Desktop.target_of(
   corners: Corners,
   next: Screens,
 ) -> Rect {
-  proved require if window.parent() is some(name) { placed.has(name) }
+  proved require if window.parent is some(name) { placed.has(name) }
   proved require if place is some(rect) {
     next.can_reach(rect) and window.home.allows(rect, next.displays)
   }
@@ -67,7 +67,7 @@ fn Desktop.target_of(
   destinations.choose(
     place,
     window.home,
-    window.followed(),
+    window.followed,
     next,
     rect_of_parent: name => placed[name],
     last_screen: () => @screens.showing(window.rect).id,
@@ -92,9 +92,8 @@ fn changes_to(targets: Map<Text, Rect>, windows: Map<Text, Window>) -> List<Chan
 
   var changes = List<Change>()
   for id, window in windows {
-    if targets[id] != window.rect {
-      changes.push(Change { id, from: window.rect, to: targets[id] })
-    }
+    to = targets[id]
+    if to != window.rect { changes.push(Change { id, from: window.rect, to }) }
   }
 
   changes
@@ -112,7 +111,8 @@ fn rearrange(edit windows: Map<Text, Window>, leaving: ScreenSet, targets: Map<T
     (old windows).get(id) is some(before)
       and after.rect == targets[id]
       and after.home == before.home
-      and after.tie == before.tie
+      and after.parent == before.parent
+      and after.followed == before.followed
       and has_left(leaving, before, after)
       and after.awaited.rects == echoes.after_sending(before.awaited.rects, before.rect, after.rect)
   }
@@ -156,7 +156,7 @@ spec fn rescues_all(before: Desktop, after: Desktop) -> Bool {
   every index, id in before.ids() {
     if before.place_on(after.screens.set(), id) is none {
       window = before.windows[id]
-      parent_after = if window.parent() is some(name) { after.rect(name) } else { none }
+      parent_after = if window.parent is some(name) { after.rect(name) } else { none }
       older = after.rects().first_items(index)
       after.rect(id) is some(rect)
         and before.is_rescued_to(window, rect, parent_after, older, after.screens)
@@ -177,14 +177,7 @@ spec fn Desktop.is_rescued_to(
   opaque
   last_screen = @screens.showing(window.rect).id
   destinations.is_destination(
-    rect,
-    none,
-    window.home,
-    window.followed(),
-    parent_after,
-    last_screen,
-    older,
-    next,
+    rect, none, window.home, window.followed, parent_after, last_screen, older, next,
   )
 }
 
@@ -194,7 +187,7 @@ spec fn Desktop.rescues_to(self, rects: Map<Text, Rect>, next: Screens) -> Bool 
   every index, id in rects.keys() {
     @windows.get(id) is some(window)
       and if @place_on(next.set(), id) is none {
-        (if window.parent() is some(name) { rects.has(name) })
+        (if window.parent is some(name) { rects.has(name) })
           and @is_rescued_to(
             window,
             rects[id],
@@ -206,9 +199,7 @@ spec fn Desktop.rescues_to(self, rects: Map<Text, Rect>, next: Screens) -> Bool 
   }
 }
 
-spec fn parent_in(rects: Map<Text, Rect>, window: Window) -> Rect? {
-  rects.get(try window.parent())
-}
+spec fn parent_in(rects: Map<Text, Rect>, window: Window) -> Rect? { rects.get(try window.parent) }
 
 spec fn has_left(leaving: ScreenSet, before: Window, after: Window) -> Bool {
   every set: ScreenSet {
@@ -242,7 +233,7 @@ proof fn younger_windows_change_no_rescue(
 
   require if desktop.place_on(next.set(), id) is none {
     window = desktop.windows[id]
-    (if window.parent() is some(name) { earlier.has(name) })
+    (if window.parent is some(name) { earlier.has(name) })
       and desktop.is_rescued_to(window, rect, parent_in(earlier, window), earlier.values(), next)
   }
 

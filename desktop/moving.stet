@@ -4,8 +4,8 @@ part of windowplace
 
 // Returns a window that has just been put at its home.
 fn Desktop.new_window(self, take home: Home, parent: Str?, take awaited: Awaited) -> Window {
-  perch = perch_on(@parent_window(parent)?.rect, home.rect, home.dock, @screens)
-  Window { rect: home.rect, home, tie: Tie(parent, perch), awaited }
+  followed = @followed_at(home.rect, home.dock, parent)
+  Window { rect: home.rect, home, parent, followed, awaited }
 }
 
 // Records that the user has put a window somewhere else.
@@ -21,7 +21,7 @@ fn Desktop.rehome(edit self, id: Str, take home: Home, take awaited: Awaited) {
   claim identical(@away, old @away)
 
   rect = home.rect
-  @windows[id] = @new_window(home, @windows[id].parent(), awaited)
+  @windows[id] = @new_window(home, @windows[id].parent, awaited)
   perch_children(edit @windows, id, rect, @screens)
 }
 
@@ -57,7 +57,7 @@ spec fn adds_window(id: Str, parent: Str?, before: Desktop, after: Desktop) -> B
 spec fn Desktop.was_just_put(self, id: Str) -> Bool {
   @windows.get(id) is some(window)
     and window.home.is_at(window.rect, @screens)
-    and lies_over(window, @parent_window(window.parent())?.rect, @screens)
+    and lies_over(window, @parent_window(window.parent)?.rect, @screens)
     and every set: ScreenSet { set == @screens.set() or @place_on(set, id) is none }
 }
 

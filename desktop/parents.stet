@@ -1,31 +1,18 @@
 // Whether a child goes with its parent, and what becomes of it when that's moved, docked or closed.
 part of windowplace
 
-// A window that has a parent either goes with it when the screens change, or is placed on its own.
-type Tie = no_parent | loose(Text) | goes_with(Followed)
-
-fn Tie.new(take parent: Text?, take perch: Perch?) -> Tie {
-  id = parent else return :no_parent
-  :goes_with(Followed { parent: id, perch: perch else return :loose(id) })
-}
-
-fn Window.parent(self) -> Str? {
-  match @tie {
-    :no_parent => none
-    :loose(id) => id
-    :goes_with(followed) => followed.parent
-  }
-}
-
-fn Window.followed(self) -> read Followed? {
-  if @tie is :goes_with(followed) { followed } else { none }
-}
-
 fn Desktop.parent_window(self, parent: Str?) -> read Window? { @windows.get(try parent) }
 
 // A child can go with its parent if they overlap, and it isn't docked. Every perch comes from here.
-fn perch_on(parent_rect: Rect?, rect: Rect, dock: Dock?, attached: Screens) -> Perch? {
-  if dock is none { children.perch_of(rect, try parent_rect, attached) } else { none }
+fn perch_on(parent_rect: Rect, rect: Rect, dock: Dock?, attached: Screens) -> Perch? {
+  if dock is none { children.perch_of(rect, parent_rect, attached) } else { none }
+}
+
+// Returns how a window at `rect` would go with this parent, if it can.
+fn Desktop.followed_at(self, rect: Rect, dock: Dock?, parent: Str?) -> Followed? {
+  name = try parent
+  perch = try perch_on(try @rect(name), rect, dock, @screens)
+  Followed { parent: name, perch }
 }
 
 // Notes how a window's children lie over it, now that it's at `rect`.
@@ -36,7 +23,7 @@ fn perch_children(edit windows: Map<Text, Window>, parent: Str, rect: Rect, atta
   claim windows.keys() == (old windows).keys()
   claim every id, after in windows {
     (old windows).get(id) is some(before)
-      and if before.parent() == parent {
+      and if before.parent == parent {
         is_perched_anew(before, after, rect, attached)
       } else {
         identical(after, before)
@@ -46,44 +33,49 @@ fn perch_children(edit windows: Map<Text, Window>, parent: Str, rect: Rect, atta
   for _, edit window in windows {
     invariant every id, after in windows {
       (old windows).get(id) is some(before)
-        and if before.parent() == parent and not _rest.has(id) {
+        and if before.parent == parent and not _rest.has(id) {
           is_perched_anew(before, after, rect, attached)
         } else {
           identical(after, before)
         }
     }
 
-    if window.parent() == parent { window.notice_parent(rect, attached) }
+    if window.parent == parent { window.notice_parent(parent, rect, attached) }
   }
 }
 
 // The parent has just been put at `parent_rect`. A child that's only nearby because its own screen
-// has gone doesn't start to go with it.
-fn Window.notice_parent(edit self, parent_rect: Rect, attached: Screens) {
-  proved require @parent() is not none
+// has gone doesn't start to go with it, and one that no longer overlaps it is left behind.
+fn Window.notice_parent(edit self, parent: Str, parent_rect: Rect, attached: Screens) {
+  proved require @parent == parent
 
   claim is_perched_anew(old self, self, parent_rect, attached)
 
   if @is_stranded(attached) { return }
-  @retie(Tie(@parent(), perch_on(parent_rect, @rect, @home.dock, attached)), attached)
+  perch = perch_on(parent_rect, @rect, @home.dock, attached) else return @stop_following(attached)
+  if edit @followed is some(followed) {
+    followed.perch = perch
+  } else {
+    @followed = Followed { parent, perch }
+  }
 }
 
 // Its own screen has gone, and it isn't going with a parent.
 fn Window.is_stranded(self, attached: Screens) -> Bool {
-  @followed() is none and not @home.is_attached(attached)
+  @followed is none and not @home.is_attached(attached)
 }
 
 fn release_children(edit windows: Map<Text, Window>, closed: Str, attached: Screens) {
   proved require no_parent_is_younger(windows)
   proved require every _, window in windows {
-    if window.parent() is some(name) { name == closed or windows.has(name) }
+    if window.parent is some(name) { name == closed or windows.has(name) }
   }
 
   claim parents_are_open(windows) and no_parent_is_younger(windows)
   claim windows.keys() == (old windows).keys()
   claim every id, after in windows {
     (old windows).get(id) is some(before)
-      and if before.parent() == closed {
+      and if before.parent == closed {
         is_released(before, after, attached)
       } else {
         identical(after, before)
@@ -94,33 +86,29 @@ fn release_children(edit windows: Map<Text, Window>, closed: Str, attached: Scre
     // Without this, the proof takes a long search that may fail.
     invariant every id, after in windows {
       (old windows).get(id) is some(before)
-        and if before.parent() == closed and not _rest.has(id) {
+        and if before.parent == closed and not _rest.has(id) {
           is_released(before, after, attached)
         } else {
           identical(after, before)
         }
     }
 
-    if window.parent() == closed { window.retie(:no_parent, attached) }
+    if window.parent == closed {
+      window.stop_following(attached)
+      window.parent = none
+    }
   }
 }
 
-// A child that stops going with its parent is left behind.
-fn Window.retie(edit self, take tie: Tie, attached: Screens) {
-  proved require tie is not :goes_with(_) or @home.dock is none
-
-  if @tie is :goes_with(_) and tie is not :goes_with(_) {
-    @home = @home.left_behind_at(@rect, attached)
-  }
-
-  @tie = tie
+fn Window.stop_following(edit self, attached: Screens) {
+  if @followed.take() is not none { @home = @home.left_behind_at(@rect, attached) }
 }
 
 // The rest is for claims, and is never compiled.
 
-spec fn Desktop.parent_of(self, id: Str) -> Text? { (try @windows.get(id)).parent() }
+spec fn Desktop.parent_of(self, id: Str) -> Text? { (try @windows.get(id)).parent }
 
-spec fn Desktop.perch_of(self, id: Str) -> Perch? { (try @windows.get(id)).followed()?.perch }
+spec fn Desktop.perch_of(self, id: Str) -> Perch? { (try @windows.get(id)).followed?.perch }
 
 // There are the same windows, in the same order, and each has the same parent.
 spec fn keeps_family(before: Desktop, after: Desktop) -> Bool {
@@ -131,17 +119,17 @@ spec fn keeps_family(before: Desktop, after: Desktop) -> Bool {
 // it isn't docked. Otherwise it goes with none.
 spec fn lies_over(window: Window, parent_rect: Rect?, attached: Screens) -> Bool {
   if window.home.dock is none and parent_rect is some(rect) {
-    return window.followed()?.perch == children.perch_of(window.rect, rect, attached)
+    return window.followed?.perch == children.perch_of(window.rect, rect, attached)
   }
 
-  window.followed() is none
+  window.followed is none
 }
 
 // Each child of a window that was just moved will follow it from where they both are now, unless
 // that child is stranded.
 spec fn notices_children(id: Str, before: Desktop, after: Desktop) -> Bool {
   every other, child in before.windows {
-    if child.parent() == id {
+    if child.parent == id {
       parent_rect = if child.is_stranded(before.screens) { none } else { after.rect(id) }
       after.windows.get(other) is some(later) and lies_over(later, parent_rect, after.screens)
     }
@@ -151,10 +139,10 @@ spec fn notices_children(id: Str, before: Desktop, after: Desktop) -> Bool {
 // A window belongs where it did, unless it has just lost its parent or is no longer over it.
 spec fn belongs_as_it_should(id: Str, before: Desktop, after: Desktop) -> Bool {
   if before.windows.get(id) is some(child)
-      and child.parent() is not none
+      and child.parent is not none
       and (after.parent_of(id) is none or after.perch_of(id) is none) {
     return after.home_of(id) is some(home)
-      and is_home_alone(home, child.home, child.followed(), child.rect, before.screens)
+      and is_home_alone(home, child.home, child.followed, child.rect, before.screens)
   }
 
   after.home_of(id) == before.home_of(id)
@@ -166,21 +154,20 @@ spec fn is_perched_anew(
   parent_rect: Rect,
   attached: Screens,
 ) -> Bool {
-  identical(after, Window { ..before, home: after.home, tie: after.tie })
-    and after.parent() == before.parent()
+  identical(after, Window { ..before, home: after.home, followed: after.followed })
     and lies_over(after, if before.is_stranded(attached) { none } else { parent_rect }, attached)
     and after.home.dock == before.home.dock
-    and if after.followed() is none {
-      is_home_alone(after.home, before.home, before.followed(), before.rect, attached)
+    and if after.followed is none {
+      is_home_alone(after.home, before.home, before.followed, before.rect, attached)
     } else {
       after.home == before.home
     }
 }
 
 spec fn is_released(before: Window, after: Window, attached: Screens) -> Bool {
-  identical(after, Window { ..before, home: after.home, tie: :no_parent })
+  identical(after, Window { ..before, home: after.home, parent: none, followed: none })
     and after.home.dock == before.home.dock
-    and is_home_alone(after.home, before.home, before.followed(), before.rect, attached)
+    and is_home_alone(after.home, before.home, before.followed, before.rect, attached)
 }
 
 // A child at `rect` that had `followed` a parent, and is on another screen than its own, now

@@ -9,7 +9,7 @@ fn Window.as_away(self, attached: Screens) -> Away {
 
   var places = @places
   places[attached.set()] = @rect
-  Away { home: @home, last_screen: attached.showing(@rect).id, followed: @followed(), places }
+  Away { home: @home, last_screen: attached.showing(@rect).id, followed: @followed, places }
 }
 
 fn Desktop.all_put_away(self) -> Map<Text, Away> {
@@ -51,38 +51,28 @@ fn Desktop.rect_to_reopen(self, kept: Away, parent: Str?) -> Rect {
 
 // Returns a window that was away, and has reopened at `rect`. It keeps going with the parent that
 // it was going with if they still overlap, and otherwise that parent has left it behind.
-fn brought_back(
-  kept: Away,
-  rect: Rect,
-  parent: Str?,
-  parent_window: read Window?,
-  attached: Screens,
-) -> Window {
-  proved require kept.is_sound(attached.title_bar) and (parent is none) == (parent_window is none)
+fn Desktop.brought_back(self, kept: Away, rect: Rect, parent: Str?) -> Window {
+  proved require kept.is_sound(@screens.title_bar)
+  proved require if parent is some(name) { @windows.has(name) }
 
   claim result.rect == rect
-    and result.parent() == parent
-    and is_back_as(kept, result, parent_window, attached)
+    and result.parent == parent
+    and is_back_as(kept, result, @parent_window(parent), @screens)
   claim result.home.dock == kept.home.dock and identical(result.places, kept.places)
-  claim remembers_well(result, attached.title_bar)
+  claim remembers_well(result, @screens.title_bar)
 
-  perch = perch_on(parent_window?.rect, rect, kept.home.dock, attached)
-  keeps_going = kept.following(parent) is not none and perch is not none
+  overlapped = @followed_at(rect, kept.home.dock, parent)
+  keeps_going = kept.following(parent) is not none and overlapped is not none
   is_left_behind = kept.followed is not none and not keeps_going
-  home = if is_left_behind { kept.home.left_behind_at(rect, attached) } else { kept.home }
+  home = if is_left_behind { kept.home.left_behind_at(rect, @screens) } else { kept.home }
 
   // The user has moved neither window, so an overlap that a rescue brought about mustn't tie them.
-  may_start = parent_window is some(now)
-    and is_where_it_belongs(rect, home, attached)
-    and is_where_it_belongs(now.rect, now.home, attached)
+  may_start = @parent_window(parent) is some(parent_window)
+    and is_where_it_belongs(rect, home, @screens)
+    and is_where_it_belongs(parent_window.rect, parent_window.home, @screens)
 
-  Window {
-    rect,
-    home,
-    tie: Tie(parent, if keeps_going or may_start { perch } else { none }),
-    places: kept.places,
-    awaited: Awaited.only(none, rect),
-  }
+  followed = if keeps_going or may_start { overlapped } else { none }
+  Window { rect, home, parent, followed, places: kept.places, awaited: Awaited.only(none, rect) }
 }
 
 fn is_where_it_belongs(rect: Rect, home: Home, attached: Screens) -> Bool {
@@ -95,7 +85,7 @@ fn is_where_it_belongs(rect: Rect, home: Home, attached: Screens) -> Bool {
 spec fn is_kept_as(window: Window, kept: Away, attached: Screens) -> Bool {
   kept.home == window.home
     and kept.last_screen == attached.showing(window.rect).id
-    and kept.followed == window.followed()
+    and kept.followed == window.followed
     and every set: ScreenSet {
       kept.places.get(set)
         == if set == attached.set() { some(window.rect) } else { window.places.get(set) }
@@ -150,7 +140,7 @@ spec fn is_back_as(
   attached: Screens,
 ) -> Bool {
   opaque
-  was_going = kept.followed is some(followed) and followed.parent == window.parent()
+  was_going = kept.followed is some(followed) and followed.parent == window.parent
   both_belong = belongs_there(window, attached)
     and parent_window is some(parent)
     and belongs_there(parent, attached)
@@ -160,7 +150,7 @@ spec fn is_back_as(
       if was_going or both_belong { parent_window?.rect } else { none },
       attached,
     )
-    and if was_going and window.followed() is not none {
+    and if was_going and window.followed is not none {
       window.home == kept.home
     } else {
       is_home_alone(window.home, kept.home, kept.followed, window.rect, attached)

@@ -6,12 +6,13 @@ part of windowplace
 type Window {
   rect: Rect,
   home: Home,
-  tie: Tie,
+  parent: Text?,
+  followed: Followed?,
   places: Map<ScreenSet, Rect> = Map(),
   awaited: Awaited,
 }
-  // A docked window never goes with its parent.
-  claim @tie is not :goes_with(_) or @home.dock is none
+  // A window only ever goes with its present parent, and never while it's docked.
+  claim if @followed is some(followed) { @parent == followed.parent and @home.dock is none }
 
 fn Desktop.rects(self) -> List<Rect> {
   claim result.size == @windows.size and every _, window in @windows { result.has(window.rect) }
