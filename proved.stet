@@ -14,6 +14,22 @@ pub type Event =
   | reopen(Text, Length, Length, Text?)
   | restart(List<Screen>)
 
+// Makes the call that an event stands for, which may be refused.
+fn Event.carry_out(self, edit desktop: Desktop) {
+  match self {
+    :add(id, rect, parent) => _ = desktop.add(id, rect, parent)
+    :open(id, width, height, parent) => _ = desktop.open(id, width, height, parent)
+    :move(id, rect) => _ = desktop.move(id, rect)
+    :report(id, rect) => _ = desktop.report(id, rect)
+    :dock(id, to, screen) => _ = desktop.dock(id, to, screen)
+    :close(id) => desktop.close(id)
+    :set_screens(screens) => _ = desktop.set_screens(screens)
+    :put_away(id) => desktop.put_away(id)
+    :reopen(id, width, height, parent) => _ = desktop.reopen(id, width, height, parent)
+    :restart(screens) => desktop = Desktop.load(desktop.save(), screens)
+  }
+}
+
 // A save always loads, unless the screens are refused, and no window loses its dock or a place.
 pub fn restarting_loses_nothing(desktop: Desktop, screens: [Screen]) -> ProofOnly<Bool> {
   claim result
@@ -30,25 +46,9 @@ pub fn restarting_loses_nothing(desktop: Desktop, screens: [Screen]) -> ProofOnl
   )
 }
 
-// Attaches some screens, lets anything happen that doesn't move, dock or forget the window `id`,
-// and attaches those screens again, in any order. Reopened if it's away, it's exactly where it was.
-pub fn reconnecting_restores(
-  edit desktop: Desktop,
-  screens: [Screen],
-  events: [Event],
-  reordered: [Screen],
-  id: Str,
-) -> Bool {
-  proved require is_permutation(screens, reordered)
-
-  claim succeeds and result
-
-  _ = desktop.set_screens(screens) catch _ { return true }
-  returning_restores(edit desktop, screens, events, reordered, id)
-}
-
-// The same, from any moment at which the screens are attached. So it also covers the screens that a
-// Desktop starts with, and a window that was opened or moved while they were attached.
+// Starts at any moment when some screens are attached, lets anything happen that doesn't disturb
+// the window `id`, and attaches those screens again, in any order. Reopened if it's away, the
+// window is exactly where it was. `Desktop.new`, `load` and `set_screens` all claim `has_attached`.
 pub fn returning_restores(
   edit desktop: Desktop,
   screens: [Screen],
@@ -66,38 +66,8 @@ pub fn returning_restores(
     invariant desktop.place_on(set, id) == before
       and desktop.title_bar() == (old desktop).title_bar()
 
-    match event {
-      // Adding or opening its id while it's away would start afresh.
-      :add(other, rect, parent) => if other != id or desktop.rect(id) is not none {
-        _ = desktop.add(other, rect, parent) catch _ { continue }
-      }
-      :open(other, width, height, parent) => if other != id or desktop.rect(id) is not none {
-        _ = desktop.open(other, width, height, parent) catch _ { continue }
-      }
-      // Saying that the window is where it already is doesn't count as moving it.
-      :move(other, rect) => if other != id or desktop.rect(id) == rect {
-        _ = desktop.move(other, rect) catch _ { continue }
-      }
-      // Nor does an echo that it awaits, however late that is.
-      :report(other, rect) => if other != id
-          or desktop.rect(id) == rect
-          or desktop.awaits(id, rect) {
-        _ = desktop.report(other, rect) catch _ { continue }
-      }
-      :dock(other, to, screen) => if other != id {
-        _ = desktop.dock(other, to, screen) catch _ { continue }
-      }
-      :close(other) => if other != id {
-        desktop.close(other) catch _ { continue }
-      }
-      :set_screens(others) => _ = desktop.set_screens(others) catch _ { continue }
-      :put_away(other) => desktop.put_away(other) catch _ { continue }
-      :reopen(other, width, height, parent) => _ = desktop.reopen(
-        other, width, height, parent,
-      ) catch _ {
-        continue
-      }
-      :restart(others) => desktop = Desktop.load(desktop.save(), others) catch _ { continue }
+    if not event.disturbs(id, desktop) {
+      event.carry_out(edit desktop) catch _ {}
     }
   }
 
@@ -105,6 +75,21 @@ pub fn returning_restores(
   _ = desktop.set_screens(reordered)
   if desktop.rect(id) is none { _ = desktop.reopen(id, 1, 1) }
   desktop.rect(id) == before
+}
+
+// Whether the event moves, docks or forgets the window.
+fn Event.disturbs(self, id: Str, desktop: Desktop) -> Bool {
+  match self {
+    // Adding or opening its id while it's away would start afresh.
+    :add(other, _, _) | :open(other, _, _, _) => other == id and desktop.rect(id) is none
+    // Saying that the window is where it already is doesn't count as moving it.
+    :move(other, rect) => other == id and desktop.rect(id) != rect
+    // Nor does an echo that it awaits, however late that is.
+    :report(other, rect) =>
+      other == id and desktop.rect(id) != rect and not desktop.awaits(id, rect)
+    :dock(other, _, _) | :close(other) => other == id
+    :set_screens(_) | :put_away(_) | :reopen(_, _, _, _) | :restart(_) => false
+  }
 }
 
 // Plays the window system, which echoes every rectangle that the program has to give the window
@@ -122,41 +107,15 @@ pub fn echoes_do_no_harm(edit desktop: Desktop, events: [Event], id: Str) -> Pro
 
     spec before = desktop
     var shown = desktop.rect(id)  // Where the window system has the window.
-    match event {
-      :report(other, rect) if other == id and unechoed.first() == rect => {
-        unechoed.remove(0)
-        answer = desktop.report(id, rect) catch _ { return proof_only(false) }
-        spec is_unharmed =
-          answer == shown and desktop.rect(id) == shown and keeps_places(id, before, desktop)
-      }
-      :move(other, _) | :report(other, _) if other == id and not unechoed.is_empty() => continue
-      :move(other, rect) => {
-        _ = desktop.move(other, rect) catch _ { continue }
-        if other == id { shown = rect }
-      }
-      :report(other, rect) => {
-        _ = desktop.report(other, rect) catch _ { continue }
-        if other == id { shown = rect }
-      }
-      :add(other, rect, parent) => {
-        _ = desktop.add(other, rect, parent) catch _ { continue }
-        if other == id { shown = rect }
-      }
-      :open(other, width, height, parent) => _ = desktop.open(
-        other, width, height, parent,
-      ) catch _ {
-        continue
-      }
-      :reopen(other, width, height, parent) => _ = desktop.reopen(
-        other, width, height, parent,
-      ) catch _ {
-        continue
-      }
-      :dock(other, to, screen) => _ = desktop.dock(other, to, screen) catch _ { continue }
-      :set_screens(screens) => _ = desktop.set_screens(screens) catch _ { continue }
-      :close(other) => desktop.close(other) catch _ { continue }
-      :put_away(other) => desktop.put_away(other) catch _ { continue }
-      :restart(screens) => desktop = Desktop.load(desktop.save(), screens) catch _ { continue }
+    if event is :report(other, rect) and other == id and unechoed.first() == rect {
+      unechoed.remove(0)
+      answer = desktop.report(id, rect) catch _ { return proof_only(false) }
+      spec is_unharmed =
+        answer == shown and desktop.rect(id) == shown and keeps_places(id, before, desktop)
+    } else {
+      if event.drags(id) and not unechoed.is_empty() { continue }
+      event.carry_out(edit desktop) catch _ { continue }
+      shown = event.shows_at(id) else shown
     }
 
     if desktop.rect(id) is some(rect) {
@@ -169,4 +128,17 @@ pub fn echoes_do_no_harm(edit desktop: Desktop, events: [Event], id: Str) -> Pro
   }
 
   proof_only(is_unharmed)
+}
+
+// Any report but the next echo is a drag.
+fn Event.drags(self, id: Str) -> Bool {
+  self is :move(other, _) | :report(other, _) and other == id
+}
+
+// Returns where the window system has the window, if the event says.
+fn Event.shows_at(self, id: Str) -> Rect? {
+  match self {
+    :add(other, rect, _) | :move(other, rect) | :report(other, rect) if other == id => rect
+    else => none
+  }
 }
