@@ -21,7 +21,7 @@ import ./layout/destinations
 import ./layout/docks
 import ./layout/echoes { Awaited }
 import ./layout/geometry
-import ./layout/homes { Home, suits_in_any_order, suits }
+import ./layout/homes { Home, suits, suits_in_any_order }
 import ./layout/saves
 import ./layout/screens { ScreenSet, Screens }
 import ./layout/search
@@ -68,6 +68,7 @@ pub type Desktop { screens: Screens, windows: Map<Text, Window>, away: Map<Text,
   // children.
   claim parents_are_open(@windows) and no_parent_is_younger(@windows)
 
+// Each of the window's places keeps its title bar in reach, and fills any dock that it has.
 spec fn remembers_well(window: Window, title_bar: TitleBar) -> Bool {
   every set, rect in window.places { suits(window.home, rect, set, title_bar) }
 }

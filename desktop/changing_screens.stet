@@ -2,7 +2,7 @@
 // them.
 part of windowplace
 
-// Returns where each window belongs on other screens.
+// Returns where each window goes on other screens.
 fn Desktop.rects_on(self, next: Screens) -> Map<Text, Rect> {
   require next.title_bar == @screens.title_bar
 

@@ -23,6 +23,21 @@ fn Desktop.rehome(edit self, id: Str, take home: Home, take awaited: Awaited) {
   rect = home.rect
   @windows[id] = @new_window(home, @windows[id].parent, awaited)
   perch_children(edit @windows, id, rect, @screens)
+
+  // Without these steps, `changes_only` takes a long search.
+  prove every other: Text { @windows.has(other) == (old @windows).has(other) }
+  prove every other, before in old @windows {
+    if other != id {
+      after = @windows[other]
+      if before.parent == id {
+        is_perched_anew(before, after, rect, @screens)
+      } else {
+        identical(after, before)
+      }
+    }
+  }
+
+  prove every other: Text { other == id or belongs_as_it_should(other, old self, self) }
 }
 
 // The window's own screen is attached, and `screen` names another. If that's a mirror, the

@@ -65,6 +65,7 @@ fn Window.is_stranded(self, attached: Screens) -> Bool {
   @followed is none and not @home.is_attached(attached)
 }
 
+// The children of a window that has just been closed stay open, and have no parent.
 fn release_children(edit windows: Map<Text, Window>, closed: Str, attached: Screens) {
   proved require no_parent_is_younger(windows)
   proved require every _, window in windows {
@@ -100,6 +101,7 @@ fn release_children(edit windows: Map<Text, Window>, closed: Str, attached: Scre
   }
 }
 
+// A child that was going with its parent is left behind, and may then belong where it is.
 fn Window.stop_following(edit self, attached: Screens) {
   if @followed.take() is not none { @home = @home.left_behind_at(@rect, attached) }
 }
@@ -118,6 +120,7 @@ spec fn keeps_family(before: Desktop, after: Desktop) -> Bool {
 // The window goes with a parent at `parent_rect`, from where they both are now, if they overlap and
 // it isn't docked. Otherwise it goes with none.
 spec fn lies_over(window: Window, parent_rect: Rect?, attached: Screens) -> Bool {
+  opaque
   if window.home.dock is none and parent_rect is some(rect) {
     return window.followed?.perch == children.perch_of(window.rect, rect, attached)
   }
@@ -142,7 +145,7 @@ spec fn belongs_as_it_should(id: Str, before: Desktop, after: Desktop) -> Bool {
       and child.parent is not none
       and (after.parent_of(id) is none or after.perch_of(id) is none) {
     return after.home_of(id) is some(home)
-      and is_home_alone(home, child.home, child.followed, child.rect, before.screens)
+      and belongs_when_left(home, child.home, child.followed, child.rect, before.screens)
   }
 
   after.home_of(id) == before.home_of(id)
@@ -158,7 +161,7 @@ spec fn is_perched_anew(
     and lies_over(after, if before.is_stranded(attached) { none } else { parent_rect }, attached)
     and after.home.dock == before.home.dock
     and if after.followed is none {
-      is_home_alone(after.home, before.home, before.followed, before.rect, attached)
+      belongs_when_left(after.home, before.home, before.followed, before.rect, attached)
     } else {
       after.home == before.home
     }
@@ -167,12 +170,12 @@ spec fn is_perched_anew(
 spec fn is_released(before: Window, after: Window, attached: Screens) -> Bool {
   identical(after, Window { ..before, home: after.home, parent: none, followed: none })
     and after.home.dock == before.home.dock
-    and is_home_alone(after.home, before.home, before.followed, before.rect, attached)
+    and belongs_when_left(after.home, before.home, before.followed, before.rect, attached)
 }
 
 // A child at `rect` that had `followed` a parent, and is on another screen than its own, now
 // belongs where it is, unless its own has gone. Any other belongs where it did `before`.
-spec fn is_home_alone(
+spec fn belongs_when_left(
   home: Home,
   before: Home,
   followed: read Followed?,

@@ -153,7 +153,7 @@ spec fn is_back_as(
     and if was_going and window.followed is not none {
       window.home == kept.home
     } else {
-      is_home_alone(window.home, kept.home, kept.followed, window.rect, attached)
+      belongs_when_left(window.home, kept.home, kept.followed, window.rect, attached)
     }
 }
 
