@@ -69,7 +69,7 @@ inline fn Desktop.target_of(
     window.home,
     window.followed,
     next,
-    rect_of_parent: name => placed[name],
+    parent_rect: () => placed.get(try window.parent),
     last_screen: () => @screens.showing(window.rect).id,
     step_off: start => corners.step_off(start, next),
   )

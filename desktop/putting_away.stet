@@ -43,7 +43,7 @@ fn Desktop.rect_to_reopen(self, kept: Away, parent: Str?) -> Rect {
     kept.home,
     kept.following(parent),
     @screens,
-    rect_of_parent: name => @windows[name].rect,
+    parent_rect: () => @parent_window(parent)?.rect,
     last_screen: () => kept.last_screen,
     step_off: start => Corners(@rects()).step_off(start, @screens),
   )

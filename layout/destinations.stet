@@ -12,13 +12,13 @@ pub inline fn choose(
   home: Home,
   followed: read Followed?,
   screens: Screens,
-  rect_of_parent: fn(Str) -> Rect,
+  parent_rect: fn() -> Rect?,
   last_screen: fn() -> Str,
   step_off: fn(Rect) -> Rect,
 ) -> Rect {
   if place is some(rect) { return rect }
-  if followed is some(Followed { parent, perch }) {
-    return perch.rect_over(rect_of_parent(parent), home.rect.width, home.rect.height, screens)
+  if followed is some(Followed { perch, .. }) and parent_rect() is some(parent) {
+    return perch.rect_over(parent, home.rect.width, home.rect.height, screens)
   }
 
   rescued = home.rect_on(screens, last_screen())
