@@ -4,7 +4,18 @@ A Stet package that finds the least covered spot for a new window, rescues windo
 disappears, and puts them back when it returns, even in a later run. It only works out rectangles,
 and your program applies them, so it suits any window system.
 
-Add it to a program with `stet add PATH/TO/THIS/FOLDER desktop/windowplace`.
+## A first program
+
+Make a new program, and add this package to it.
+
+```sh
+stet new app tool empty
+cd app
+stet add PATH/TO/THIS/FOLDER desktop/windowplace
+```
+
+Put the following in src/main.stet, and run it with `stet run`. It opens an editor beside a mail
+window, docks it on the monitor, and then unplugs that monitor and plugs it in again.
 
 ```stet
 import desktop/windowplace { Desktop, Edges, Rect, Screen }
@@ -30,17 +41,24 @@ fn main() {
 }
 ```
 
+It prints these lines.
+
     editor opens as 600x400 at (700, 24)
     rescue editor: 720x876 at (720, 24)
     restore editor: 1280x1440 at (2720, 0)
 
-demo/main.stet is a longer program, which draws each step as text. Build it with
+demo/main.stet is a longer program, which draws each step as text. In this folder, build it with
 `stet build demo/main.stet -o tmp/demo`, and run `tmp/demo`.
 
 ## Starting and quitting
 
-Load at the start, `reopen` each window, and save as you quit. This program is run at a desk, then
-on the laptop alone, and then at the desk again.
+To keep windows from one run to the next, load at the start, `reopen` each window, and save as you
+quit. The program below plays three runs: at a desk, on the laptop alone, and at the desk again. It
+writes files, so it only builds once its package.stet has this line under `limits src/main.stet`.
+
+```text
+  may edit windows.json, windows.json.refused
+```
 
 ```stet
 import io
@@ -91,6 +109,8 @@ fn main() {
   run([laptop, monitor])
 }
 ```
+
+The first time, when there's no windows.json yet, it prints these lines.
 
     editor is 600x400 at (0, 24)
     editor is 1000x800 at (220, 60)
