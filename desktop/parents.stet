@@ -103,6 +103,9 @@ fn release_children(edit windows: Map<Text, Window>, closed: Str, attached: Scre
 
 // A child that was going with its parent is left behind, and may then belong where it is.
 fn Window.stop_following(edit self, attached: Screens) {
+  claim belongs_when_left(@home, old @home, old @followed, @rect, attached)
+  claim @home.dock == old @home.dock and @followed is none
+
   if @followed.take() is not none { @home = @home.left_behind_at(@rect, attached) }
 }
 
