@@ -1,5 +1,6 @@
-// A plain version of the whole package, which follows NOTES.md and tries every position. Random
-// sessions have to get exactly its answers, so this pins the ties and the rounding too.
+// A plain version of the whole package, which follows README.md and NOTES.md, and tries every
+// position. Random sessions have to get exactly its answers, so this pins the ties and the rounding
+// too.
 import random
 import windowplace { Change, Desktop, Dock, Edges, Rect, Screen, TitleBar }
 import ./cells { has_cell, is_docked, shared_cells, work_area }

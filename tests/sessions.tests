@@ -1,5 +1,5 @@
-// Runs random sessions, and checks the rules in NOTES.md after every step. The checks are written
-// from those words, and use none of the package's geometry.
+// Runs random sessions, and checks the rules in README.md and NOTES.md after every step. The checks
+// are written from those words, and use none of the package's geometry.
 import random
 import windowplace { Desktop, Dock, Edges, Rect, Screen, TitleBar }
 import ./cells { is_docked, shared_cells, work_area }
