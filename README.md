@@ -7,7 +7,7 @@ and your program applies them, so it suits any window system.
 
 ## A first program
 
-Make a new program, and add this package to it.
+Make a new program, and add this package to it. Adding it may take a minute or two the first time.
 
 ```sh
 stet new app tool empty
@@ -281,8 +281,9 @@ or about whether your program applies those rectangles.
   echoes are more than 16 behind.
 - They show that a save of version 1 still loads, that text which is empty, cut short or not a save
   is refused, and that each refusal gives the right error.
-- Scripts in test/ run both of the programs above, and give the second one damaged saves.
+- slow/examples.sh runs both of the programs above as they're shown, and test/starting.sh gives the
+  second one damaged saves.
 
 Random sessions on tiny screens check the rules after every step (tests/sessions.tests), and compare
 every answer with a plain version that tries every position (tests/plain.tests). To run all of the
-checks, use `stet prove --thorough`, and then `stet test --thorough --scripts`.
+checks, use `stet prove --thorough`, `stet test --thorough --scripts` and slow/examples.sh.

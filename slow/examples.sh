@@ -1,5 +1,6 @@
 #!/bin/sh
 # Follows README.md as a new user would: makes a program, adds the package, and runs each example.
+# Run it from the package's folder. The first time, `stet add` spends over a minute on proofs.
 set -eu
 
 package=$PWD
